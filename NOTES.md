@@ -1,0 +1,17 @@
+# Notes
+
+## Open questions
+- **Which copy outlives a write?** The spec says that a write removes "all other replicas". Here a
+  writer that holds a replica keeps it, and the other copies go, the original too. Nothing is
+  copied, so that isn't counted as a move, and it needs no samples.
+- **What starts a cooling-off period, and what does it stop?** The spec doesn't say. Here a move
+  starts one, and so does a write that removes replicas. It stops replication as well as moves.
+
+## Rules that must always hold
+1. A read returns what was last written to the page, from any node, wherever the page has been.
+2. A write removes all other replicas before it completes.
+3. A page moves only after two consecutive samples come from the same remote node.
+4. A page never moves during its cooling-off period.
+5. No node holds more pages than it has frames.
+6. Replicas never cost me a page: a new one is refused only when every frame holds a different page.
+7. The report counts every access and every copy once.
