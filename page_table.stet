@@ -1,0 +1,49 @@
+// Page table entries, and the changes that are made to all of one page's entries together.
+//
+// A page's *row* is its entry in each node's table, in the order of the nodes. It's the only record
+// of where the page's copies are.
+import ./frames { Frame }
+
+// Bits 0 and 1 are the Kind, and bits 4 to 31 are the frame.
+pub type Entry = distinct u32
+
+// What the entry's frame is to the node whose table it's in.
+pub type Kind = unmapped | remote | original
+
+pub const unmapped = Entry(0)
+
+const kind_mask: u32 = 0b11
+const frame_shift = 4
+
+pub fn Entry.new(kind: Kind, frame: Frame) -> Entry {
+  claim result.kind() == kind and result.frame() == frame
+
+  Entry((frame << frame_shift) | u32(Int(kind)))
+}
+
+pub fn Entry.kind(self) -> Kind {
+  match u32(self) & kind_mask {
+    0 => :unmapped
+    1 => :remote
+    else => :original
+  }
+}
+
+pub fn Entry.frame(self) -> Frame { u32(self) >> frame_shift }
+
+// Whether the node has a copy of the page in its own memory.
+pub fn Entry.is_local(self) -> Bool { @kind() == :original }
+
+// Returns the node that holds the original, or none if the page isn't in memory.
+pub fn home(row: [Entry]) -> Size? { row.find_where(entry => entry.kind() == :original) }
+
+// Points every node at one frame, which belongs to the given node.
+pub fn map_only_copy(edit row: [Entry], node: Size, frame: Frame) {
+  require node < row.size
+  claim every other, entry in row {
+    entry.frame() == frame and entry.is_local() == (other == node)
+  }
+
+  row.fill(Entry.new(:remote, frame))
+  row[node] = Entry.new(:original, frame)
+}
