@@ -15,3 +15,11 @@
 5. No node holds more pages than it has frames.
 6. Replicas never cost me a page: a new one is refused only when every frame holds a different page.
 7. The report counts every access and every copy once.
+
+## Other rules
+- A new page whose node is full goes to the next node that has room, counting up and around.
+- Samples that are taken during a cooling-off period count, so a page can move on the first sample
+  after it. A first touch isn't a sample, and starts no cooling-off period.
+- A page that can't move for lack of room stays, and tries again at its next sample. Two full nodes
+  don't swap pages.
+- The access that makes a page move is served from the new copy, and so counts as local.

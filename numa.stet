@@ -3,16 +3,31 @@
 pub module
 
 import ./frames { Frame, Frames }
+import ./history { History, Node, Rules, Sample, Time }
 import ./page_table { Entry }
+import ./report
+
+pub type Report = report.Report
 
 // A page's word of history has six bits for a node.
-pub const max_nodes = 64
+pub const max_nodes = history.max_nodes
 
 // A page table entry has 28 bits for a frame.
 pub const max_frames = frames.max_frames
 
 // A frame records its page in 32 bits.
 pub const max_pages = 1 << 32
+
+pub type Interval = Int where it >= 1
+
+pub data Policy {
+  // The scanner hides the next page after this many accesses. It goes through all the page numbers
+  // in turn, which is called a sweep. With none, pages stay where they were first touched.
+  scan_interval: Interval? = 200,
+
+  // The length of a cooling-off period, in sweeps.
+  cooling_sweeps: Size = 4,
+}
 
 pub type SetupError = node_count(Int) | frame_count | page_count(Int)
 
@@ -41,7 +56,6 @@ AccessError is Shown {
 
 type NodeCount = Int where 1 <= it <= max_nodes
 type PageCount = Int where 1 <= it <= max_pages
-type Node = Int where 0 <= it < max_nodes
 type Page = Int where 0 <= it < max_pages
 
 pub type Machine {
@@ -50,23 +64,42 @@ pub type Machine {
 
   // The nodes' page tables are interleaved, so that all of a page's entries share a cache line.
   tables: List<Entry>,
+  histories: List<History>,
   frames: Frames,
+  rules: Rules,
+
+  // Once there have been next_scan accesses, the scanner hides scan_page.
+  scan_interval: Interval,
+  next_scan: Int,
+  scan_page: Page = 0,
+
+  // Its count of accesses is also the machine's clock.
+  pub readonly report: Report = Report {},
 }
 
 // Makes a machine with a node for each item of frames, which says how many frames that node has.
 // Pages are numbered from 0, and take no frame until they're touched.
-pub fn Machine.new(frames: [Int], pages: Int) -> Machine fails SetupError {
+pub fn Machine.new(frames: [Int], pages: Int, policy: Policy = Policy {}) -> Machine
+    fails SetupError {
   node_count = NodeCount.of(frames.size) else fail SetupError.node_count(frames.size)
   page_count = PageCount.of(pages) else fail SetupError.page_count(pages)
   if frames.any(count => not 0 <= count <= max_frames) or frames.sum() > max_frames {
     fail SetupError.frame_count
   }
 
+  // The clock never gets near the largest Int, so that stands for "never" in both of these.
+  scan_interval = policy.scan_interval else Int.max_value()
+  cooling_off = scan_interval.saturating_mul(page_count).saturating_mul(policy.cooling_sweeps)
+
   Machine {
     node_count,
     page_count,
     tables: List.filled(page_count * node_count, page_table.unmapped),
+    histories: List.filled(page_count, history.blank),
     frames: Frames.new(frames.map(count => Size(count))),
+    rules: Rules { cooling_off },
+    scan_interval,
+    next_scan: scan_interval,
   }
 }
 
@@ -90,6 +123,7 @@ pub fn Machine.release(edit self, page: Int) fails AccessError {
   }
 
   @row(checked).fill(page_table.unmapped)
+  @histories[checked] = history.blank
 }
 
 // Returns the node that holds a page's original, or none if the page isn't in memory.
@@ -117,10 +151,28 @@ fn Machine.row(self, page: Page) -> edit [Entry] {
 
 fn Machine.entry(self, node: Node, page: Page) -> edit Entry { @tables[page * @node_count + node] }
 
-// Returns the frame that an access reaches.
+// The time of the access that's under way.
+fn Machine.now(self) -> Time { @report.accesses + 1 }
+
+// Carries out an access, and returns the frame that it reaches.
 fn Machine.translate(edit self, node: Node, page: Page) -> Frame {
-  if @entry(node, page) == page_table.unmapped { @place(node, page) }
-  @entry(node, page).frame()
+  if not @entry(node, page).is_visible() { @fault(node, page) }
+
+  entry = @entry(node, page)
+  @report.accesses += 1
+  @report.remote_accesses += Int(not entry.is_local())
+  if @report.accesses == @next_scan { @scan() }
+  entry.frame()
+}
+
+fn Machine.scan(edit self) {
+  page_table.hide(edit @row(@scan_page))
+  @scan_page = if @scan_page + 1 == @page_count { 0 } else { @scan_page + 1 }
+  @next_scan += @scan_interval
+}
+
+fn Machine.fault(edit self, node: Node, page: Page) {
+  if @entry(node, page).kind() == :unmapped { @place(node, page) } else { @sample(node, page) }
 }
 
 // Puts a new page on the node that touched it, or else on the next one that has room.
@@ -133,4 +185,33 @@ fn Machine.place(edit self, toucher: Node, page: Page) {
   }
 
   fail AccessError.out_of_frames
+}
+
+// Learns from the first access to a page since it was hidden. The whole row is shown again, so that
+// a node is sampled as often as it uses the page, and not once a sweep however little it does.
+fn Machine.sample(edit self, node: Node, page: Page) {
+  page_table.show(edit @row(page))
+  @report.samples += 1
+
+  sample = Sample { node, is_remote: not @entry(node, page).is_local(), time: @now() }
+  earlier = @histories[page]
+  @histories[page] = earlier.after_sample(sample)
+  match earlier.decide(sample, @rules) {
+    :leave => {}
+    :move => @move(node, page)
+  }
+}
+
+fn Machine.move(edit self, node: Node, page: Page) {
+  from = page_table.home(@row(page)) else panic("a sampled page is in memory")
+  source = @entry(from, page).frame()
+  frame = @frames.allocate(node, @frames.load(source)) else {
+    @report.no_room += 1
+    return
+  }
+
+  @frames.free(from, source)
+  page_table.map_only_copy(edit @row(page), node, frame)
+  @histories[page] = history.cooling_from(@now())
+  @report.moves += 1
 }

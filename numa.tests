@@ -47,3 +47,69 @@ test "a machine that can't be built is refused" {
   expect Machine.new([max_frames, 1], 1) fails SetupError.frame_count
   expect Machine.new([Int.max_value(), Int.max_value()], 1) fails SetupError.frame_count
 }
+
+// With one page, every access after the first is a sample, and a sweep is one access.
+fn sampling_always(cooling_sweeps: Size = 0) -> Policy {
+  Policy { scan_interval: 1, cooling_sweeps }
+}
+
+// Writes page 0 from each node in turn, and returns its home after each write.
+fn homes_after(edit machine: Machine, writers: [Int]) -> List<Int> {
+  var homes = List<Int>()
+  for node in writers {
+    machine.write(node, 0, 7)
+    homes.push(machine.home(0) else panic("it was just written"))
+  }
+
+  homes
+}
+
+test "a page follows a thread after two samples in a row, and takes its contents" {
+  var machine = Machine.new([1, 1], 1, sampling_always())
+  machine.write(0, 0, 42)
+  expect machine.read(1, 0) == 42 and machine.home(0) == 0
+  expect machine.read(1, 0) == 42 and machine.home(0) == 1
+  expect machine.frames_used(0) == 0 and machine.frames_used(1) == 1
+  expect machine.report == Report { accesses: 3, remote_accesses: 1, samples: 2, moves: 1 }
+}
+
+test "a page that's written by nodes in turn stays put" {
+  var machine = Machine.new([1, 1, 1], 1, sampling_always())
+  expect homes_after(edit machine, [0, 1, 2, 1, 0, 1, 2]) == [0, 0, 0, 0, 0, 0, 0]
+}
+
+test "a page that has moved sits out its cooling-off period" {
+  var machine = Machine.new([1, 1], 1, sampling_always(3))
+  expect homes_after(edit machine, [0, 1, 1, 0, 0, 0, 0]) == [0, 0, 1, 1, 1, 1, 0]
+}
+
+test "the longest cooling-off period doesn't wrap around" {
+  var machine = Machine.new([1, 1], 1, Policy { scan_interval: 256, cooling_sweeps: 1 << 56 })
+  for node in [0, 1, 0] { _ = homes_after(edit machine, List.filled(1024, node)) }
+  expect machine.home(0) == 1 and machine.report.moves == 1
+}
+
+test "a page waits for room on the node that wants it" {
+  var machine = Machine.new([1, 1], 2, sampling_always())
+  machine.write(1, 1, 5)
+  expect homes_after(edit machine, [0, 1, 1, 1, 1, 1]) == [0, 0, 0, 0, 0, 0]
+  expect machine.report.no_room == 1
+  machine.release(1)
+  expect homes_after(edit machine, [1]) == [1]
+}
+
+test "a released page's samples don't count toward moving the next page with its number" {
+  var machine = Machine.new([1, 1], 1, sampling_always())
+  _ = homes_after(edit machine, [0, 1])
+  machine.release(0)
+  expect homes_after(edit machine, [0, 1, 1]) == [0, 0, 1]
+}
+
+test "only hidden mappings give samples" {
+  var scanned = Machine.new([1, 1], 1, Policy { scan_interval: 3 })
+  expect homes_after(edit scanned, [0, 1, 1, 1, 1, 1, 1]) == [0, 0, 0, 0, 0, 0, 1]
+
+  var unscanned = Machine.new([1, 1], 1, Policy { scan_interval: none })
+  _ = homes_after(edit unscanned, [0, 1, 1, 1, 1, 1, 1])
+  expect unscanned.report == Report { accesses: 7, remote_accesses: 6 }
+}

@@ -4,7 +4,9 @@
 // of where the page's copies are.
 import ./frames { Frame }
 
-// Bits 0 and 1 are the Kind, and bits 4 to 31 are the frame.
+// bits 0-1   the Kind
+// bit 2      whether it's visible, so that an access goes through without a fault
+// bits 4-31  the frame
 pub type Entry = distinct u32
 
 // What the entry's frame is to the node whose table it's in.
@@ -13,12 +15,13 @@ pub type Kind = unmapped | remote | original
 pub const unmapped = Entry(0)
 
 const kind_mask: u32 = 0b11
+const visible_bit: u32 = 1 << 2
 const frame_shift = 4
 
 pub fn Entry.new(kind: Kind, frame: Frame) -> Entry {
-  claim result.kind() == kind and result.frame() == frame
+  claim result.kind() == kind and result.frame() == frame and result.is_visible()
 
-  Entry((frame << frame_shift) | u32(Int(kind)))
+  Entry((frame << frame_shift) | visible_bit | u32(Int(kind)))
 }
 
 pub fn Entry.kind(self) -> Kind {
@@ -33,6 +36,28 @@ pub fn Entry.frame(self) -> Frame { u32(self) >> frame_shift }
 
 // Whether the node has a copy of the page in its own memory.
 pub fn Entry.is_local(self) -> Bool { @kind() == :original }
+
+pub fn Entry.is_visible(self) -> Bool { (u32(self) & visible_bit) != 0 }
+
+// Makes the next access to the page fault, whichever node it comes from.
+pub fn hide(edit row: [Entry]) {
+  claim same_mappings(row, old row)
+
+  for edit entry in row { entry = Entry(u32(entry) & ~visible_bit) }
+}
+
+// Undoes hide, for a page that's in memory.
+pub fn show(edit row: [Entry]) {
+  claim same_mappings(row, old row)
+
+  for edit entry in row { entry = Entry(u32(entry) | visible_bit) }
+}
+
+spec fn same_mappings(a: [Entry], b: [Entry]) -> Bool {
+  a.size == b.size and every node, entry in a {
+    entry.kind() == b[node].kind() and entry.frame() == b[node].frame()
+  }
+}
 
 // Returns the node that holds the original, or none if the page isn't in memory.
 pub fn home(row: [Entry]) -> Size? { row.find_where(entry => entry.kind() == :original) }
