@@ -1,8 +1,12 @@
-const rules = Rules { cooling_off: 10 }
+const rules = Rules { cooling_off: 10, reads_to_replicate: 3 }
 
-fn remote(node: Node, time: Time = 1) -> Sample { Sample { node, is_remote: true, time } }
+fn remote(node: Node, time: Time = 1) -> Sample {
+  Sample { node, is_remote: true, is_write: true, time }
+}
 
 fn local(node: Node) -> Sample { Sample { ..remote(node), is_remote: false } }
+
+fn reading(node: Node) -> Sample { Sample { ..remote(node), is_write: false } }
 
 // Returns the decision on the last sample.
 fn decision(start: History, samples: [Sample]) -> Decision {
@@ -25,4 +29,23 @@ test "a cooling-off period ends on time, however late it began" {
   cooling = cooling_from(start)
   expect decision(cooling, [remote(1, start + 1), remote(1, start + 10)]) == :leave
   expect decision(cooling, [remote(1, start + 1), remote(1, start + 11)]) == :move
+}
+
+test "three reads from more than one node replicate a page" {
+  expect decision(blank, [reading(1), reading(2)]) == :leave
+  expect decision(blank, [reading(1), reading(2), reading(3)]) == :replicate
+  expect decision(blank, [reading(1), reading(2), reading(2)]) == :replicate
+  expect decision(blank, [reading(1)] + List.filled(each(2..20), reading(2))) == :replicate
+}
+
+test "a page with one reader moves, and isn't replicated" {
+  expect decision(blank, List.filled(each(2..20), reading(1))) == :move
+}
+
+test "a write starts the count of reads again, whether or not it's sampled" {
+  expect decision(blank, [reading(1), reading(2), remote(3)]) == :leave
+  expect decision(blank, [reading(1), remote(2), reading(3), reading(1)]) == :leave
+
+  written = blank.after_sample(reading(1)).after_sample(reading(2)).after_write()
+  expect decision(written, [reading(3), reading(1)]) == :leave
 }

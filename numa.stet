@@ -8,6 +8,7 @@ import ./page_table { Entry }
 import ./report
 
 pub type Report = report.Report
+pub type ReadCount = history.ReadCount
 
 // A page's word of history has six bits for a node.
 pub const max_nodes = history.max_nodes
@@ -27,6 +28,10 @@ pub data Policy {
 
   // The length of a cooling-off period, in sweeps.
   cooling_sweeps: Size = 4,
+
+  // A page is replicated after this many samples with no write among or between them, if they came
+  // from more than one node. With none, pages only move.
+  reads_to_replicate: ReadCount? = 3,
 }
 
 pub type SetupError = node_count(Int) | frame_count | page_count(Int)
@@ -97,7 +102,7 @@ pub fn Machine.new(frames: [Int], pages: Int, policy: Policy = Policy {}) -> Mac
     tables: List.filled(page_count * node_count, page_table.unmapped),
     histories: List.filled(page_count, history.blank),
     frames: Frames.new(frames.map(count => Size(count))),
-    rules: Rules { cooling_off },
+    rules: Rules { cooling_off, reads_to_replicate: policy.reads_to_replicate },
     scan_interval,
     next_scan: scan_interval,
   }
@@ -105,23 +110,24 @@ pub fn Machine.new(frames: [Int], pages: Int, policy: Policy = Policy {}) -> Mac
 
 // Reads a page from a thread on the given node. A page that hasn't been written holds 0.
 pub fn Machine.read(edit self, node: Int, page: Int) -> u64 fails AccessError {
-  @frames.load(@translate(@checked_node(node), @checked_page(page)))
+  (reader, target) = (@checked_node(node), @checked_page(page))
+  if not @entry(reader, target).is_visible() { @read_fault(reader, target) }
+  @frames.load(@complete_access(reader, target))
 }
 
-// Writes a page from a thread on the given node.
+// Writes a page from a thread on the given node. If the page has replicas, only the copy that this
+// node was using is kept.
 pub fn Machine.write(edit self, node: Int, page: Int, value: u64) fails AccessError {
-  frame = @translate(@checked_node(node), @checked_page(page))
+  (writer, target) = (@checked_node(node), @checked_page(page))
+  if not @entry(writer, target).is_writable() { @write_fault(writer, target) }
+  frame = @complete_access(writer, target)
   @frames.store(frame, value)
 }
 
 // Frees a page's frames and forgets it, as if it had never been touched.
 pub fn Machine.release(edit self, page: Int) fails AccessError {
   checked = @checked_page(page)
-  for node in 0..@node_count {
-    entry = @row(checked)[node]
-    if entry.is_local() { @frames.free(node, entry.frame()) }
-  }
-
+  for node in 0..@node_count { @free_copy(node, checked) }
   @row(checked).fill(page_table.unmapped)
   @histories[checked] = history.blank
 }
@@ -129,6 +135,16 @@ pub fn Machine.release(edit self, page: Int) fails AccessError {
 // Returns the node that holds a page's original, or none if the page isn't in memory.
 pub fn Machine.home(self, page: Int) -> Int? fails AccessError {
   page_table.home(@row(@checked_page(page)))
+}
+
+// Returns the nodes that hold the page's original or a replica of it, in order.
+pub fn Machine.holders(self, page: Int) -> List<Int> fails AccessError {
+  var nodes = List<Int>()
+  for node, entry in @row(@checked_page(page)) {
+    if entry.is_local() { nodes.push(node) }
+  }
+
+  nodes
 }
 
 pub fn Machine.frames_used(self, node: Int) -> Int fails AccessError {
@@ -154,10 +170,8 @@ fn Machine.entry(self, node: Node, page: Page) -> edit Entry { @tables[page * @n
 // The time of the access that's under way.
 fn Machine.now(self) -> Time { @report.accesses + 1 }
 
-// Carries out an access, and returns the frame that it reaches.
-fn Machine.translate(edit self, node: Node, page: Page) -> Frame {
-  if not @entry(node, page).is_visible() { @fault(node, page) }
-
+// Counts an access that its entry allows, and returns the frame that it reaches.
+fn Machine.complete_access(edit self, node: Node, page: Page) -> Frame {
   entry = @entry(node, page)
   @report.accesses += 1
   @report.remote_accesses += Int(not entry.is_local())
@@ -171,8 +185,27 @@ fn Machine.scan(edit self) {
   @next_scan += @scan_interval
 }
 
-fn Machine.fault(edit self, node: Node, page: Page) {
-  if @entry(node, page).kind() == :unmapped { @place(node, page) } else { @sample(node, page) }
+fn Machine.read_fault(edit self, node: Node, page: Page) {
+  if @entry(node, page).kind() == :unmapped {
+    @place(node, page)
+  } else {
+    @sample(node, page, is_write: false)
+  }
+}
+
+// The first write after each sample comes here, as it would set a processor's dirty bit. So the
+// history learns of writes that aren't sampled, and the rest of them needn't touch it.
+fn Machine.write_fault(edit self, node: Node, page: Page) {
+  entry = @entry(node, page)
+  if entry.kind() == :unmapped {
+    @place(node, page)
+  } else {
+    if page_table.has_replicas(@row(page)) { @remove_other_copies(node, page) }
+    if not entry.is_visible() { @sample(node, page, is_write: true) }
+  }
+
+  @histories[page] = @histories[page].after_write()
+  page_table.allow_writes(edit @row(page))
 }
 
 // Puts a new page on the node that touched it, or else on the next one that has room.
@@ -189,29 +222,59 @@ fn Machine.place(edit self, toucher: Node, page: Page) {
 
 // Learns from the first access to a page since it was hidden. The whole row is shown again, so that
 // a node is sampled as often as it uses the page, and not once a sweep however little it does.
-fn Machine.sample(edit self, node: Node, page: Page) {
+fn Machine.sample(edit self, node: Node, page: Page, is_write: Bool) {
   page_table.show(edit @row(page))
   @report.samples += 1
 
-  sample = Sample { node, is_remote: not @entry(node, page).is_local(), time: @now() }
+  sample = Sample { node, is_remote: not @entry(node, page).is_local(), is_write, time: @now() }
   earlier = @histories[page]
   @histories[page] = earlier.after_sample(sample)
   match earlier.decide(sample, @rules) {
     :leave => {}
     :move => @move(node, page)
+    :replicate => @replicate(node, page)
   }
 }
 
 fn Machine.move(edit self, node: Node, page: Page) {
-  from = page_table.home(@row(page)) else panic("a sampled page is in memory")
-  source = @entry(from, page).frame()
-  frame = @frames.allocate(node, @frames.load(source)) else {
-    @report.no_room += 1
-    return
+  frame = @copy_to(node, page) else return
+  @keep_only(node, page, frame)
+  @report.moves += 1
+}
+
+fn Machine.replicate(edit self, node: Node, page: Page) {
+  frame = @copy_to(node, page) else return
+  @entry(node, page) = Entry.new(:replica, frame)
+  @report.replications += 1
+}
+
+// Copies a page into one of the node's frames, or returns none if it has no room.
+fn Machine.copy_to(edit self, node: Node, page: Page) -> Frame? {
+  frame = @frames.allocate(node, @frames.load(@entry(node, page).frame()))
+  if frame is none { @report.no_room += 1 }
+  frame
+}
+
+// Leaves only the copy that the writer reaches: its own if it has one, and otherwise the original.
+fn Machine.remove_other_copies(edit self, writer: Node, page: Page) {
+  entry = @entry(writer, page)
+  home = page_table.home(@row(page)) else panic("a page with replicas has an original")
+  @report.invalidations += @row(page).count(other => other.is_local()) - 1
+  @keep_only(if entry.is_local() { writer } else { home }, page, entry.frame())
+}
+
+// Makes one of the keeper's frames the page's only copy, and starts a cooling-off period.
+fn Machine.keep_only(edit self, keeper: Node, page: Page, frame: Frame) {
+  for node in 0..@node_count {
+    if node != keeper { @free_copy(node, page) }
   }
 
-  @frames.free(from, source)
-  page_table.map_only_copy(edit @row(page), node, frame)
+  page_table.map_only_copy(edit @row(page), keeper, frame)
   @histories[page] = history.cooling_from(@now())
-  @report.moves += 1
+}
+
+// Frees the node's copy of a page, if it has one. The caller has to replace the entry.
+fn Machine.free_copy(edit self, node: Node, page: Page) {
+  entry = @entry(node, page)
+  if entry.is_local() { @frames.free(node, entry.frame()) }
 }

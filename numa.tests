@@ -113,3 +113,67 @@ test "only hidden mappings give samples" {
   _ = homes_after(edit unscanned, [0, 1, 1, 1, 1, 1, 1])
   expect unscanned.report == Report { accesses: 7, remote_accesses: 6 }
 }
+
+fn read_from(edit machine: Machine, readers: [Int], expected: u64) {
+  for node in readers { expect machine.read(node, 0) == expected }
+}
+
+// Page 0 holds 42. Its original is on node 0, and nodes 1 and 2 have replicas, but node 3 doesn't.
+fn replicated(cooling_sweeps: Size = 0) -> Machine {
+  var machine = Machine.new([1, 1, 1, 1], 1, sampling_always(cooling_sweeps))
+  machine.write(0, 0, 42)
+  read_from(edit machine, [1, 2, 1, 2], 42)
+  expect machine.holders(0) == [0, 1, 2] and machine.home(0) == 0
+  machine
+}
+
+test "a page that everybody only reads gets a replica on each reader, and then costs nothing" {
+  var machine = replicated()
+  read_from(edit machine, [3], 42)
+  settled = Report { accesses: 6, remote_accesses: 2, samples: 5, replications: 3 }
+  expect machine.report == settled
+  read_from(edit machine, [0, 1, 2, 3], 42)
+  expect machine.report == Report { ..settled, accesses: 10 }
+}
+
+test "a write keeps the writer's copy, or else the original, and removes the rest" {
+  var machine = replicated(cooling_sweeps: 100)
+  (writer, keeper) = each((0, 0), (1, 1), (2, 2), (3, 0))
+  machine.write(writer, 0, 43)
+  expect machine.holders(0) == [keeper] and machine.home(0) == keeper
+  expect machine.report.invalidations == 2 and machine.report.moves == 0
+  for node in 0..4 { expect machine.frames_used(node) == Int(node == keeper) }
+  read_from(edit machine, [0, 1, 2, 3], 43)
+}
+
+test "a page that has lost its replicas cools off before it gets more" {
+  var machine = replicated(cooling_sweeps: 5)
+  machine.write(0, 0, 43)
+  read_from(edit machine, [1, 2, 1, 2, 1], 43)
+  expect machine.holders(0) == [0]
+  read_from(edit machine, [2], 43)
+  expect machine.holders(0) == [0, 2]
+}
+
+test "writes that are never sampled still keep a page from being replicated" {
+  var machine = Machine.new([1, 1, 1], 1, Policy { scan_interval: 2 })
+  for round in 0..20 {
+    read_from(edit machine, [1 + round % 2], u64(round))
+    machine.write(0, 0, u64(round + 1))
+  }
+
+  expect machine.report.samples == 19 and machine.report.replications == 0
+}
+
+test "releasing a page frees its replicas too" {
+  var machine = replicated()
+  machine.release(0)
+  expect machine.holders(0).is_empty()
+  for node in 0..4 { expect machine.frames_used(node) == 0 }
+}
+
+test "replication can be turned off" {
+  var machine = Machine.new([1, 1, 1], 1, Policy { ..sampling_always(), reads_to_replicate: none })
+  read_from(edit machine, [0, 1, 2, 1, 2, 1, 2], 0)
+  expect machine.holders(0) == [0]
+}

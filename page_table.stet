@@ -6,16 +6,18 @@ import ./frames { Frame }
 
 // bits 0-1   the Kind
 // bit 2      whether it's visible, so that an access goes through without a fault
+// bit 3      whether a write does too, which is never so for a page that has replicas
 // bits 4-31  the frame
 pub type Entry = distinct u32
 
 // What the entry's frame is to the node whose table it's in.
-pub type Kind = unmapped | remote | original
+pub type Kind = unmapped | remote | original | replica
 
 pub const unmapped = Entry(0)
 
 const kind_mask: u32 = 0b11
 const visible_bit: u32 = 1 << 2
+const writable_bit: u32 = 1 << 3
 const frame_shift = 4
 
 pub fn Entry.new(kind: Kind, frame: Frame) -> Entry {
@@ -28,29 +30,47 @@ pub fn Entry.kind(self) -> Kind {
   match u32(self) & kind_mask {
     0 => :unmapped
     1 => :remote
-    else => :original
+    2 => :original
+    else => :replica
   }
 }
 
 pub fn Entry.frame(self) -> Frame { u32(self) >> frame_shift }
 
 // Whether the node has a copy of the page in its own memory.
-pub fn Entry.is_local(self) -> Bool { @kind() == :original }
+pub fn Entry.is_local(self) -> Bool { @kind() is :original | :replica }
 
 pub fn Entry.is_visible(self) -> Bool { (u32(self) & visible_bit) != 0 }
 
-// Makes the next access to the page fault, whichever node it comes from.
+pub fn Entry.is_writable(self) -> Bool { (u32(self) & writable_bit) != 0 }
+
+pub fn has_replicas(row: [Entry]) -> Bool { row.any(entry => entry.kind() == :replica) }
+
+// Makes the next access to the page fault, and also the next write. If the page has replicas, the
+// nodes that hold a copy are left alone, since there's nothing to learn from their reads.
 pub fn hide(edit row: [Entry]) {
   claim same_mappings(row, old row)
 
-  for edit entry in row { entry = Entry(u32(entry) & ~visible_bit) }
+  is_replicated = has_replicas(row)
+  for edit entry in row {
+    if is_replicated and entry.is_local() { continue }
+    entry = Entry(u32(entry) & ~(visible_bit | writable_bit))
+  }
 }
 
-// Undoes hide, for a page that's in memory.
+// Lets every node read a page that's in memory.
 pub fn show(edit row: [Entry]) {
   claim same_mappings(row, old row)
 
   for edit entry in row { entry = Entry(u32(entry) | visible_bit) }
+}
+
+// Lets every node read and write a page that has just one copy.
+pub fn allow_writes(edit row: [Entry]) {
+  require not has_replicas(row)
+  claim same_mappings(row, old row)
+
+  for edit entry in row { entry = Entry(u32(entry) | visible_bit | writable_bit) }
 }
 
 spec fn same_mappings(a: [Entry], b: [Entry]) -> Bool {

@@ -3,13 +3,13 @@
 import ./history { Decision, History, Rules, Sample, Time }
 
 // Whatever came before, a move takes two consecutive samples from the same remote node. Two such
-// samples are also enough, once the page has cooled.
+// samples always get that node a copy, once the page has cooled.
 pub fn decide_second(earlier: History, first: Sample, second: Sample, rules: Rules) -> Decision {
   spec is_pair = first.is_remote and second.is_remote and first.node == second.node
   spec since = earlier.cooling_since()
 
   claim if result == :move { is_pair }
-  claim if is_pair and (since == 0 or second.time > since + rules.cooling_off) { result == :move }
+  claim if is_pair and (since == 0 or second.time > since + rules.cooling_off) { result != :leave }
 
   earlier.after_sample(first).decide(second, rules)
 }
@@ -20,13 +20,50 @@ pub proof fn one_sample_is_too_few(start: Time, sample: Sample, rules: Rules) {
   claim history.cooling_from(start).decide(sample, rules) != :move
 }
 
-// No run of samples cuts a cooling-off period short.
-pub fn decide_after(start: Time, samples: [Sample], last: Sample, rules: Rules) -> Decision {
+pub type Event = sample(Sample) | write
+
+// No run of samples and writes cuts a cooling-off period short.
+pub fn decide_after(start: Time, events: [Event], last: Sample, rules: Rules) -> Decision {
   claim if start >= 1 and last.time <= start + rules.cooling_off { result == :leave }
 
   var word = history.cooling_from(start)
-  for sample in samples {
+  for event in events {
     invariant word.cooling_since() == start
+
+    word = match event {
+      :sample(sample) => word.after_sample(sample)
+      :write => word.after_write()
+    }
+  }
+
+  word.decide(last, rules)
+}
+
+// After a write, a page is replicated only once there have been enough samples, all of them reads,
+// and from more than one node.
+pub fn decide_after_write(
+  earlier: History,
+  samples: [Sample],
+  last: Sample,
+  rules: Rules,
+) -> Decision {
+  claim if result == :replicate {
+    last.is_remote
+      and not last.is_write
+      and rules.reads_to_replicate is some(needed)
+      and samples.size + 1 >= needed
+      and (every sample in samples[samples.size + 1 - needed..] { not sample.is_write })
+      and samples.any(sample => sample.node != last.node)
+  }
+
+  var word = earlier.after_write()
+  for at, sample in samples {
+    invariant word.reads() <= at
+    invariant every i in at - word.reads()..at { not samples[i].is_write }
+    invariant if at > 0 { word.last_node() == samples[at - 1].node }
+    invariant if word.is_shared() {
+      any i in 1..at { samples[i].node != samples[i - 1].node }
+    }
 
     word = word.after_sample(sample)
   }

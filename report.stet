@@ -8,7 +8,12 @@ pub data Report {
   // Accesses that found their mapping hidden.
   samples: Int = 0,
 
+  // Each of these copies a page once.
   moves: Int = 0,
+  replications: Int = 0,
+
+  // Copies that a write removed.
+  invalidations: Int = 0,
 
   // Samples that called for a copy on a node that had no room for it.
   no_room: Int = 0,
