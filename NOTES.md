@@ -17,7 +17,8 @@
 7. The report counts every access and every copy once.
 
 ## Other rules
-- A new page whose node is full goes to the next node that has room, counting up and around.
+- A full node evicts its oldest replica for a page that's new or moving, but not for another replica.
+- A new page whose node has no room, even so, goes to the next node that has, counting up and around.
 - Samples that are taken during a cooling-off period count, so a page can move on the first sample
   after it. A first touch isn't a sample, and starts no cooling-off period.
 - A page that can't move for lack of room stays, and tries again at its next sample. Two full nodes

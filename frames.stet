@@ -9,10 +9,17 @@ pub type Frame = u32 where it < max_frames
 // The frames of one node.
 type Pool { first: Size, capacity: Size, free: List<Frame> } where free.size <= capacity
 
+// A place in a node's queue of replicas, which is a doubly linked ring.
+type Link { older: u32, newer: u32, page: u32 = 0 }
+
 pub type Frames {
   // One word stands for all that a frame holds, which is enough to show a stale or a lost copy.
   contents: List<u64>,
   pools: List<Pool>,
+
+  // There's a link for each frame, and then one for each node, which joins the ends of its queue. A
+  // link that's in no queue points to itself.
+  links: List<Link>,
 }
 
 // Takes the number of frames on each node.
@@ -24,8 +31,11 @@ pub fn Frames.new(capacities: [Size]) -> Frames {
     total += capacity
   }
 
-  Frames { contents: List.filled(total, u64(0)), pools }
+  links = List.filled_by(total + pools.size, at => unlinked(u32(at)))
+  Frames { contents: List.filled(total, u64(0)), pools, links }
 }
+
+fn unlinked(at: u32) -> Link { Link { older: at, newer: at } }
 
 pub fn Frames.load(self, frame: Frame) -> u64 { @contents[frame] }
 
@@ -44,4 +54,33 @@ pub fn Frames.free(edit self, node: Size, frame: Frame) {
   edit pool = @pools[node]
   if not pool.first <= frame < pool.first + pool.capacity { panic("the frame is another node's") }
   pool.free.push(frame)
+  @unmark_replica(frame)
+}
+
+fn Frames.queue_end(self, node: Size) -> u32 { u32(@contents.size + node) }
+
+// Records that a frame holds its node's newest replica.
+pub fn Frames.mark_replica(edit self, node: Size, frame: Frame, page: u32) {
+  end = @queue_end(node)
+  newest = @links[end].older
+  @links[frame] = Link { older: newest, newer: end, page }
+  @links[newest].newer = frame
+  @links[end].older = frame
+}
+
+// Takes a frame out of its node's queue of replicas, if it's there.
+pub fn Frames.unmark_replica(edit self, frame: Frame) {
+  link = replace(edit @links[frame], unlinked(frame))
+  if link.older == frame { return }
+  @links[link.older].newer = link.newer
+  @links[link.newer].older = link.older
+}
+
+pub fn Frames.is_full(self, node: Size) -> Bool { @pools[node].free.is_empty() }
+
+// Returns the page of the replica that the node has held longest.
+pub fn Frames.oldest_replica(self, node: Size) -> u32? {
+  end = @queue_end(node)
+  oldest = @links[end].newer
+  if oldest == end { none } else { @links[oldest].page }
 }

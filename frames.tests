@@ -15,3 +15,19 @@ test "a frame that's used again keeps nothing of its last page" {
   expect frames.used(0) == 0
   expect frames.allocate(0, 0) == 0 and frames.load(0) == 0
 }
+
+test "each node's replicas are offered oldest first, whichever ones leave" {
+  var frames = Frames.new([3, 1])
+  for node in [0, 0, 0, 1] {
+    frame = frames.allocate(Size(node), 0) else panic("there's room")
+    frames.mark_replica(Size(node), frame, page: 10 + frame)
+  }
+
+  expect frames.oldest_replica(0) == 10
+  frames.unmark_replica(1)
+  frames.free(0, 1)
+  frames.free(0, 0)
+  expect frames.oldest_replica(0) == 12
+  frames.unmark_replica(2)
+  expect frames.oldest_replica(0) is none and frames.oldest_replica(1) == 13
+}

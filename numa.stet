@@ -54,7 +54,7 @@ AccessError is Shown {
     match self {
       :no_such_node(node) => "there's no node {node}"
       :no_such_page(page) => "there's no page {page}"
-      :out_of_frames => "every frame holds a page"
+      :out_of_frames => "every frame holds a different page"
     }
   }
 }
@@ -212,6 +212,7 @@ fn Machine.write_fault(edit self, node: Node, page: Page) {
 fn Machine.place(edit self, toucher: Node, page: Page) {
   for step in 0..@node_count {
     node = (toucher + step) % @node_count
+    @make_room(node)
     frame = @frames.allocate(node, 0) else continue
     page_table.map_only_copy(edit @row(page), node, frame)
     return
@@ -237,15 +238,32 @@ fn Machine.sample(edit self, node: Node, page: Page, is_write: Bool) {
 }
 
 fn Machine.move(edit self, node: Node, page: Page) {
+  @make_room(node)
   frame = @copy_to(node, page) else return
   @keep_only(node, page, frame)
   @report.moves += 1
 }
 
+// A replica only takes a frame that's free. If it could evict another, a node with more read-only
+// pages than frames would copy them in and out forever.
 fn Machine.replicate(edit self, node: Node, page: Page) {
   frame = @copy_to(node, page) else return
   @entry(node, page) = Entry.new(:replica, frame)
+  @frames.mark_replica(node, frame, u32(page))
   @report.replications += 1
+}
+
+// If the node is full, evicts its oldest replica, if it has any.
+fn Machine.make_room(edit self, node: Node) {
+  if not @frames.is_full(node) { return }
+  page = @frames.oldest_replica(node) else return
+  @free_copy(node, page)
+  @entry(node, page) = Entry.new(:remote, @entry(@home_of_replicated(page), page).frame())
+  @report.evictions += 1
+}
+
+fn Machine.home_of_replicated(self, page: Page) -> Node {
+  page_table.home(@row(page)) else panic("a page with replicas has an original")
 }
 
 // Copies a page into one of the node's frames, or returns none if it has no room.
@@ -258,9 +276,9 @@ fn Machine.copy_to(edit self, node: Node, page: Page) -> Frame? {
 // Leaves only the copy that the writer reaches: its own if it has one, and otherwise the original.
 fn Machine.remove_other_copies(edit self, writer: Node, page: Page) {
   entry = @entry(writer, page)
-  home = page_table.home(@row(page)) else panic("a page with replicas has an original")
+  keeper = if entry.is_local() { writer } else { @home_of_replicated(page) }
   @report.invalidations += @row(page).count(other => other.is_local()) - 1
-  @keep_only(if entry.is_local() { writer } else { home }, page, entry.frame())
+  @keep_only(keeper, page, entry.frame())
 }
 
 // Makes one of the keeper's frames the page's only copy, and starts a cooling-off period.
@@ -269,6 +287,7 @@ fn Machine.keep_only(edit self, keeper: Node, page: Page, frame: Frame) {
     if node != keeper { @free_copy(node, page) }
   }
 
+  @frames.unmark_replica(frame)
   page_table.map_only_copy(edit @row(page), keeper, frame)
   @histories[page] = history.cooling_from(@now())
 }

@@ -177,3 +177,50 @@ test "replication can be turned off" {
   read_from(edit machine, [0, 1, 2, 1, 2, 1, 2], 0)
   expect machine.holders(0) == [0]
 }
+
+// Repeats some (node, page) reads for long enough to settle a small machine.
+fn keep_reading(edit machine: Machine, reads: [(Int, Int)]) {
+  for round in 0..50 {
+    (node, page) = reads[round % reads.size]
+    for _ in 0..machine.page_count { _ = machine.read(node, page) }
+  }
+}
+
+// Pages 0 to 3 are on node 0, and hold 100 more than their numbers. Node 1 is full of replicas, of
+// page 1 and then of page 0.
+fn full_of_replicas() -> Machine {
+  var machine = Machine.new([4, 2], 7, sampling_always())
+  for page in 0..4 { machine.write(0, page, u64(100 + page)) }
+  for page in [1, 0] { keep_reading(edit machine, [(0, page), (1, page)]) }
+  expect machine.holders(0) == [0, 1] and machine.holders(1) == [0, 1]
+  machine
+}
+
+test "a new page evicts the oldest replica, and is refused only when there are none" {
+  var machine = full_of_replicas()
+  expect machine.read(0, 4) == 0 and machine.home(4) == 1
+  expect machine.holders(1) == [0] and machine.holders(0) == [0, 1]
+  expect machine.read(1, 1) == 101
+  machine.write(1, 5, 105)
+  expect machine.write(1, 6, 106) fails AccessError.out_of_frames
+  expect machine.report.evictions == 2
+}
+
+test "a page that moves evicts a replica" {
+  var machine = full_of_replicas()
+  keep_reading(edit machine, [(1, 2)])
+  expect machine.holders(2) == [1] and machine.holders(1) == [0] and machine.read(1, 2) == 102
+}
+
+test "a replica doesn't evict another" {
+  var machine = full_of_replicas()
+  keep_reading(edit machine, [(0, 2), (1, 2)])
+  expect machine.holders(2) == [0] and machine.report.evictions == 0 and machine.report.no_room > 0
+}
+
+test "a replica that a write has made the only copy is never evicted" {
+  var machine = full_of_replicas()
+  machine.write(1, 1, 201)
+  machine.write(1, 4, 104)
+  expect machine.holders(1) == [1] and machine.holders(0) == [0] and machine.read(0, 1) == 201
+}

@@ -15,6 +15,9 @@ pub data Report {
   // Copies that a write removed.
   invalidations: Int = 0,
 
+  // Replicas that gave up their frames to another page's only copy.
+  evictions: Int = 0,
+
   // Samples that called for a copy on a node that had no room for it.
   no_room: Int = 0,
 }
