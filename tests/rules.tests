@@ -1,0 +1,117 @@
+// Watches a machine from outside while all its nodes use it, and checks each rule in NOTES.md after
+// every step. It knows nothing of how the machine decides.
+import numa { Machine, Report }
+import ./workloads { Setup, Sketch, Step }
+
+// What the watcher has seen of a page since it was last released.
+data Seen {
+  value: u64 = 0,
+  holders: List<Int> = [],
+
+  // Each sample's node, or none if it was local.
+  samples: List<Int?> = [],
+  cool_until: Int = 0,
+}
+
+fn watch(setup: Setup, steps: [Step]) -> Report {
+  var machine = setup.machine(), seen = List.filled(setup.pages, Seen {})
+  for at, step in steps {
+    before = machine
+    outcome = workloads.perform(edit machine, step, u64(at + 1))
+    match step {
+      :release(page) => seen[page] = Seen {}
+      :load(node, page) | :store(node, page) => {
+        pages_in_memory = seen.count(other => not other.holders.is_empty())
+        is_full = seen[page].holders.is_empty() and pages_in_memory == setup.frames.sum()
+        expect (outcome is none) == is_full
+        if is_full {
+          expect machine == before
+          continue
+        }
+
+        if step is :store(_, _) {
+          seen[page].value = u64(at + 1)
+          expect machine.holders(page).size == 1
+        }
+
+        expect outcome == seen[page].value
+        watch_access(edit seen[page], setup, before.report, machine, node, page)
+      }
+    }
+
+    watch_frames(edit seen, setup, machine)
+  }
+
+  machine.report
+}
+
+fn watch_access(
+  edit seen: Seen,
+  setup: Setup,
+  before: Report,
+  after: Machine,
+  node: Int,
+  page: Int,
+) {
+  report = after.report
+  holders = after.holders(page)
+  if report.samples > before.samples {
+    seen.samples.push(if seen.holders.has(node) { none } else { node })
+  }
+
+  was_copied = not seen.holders.is_empty() and holders.any(holder => not seen.holders.has(holder))
+  lost = seen.holders.count(holder => not holders.has(holder))
+  has_moved = was_copied and lost > 0
+  if was_copied { expect report.accesses > seen.cool_until }
+  if has_moved {
+    expect holders == [node] and seen.samples.last_items(2) == [some(node), some(node)]
+  }
+
+  if lost > 0 {
+    sweep = setup.pages * (setup.policy.scan_interval else panic("nothing is lost with no scanner"))
+    seen.cool_until = report.accesses + setup.policy.cooling_sweeps * sweep
+  }
+
+  expect report.accesses == before.accesses + 1
+  expect report.remote_accesses == before.remote_accesses + Int(not holders.has(node))
+  expect report.moves == before.moves + Int(has_moved)
+  expect report.replications == before.replications + Int(was_copied and not has_moved)
+  expect report.invalidations == before.invalidations + if has_moved { 0 } else { lost }
+  seen.holders = holders
+}
+
+// Other pages may have lost replicas, but never their last copy, and they can't have gained any.
+fn watch_frames(edit seen: [Seen], setup: Setup, machine: Machine) {
+  var held = List.filled(setup.frames.size, 0)
+  for page in 0..setup.pages {
+    holders = machine.holders(page)
+    expect holders.is_empty() == seen[page].holders.is_empty()
+    expect holders.all(node => seen[page].holders.has(node))
+    for node in holders { held[node] += 1 }
+    seen[page].holders = holders
+  }
+
+  for node, count in held {
+    expect count <= setup.frames[node] and count == machine.frames_used(node)
+  }
+}
+
+test "the rules hold on any small machine" (sketch: Sketch) {
+  (setup, steps) = sketch.expand()
+  _ = watch(setup, steps)
+}
+
+test "the rules hold through long runs, in which everything happens often" {
+  set_time_limit(120s)
+  var reports = List<Report>()
+  for seed in 0..120 {
+    (setup, steps) = workloads.long_run(seed)
+    reports.push(watch(setup, steps))
+  }
+
+  expect reports.sum(report => report.moves) > 100
+  expect reports.sum(report => report.replications) > 100
+  expect reports.sum(report => report.invalidations) > 100
+  expect reports.sum(report => report.evictions) > 100
+  expect reports.sum(report => report.no_room) > 100
+}
