@@ -1,0 +1,161 @@
+// A plain version of the machine, with no page tables, frames or packed words. It keeps whole lists
+// of samples, and finds everything by searching.
+import numa { Report }
+import ./workloads { Setup, Sketch, Step }
+
+data Page {
+  value: u64 = 0,
+  home: Int? = none,
+  hidden_from: List<Int> = [],
+
+  // Since the page last moved or lost its replicas: each sample's node, or none if it was local.
+  samples: List<Int?> = [],
+  readers_since_write: List<Int> = [],
+  cool_until: Int = 0,
+}
+
+data Replica { node: Int, page: Int }
+
+data Model {
+  setup: Setup,
+  pages: List<Page>,
+  replicas: List<Replica> = [],  // Oldest first.
+  report: Report = Report {},
+}
+
+fn Model.holds(self, node: Int, page: Int) -> Bool {
+  @pages[page].home == node or @replicas.has(Replica { node, page })
+}
+
+fn Model.nodes(self) -> List<Int> { List.filled_by(@setup.frames.size, node => node) }
+
+fn Model.holders(self, page: Int) -> List<Int> { @nodes().filter(node => @holds(node, page)) }
+
+fn Model.has_free_frame(self, node: Int) -> Bool {
+  @pages.count(page => page.home == node) + @replicas.count(replica => replica.node == node)
+    < @setup.frames[node]
+}
+
+fn Model.make_room(edit self, node: Int) -> Bool {
+  if @has_free_frame(node) { return true }
+  oldest = @replicas.find_where(replica => replica.node == node) else return false
+  _ = @replicas.remove(oldest)
+  @report.evictions += 1
+  true
+}
+
+fn Model.place(edit self, toucher: Int, page: Int) -> Bool {
+  nodes = @nodes()
+  for node in nodes.filter(other => other >= toucher) + nodes.filter(other => other < toucher) {
+    if @make_room(node) {
+      @pages[page] = Page { home: node }
+      return true
+    }
+  }
+
+  false
+}
+
+fn Model.cool_off(edit self, page: Int) {
+  sweep = @setup.pages * (@setup.policy.scan_interval else panic("nothing cools with no scanner"))
+  cool_until = @report.accesses + 1 + @setup.policy.cooling_sweeps * sweep
+  @pages[page] = Page { value: @pages[page].value, home: @pages[page].home, cool_until }
+}
+
+fn Model.sample(edit self, node: Int, page: Int, is_write: Bool) {
+  is_local = @holds(node, page)
+  @report.samples += 1
+  @pages[page].hidden_from = []
+  @pages[page].samples.push(if is_local { none } else { node })
+  if not is_write { @pages[page].readers_since_write.push(node) }
+  if is_local or @report.accesses + 1 <= @pages[page].cool_until { return }
+
+  readers = @pages[page].readers_since_write
+  needed = @setup.policy.reads_to_replicate
+  if needed is some(count) and readers.size >= count and Set.of(readers).size > 1 {
+    if @has_free_frame(node) {
+      @replicas.push(Replica { node, page })
+      @report.replications += 1
+    } else {
+      @report.no_room += 1
+    }
+  } else if @pages[page].samples.last_items(2) == [some(node), some(node)] {
+    if @make_room(node) {
+      @pages[page].home = node
+      @cool_off(page)
+      @report.moves += 1
+    } else {
+      @report.no_room += 1
+    }
+  }
+}
+
+fn Model.write(edit self, node: Int, page: Int, value: u64) {
+  replica_count = @replicas.count(replica => replica.page == page)
+  if replica_count > 0 {
+    if @holds(node, page) { @pages[page].home = node }
+    @replicas.retain(replica => replica.page != page)
+    @report.invalidations += replica_count
+    @cool_off(page)
+  }
+
+  @pages[page].value = value
+  @pages[page].readers_since_write = []
+  @pages[page].hidden_from = []
+}
+
+fn Model.access(edit self, node: Int, page: Int, written: u64?) -> u64? {
+  if @pages[page].home is none and not @place(node, page) { return none }
+  is_hidden = @pages[page].hidden_from.has(node)
+  if written is some(value) { @write(node, page, value) }
+  if is_hidden { @sample(node, page, is_write: written is not none) }
+
+  @report.accesses += 1
+  if not @holds(node, page) { @report.remote_accesses += 1 }
+  if @setup.policy.scan_interval is some(interval) and @report.accesses % interval == 0 {
+    scanned = (@report.accesses / interval - 1) % @setup.pages
+    holders = @holders(scanned)
+    @pages[scanned].hidden_from =
+      @nodes().filter(other => holders.size == 1 or not holders.has(other))
+  }
+
+  @pages[page].value
+}
+
+fn Model.perform(edit self, step: Step, value: u64) -> u64? {
+  match step {
+    :load(node, page) => @access(node, page, none)
+    :store(node, page) => @access(node, page, value)
+    :release(page) => {
+      @pages[page] = Page {}
+      @replicas.retain(replica => replica.page != page)
+      value
+    }
+  }
+}
+
+fn compare(setup: Setup, steps: [Step]) {
+  var machine = setup.machine(), model = Model { setup, pages: List.filled(setup.pages, Page {}) }
+  for at, step in steps {
+    value = u64(at + 1)
+    expect workloads.perform(edit machine, step, value) == model.perform(step, value)
+    expect machine.report == model.report
+    for page in 0..setup.pages {
+      expect machine.home(page) == model.pages[page].home
+      expect machine.holders(page) == model.holders(page)
+    }
+  }
+}
+
+test "any small machine agrees with the plain version" (sketch: Sketch) {
+  (setup, steps) = sketch.expand()
+  compare(setup, steps)
+}
+
+test "long runs agree with the plain version" {
+  set_time_limit(120s)
+  for seed in 0..300 {
+    (setup, steps) = workloads.long_run(seed)
+    compare(setup, steps)
+  }
+}
