@@ -8,6 +8,8 @@ import ./page_table { Entry }
 import ./report
 
 pub type Report = report.Report
+pub type Prices = report.Prices
+pub type Costs = report.Costs
 pub type ReadCount = history.ReadCount
 
 // A page's word of history has six bits for a node.
