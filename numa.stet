@@ -2,6 +2,7 @@
 
 pub module
 
+import hint
 import ./frames { Frame, Frames }
 import ./history { History, Node, Rules, Sample, Time }
 import ./page_table { Entry }
@@ -48,7 +49,7 @@ SetupError is Shown {
   }
 }
 
-// A call that fails with one of these has changed nothing.
+// An access that fails with one of these has changed nothing.
 pub type AccessError = no_such_node(Int) | no_such_page(Int) | out_of_frames
 
 AccessError is Shown {
@@ -60,6 +61,12 @@ AccessError is Shown {
     }
   }
 }
+
+// One step of a trace.
+pub data Access { node: u8, page: u32, is_write: Bool = false }
+
+// How many accesses ahead a replay asks the host's cache for an entry.
+const prefetch_distance = 32
 
 type NodeCount = Int where 1 <= it <= max_nodes
 type PageCount = Int where 1 <= it <= max_pages
@@ -112,18 +119,26 @@ pub fn Machine.new(frames: [Int], pages: Int, policy: Policy = Policy {}) -> Mac
 
 // Reads a page from a thread on the given node. A page that hasn't been written holds 0.
 pub fn Machine.read(edit self, node: Int, page: Int) -> u64 fails AccessError {
-  (reader, target) = (@checked_node(node), @checked_page(page))
-  if not @entry(reader, target).is_visible() { @read_fault(reader, target) }
-  @frames.load(@complete_access(reader, target))
+  @frames.load(@access(@checked_node(node), @checked_page(page), is_write: false))
 }
 
 // Writes a page from a thread on the given node. If the page has replicas, only the copy that this
 // node was using is kept.
 pub fn Machine.write(edit self, node: Int, page: Int, value: u64) fails AccessError {
-  (writer, target) = (@checked_node(node), @checked_page(page))
-  if not @entry(writer, target).is_writable() { @write_fault(writer, target) }
-  frame = @complete_access(writer, target)
+  frame = @access(@checked_node(node), @checked_page(page), is_write: true)
   @frames.store(frame, value)
+}
+
+// Makes each access in a trace, as read and write would, but faster. A write leaves the page's word
+// as it was. If an access fails, those before it stay done, and report.accesses counts them.
+pub fn Machine.replay(edit self, trace: [Access]) fails AccessError {
+  for at, next in trace {
+    if trace.get(at + prefetch_distance) is some(later) {
+      @tables.prefetch(Int(later.page) * @node_count + later.node)
+    }
+
+    _ = @access(@checked_node(next.node), @checked_page(next.page), next.is_write)
+  }
 }
 
 // Frees a page's frames and forgets it, as if it had never been touched.
@@ -172,8 +187,13 @@ fn Machine.entry(self, node: Node, page: Page) -> edit Entry { @tables[page * @n
 // The time of the access that's under way.
 fn Machine.now(self) -> Time { @report.accesses + 1 }
 
-// Counts an access that its entry allows, and returns the frame that it reaches.
-fn Machine.complete_access(edit self, node: Node, page: Page) -> Frame {
+// Makes an access, and returns the frame that it reaches.
+inline fn Machine.access(edit self, node: Node, page: Page, is_write: Bool) -> Frame {
+  if not @entry(node, page).allows(is_write) {
+    hint.cold_path()
+    if is_write { @write_fault(node, page) } else { @read_fault(node, page) }
+  }
+
   entry = @entry(node, page)
   @report.accesses += 1
   @report.remote_accesses += Int(not entry.is_local())

@@ -224,3 +224,11 @@ test "a replica that a write has made the only copy is never evicted" {
   machine.write(1, 4, 104)
   expect machine.holders(1) == [1] and machine.holders(0) == [0] and machine.read(0, 1) == 201
 }
+
+test "a replay stops at the first access that fails, wherever that points" {
+  var machine = Machine.new([1, 1], 2)
+  bad = each(Access { node: 255, page: 0 }, Access { node: 0, page: 0xffff_ffff })
+  good = List.filled(100, Access { node: 1, page: 1, is_write: true })
+  expect machine.replay(good + [bad] + good) fails _
+  expect machine.report.accesses == 100 and machine.home(1) == 1
+}

@@ -42,7 +42,13 @@ pub fn Entry.is_local(self) -> Bool { @kind() is :original | :replica }
 
 pub fn Entry.is_visible(self) -> Bool { (u32(self) & visible_bit) != 0 }
 
-pub fn Entry.is_writable(self) -> Bool { (u32(self) & writable_bit) != 0 }
+// Whether an access goes through without a fault. It picks a bit by shifting, since a branch on a
+// trace's mix of reads and writes would often be mispredicted.
+pub fn Entry.allows(self, is_write: Bool) -> Bool {
+  claim result == ((u32(self) & if is_write { writable_bit } else { visible_bit }) != 0)
+
+  (u32(self) & (visible_bit << Int(is_write))) != 0
+}
 
 pub fn has_replicas(row: [Entry]) -> Bool { row.any(entry => entry.kind() == :replica) }
 

@@ -1,6 +1,6 @@
 // A plain version of the machine, with no page tables, frames or packed words. It keeps whole lists
 // of samples, and finds everything by searching.
-import numa { Report }
+import numa { Access, Report }
 import ./workloads { Setup, Sketch, Step }
 
 data Page {
@@ -157,5 +157,28 @@ test "long runs agree with the plain version" {
   for seed in 0..300 {
     (setup, steps) = workloads.long_run(seed)
     compare(setup, steps)
+  }
+}
+
+test "a replay does what the same calls would" {
+  for seed in 0..60 {
+    (setup, steps) = workloads.long_run(seed)
+    var called = setup.machine(), trace = List<Access>()
+    for step in steps {
+      (node, page, is_write) = match step {
+        :load(node, page) => (node, page, false)
+        :store(node, page) => (node, page, true)
+        :release(_) => continue
+      }
+
+      if workloads.perform(edit called, step, 0) is not none {
+        trace.push(Access { node: u8(node), page: u32(page), is_write })
+      }
+    }
+
+    var replayed = setup.machine()
+    replayed.replay(trace)
+    expect replayed.report == called.report
+    for page in 0..setup.pages { expect replayed.holders(page) == called.holders(page) }
   }
 }
