@@ -27,3 +27,6 @@
 - A node that has no copy of a page uses the original, and its write keeps the original.
 - The access that makes a page move or replicate is served from the new copy, and so counts as
   local.
+- The scanner pauses at random for up to a quarter of a sweep after each one, so that it can't fall
+  into step with a loop. The same seed always gives the same run.
+- Once a page counts as read-only, it's hidden only from the nodes that have no copy of it.

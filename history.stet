@@ -85,13 +85,15 @@ fn History.is_cooling(self, now: Time, rules: Rules) -> Bool {
   @cooling_since() != 0 and now - @cooling_since() <= rules.cooling_off
 }
 
-fn History.is_read_by_many(self, rules: Rules) -> Bool {
-  rules.reads_to_replicate is some(needed) and @reads() >= needed and @is_shared()
+// A page that has replicas is always read-only, until the write that removes them.
+pub fn History.is_read_only(self, rules: Rules) -> Bool {
+  rules.reads_to_replicate is some(needed) and @reads() >= needed
 }
 
 // Says what to do with a page, given its history from before this sample.
 pub fn History.decide(self, sample: Sample, rules: Rules) -> Decision {
   if not sample.is_remote or @is_cooling(sample.time, rules) { return :leave }
-  if @after_sample(sample).is_read_by_many(rules) { return :replicate }
+  updated = @after_sample(sample)
+  if updated.is_read_only(rules) and updated.is_shared() { return :replicate }
   if @was_remote() and @last_node() == sample.node { :move } else { :leave }
 }

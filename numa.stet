@@ -3,6 +3,7 @@
 pub module
 
 import hint
+import random
 import ./frames { Frame, Frames }
 import ./history { History, Node, Rules, Sample, Time }
 import ./page_table { Entry }
@@ -29,12 +30,15 @@ pub data Policy {
   // in turn, which is called a sweep. With none, pages stay where they were first touched.
   scan_interval: Interval? = 200,
 
-  // The length of a cooling-off period, in sweeps.
+  // The length of a cooling-off period, in sweeps of scan_interval * pages accesses.
   cooling_sweeps: Size = 4,
 
   // A page is replicated after this many samples with no write among or between them, if they came
   // from more than one node. With none, pages only move.
   reads_to_replicate: ReadCount? = 3,
+
+  // Seeds the scanner's pauses between sweeps. The same seed and accesses give the same run.
+  seed: Int = 0,
 }
 
 pub type SetupError = node_count(Int) | frame_count | page_count(Int)
@@ -86,6 +90,7 @@ pub type Machine {
   scan_interval: Interval,
   next_scan: Int,
   scan_page: Page = 0,
+  seed: Int,
 
   // Its count of accesses is also the machine's clock.
   pub readonly report: Report = Report {},
@@ -114,6 +119,7 @@ pub fn Machine.new(frames: [Int], pages: Int, policy: Policy = Policy {}) -> Mac
     rules: Rules { cooling_off, reads_to_replicate: policy.reads_to_replicate },
     scan_interval,
     next_scan: scan_interval,
+    seed: policy.seed,
   }
 }
 
@@ -202,9 +208,22 @@ inline fn Machine.access(edit self, node: Node, page: Page, is_write: Bool) -> F
 }
 
 fn Machine.scan(edit self) {
-  page_table.hide(edit @row(@scan_page))
-  @scan_page = if @scan_page + 1 == @page_count { 0 } else { @scan_page + 1 }
+  // There's nothing more to learn from the nodes that hold a read-only page, and their samples
+  // would crowd out those of its other readers. Their writes fault already.
+  only_remote = @histories[@scan_page].is_read_only(@rules)
+  page_table.hide(edit @row(@scan_page), only_remote)
+
   @next_scan += @scan_interval
+  if @scan_page + 1 < @page_count {
+    @scan_page += 1
+    return
+  }
+
+  // Pause for up to a quarter of a sweep. Otherwise a program that loops in step with the scanner
+  // would have each page sampled from the same node every time.
+  @scan_page = 0
+  var rng = random.stream(@seed, @report.accesses)
+  @next_scan += rng.below(@scan_interval * @page_count / 4 + 1)
 }
 
 fn Machine.read_fault(edit self, node: Node, page: Page) {
@@ -244,7 +263,7 @@ fn Machine.place(edit self, toucher: Node, page: Page) {
 }
 
 // Learns from the first access to a page since it was hidden. The whole row is shown again, so that
-// a node is sampled as often as it uses the page, and not once a sweep however little it does.
+// a node that seldom uses the page is seldom sampled, and not once in every sweep.
 fn Machine.sample(edit self, node: Node, page: Page, is_write: Bool) {
   page_table.show(edit @row(page))
   @report.samples += 1

@@ -232,3 +232,25 @@ test "a replay stops at the first access that fails, wherever that points" {
   expect machine.replay(good + [bad] + good) fails _
   expect machine.report.accesses == 100 and machine.home(1) == 1
 }
+
+// A sweep is a whole number of these loops, so a scanner that kept perfect time would catch the
+// same node at each page every time, and never learn that the page is shared.
+test "nodes that take strict turns are all sampled" {
+  pages_a_turn = each(1, 16)
+  var machine = Machine.new([16, 16, 16, 16], 16)
+  for _ in 0..2500 {
+    for first in 0..16 by pages_a_turn {
+      for node in 0..4 {
+        for page in first..first + pages_a_turn { _ = machine.read(node, page) }
+      }
+    }
+  }
+
+  for page in 0..16 { expect machine.holders(page) == [0, 1, 2, 3] }
+}
+
+test "no node keeps a page just because its writes are in step with the scanner" {
+  var machine = Machine.new([1, 1, 1, 1], 1, Policy { cooling_sweeps: 0 }), homes = Set<Int>()
+  for _ in 0..10_000 { homes.extend(homes_after(edit machine, [0, 1, 2, 3])) }
+  expect homes.size == 4
+}

@@ -52,14 +52,12 @@ pub fn Entry.allows(self, is_write: Bool) -> Bool {
 
 pub fn has_replicas(row: [Entry]) -> Bool { row.any(entry => entry.kind() == :replica) }
 
-// Makes the next access to the page fault, and also the next write. If the page has replicas, the
-// nodes that hold a copy are left alone, since there's nothing to learn from their reads.
-pub fn hide(edit row: [Entry]) {
+// Makes the next access to the page fault, and also the next write.
+pub fn hide(edit row: [Entry], only_remote: Bool) {
   claim same_mappings(row, old row)
 
-  is_replicated = has_replicas(row)
   for edit entry in row {
-    if is_replicated and entry.is_local() { continue }
+    if only_remote and entry.is_local() { continue }
     entry = Entry(u32(entry) & ~(visible_bit | writable_bit))
   }
 }

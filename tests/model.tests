@@ -1,6 +1,7 @@
 // A plain version of the machine, with no page tables, frames or packed words. It keeps whole lists
 // of samples, and finds everything by searching.
 import numa { Access, Report }
+import random
 import ./workloads { Setup, Sketch, Step }
 
 data Page {
@@ -21,6 +22,7 @@ data Model {
   pages: List<Page>,
   replicas: List<Replica> = [],  // Oldest first.
   report: Report = Report {},
+  sweep_start: Int = 0,
 }
 
 fn Model.holds(self, node: Int, page: Int) -> Bool {
@@ -30,6 +32,11 @@ fn Model.holds(self, node: Int, page: Int) -> Bool {
 fn Model.nodes(self) -> List<Int> { List.filled_by(@setup.frames.size, node => node) }
 
 fn Model.holders(self, page: Int) -> List<Int> { @nodes().filter(node => @holds(node, page)) }
+
+fn Model.is_read_only(self, page: Int) -> Bool {
+  needed = @setup.policy.reads_to_replicate else return false
+  @pages[page].readers_since_write.size >= needed
+}
 
 fn Model.has_free_frame(self, node: Int) -> Bool {
   @pages.count(page => page.home == node) + @replicas.count(replica => replica.node == node)
@@ -70,9 +77,7 @@ fn Model.sample(edit self, node: Int, page: Int, is_write: Bool) {
   if not is_write { @pages[page].readers_since_write.push(node) }
   if is_local or @report.accesses + 1 <= @pages[page].cool_until { return }
 
-  readers = @pages[page].readers_since_write
-  needed = @setup.policy.reads_to_replicate
-  if needed is some(count) and readers.size >= count and Set.of(readers).size > 1 {
+  if @is_read_only(page) and Set.of(@pages[page].readers_since_write).size > 1 {
     if @has_free_frame(node) {
       @replicas.push(Replica { node, page })
       @report.replications += 1
@@ -104,6 +109,20 @@ fn Model.write(edit self, node: Int, page: Int, value: u64) {
   @pages[page].hidden_from = []
 }
 
+fn Model.scan(edit self) {
+  interval = @setup.policy.scan_interval else return
+  elapsed = @report.accesses - @sweep_start
+  if elapsed <= 0 or elapsed % interval != 0 { return }
+
+  page = elapsed / interval - 1
+  @pages[page].hidden_from =
+    @nodes().filter(node => not (@is_read_only(page) and @holds(node, page)))
+  if page == @setup.pages - 1 {
+    var rng = random.stream(@setup.policy.seed, @report.accesses)
+    @sweep_start += elapsed + rng.below(elapsed / 4 + 1)
+  }
+}
+
 fn Model.access(edit self, node: Int, page: Int, written: u64?) -> u64? {
   if @pages[page].home is none and not @place(node, page) { return none }
   is_hidden = @pages[page].hidden_from.has(node)
@@ -112,13 +131,7 @@ fn Model.access(edit self, node: Int, page: Int, written: u64?) -> u64? {
 
   @report.accesses += 1
   if not @holds(node, page) { @report.remote_accesses += 1 }
-  if @setup.policy.scan_interval is some(interval) and @report.accesses % interval == 0 {
-    scanned = (@report.accesses / interval - 1) % @setup.pages
-    holders = @holders(scanned)
-    @pages[scanned].hidden_from =
-      @nodes().filter(other => holders.size == 1 or not holders.has(other))
-  }
-
+  @scan()
   @pages[page].value
 }
 

@@ -58,6 +58,7 @@ pub fn long_run(seed: Int) -> (Setup, List<Step>) {
     scan_interval: 1 + rng.below(3),
     cooling_sweeps: rng.below(4),
     reads_to_replicate: numa.ReadCount.of(1 + rng.below(7)),
+    seed,
   }
 
   var steps = List<Step>(), habits = List.filled(pages, (0, 0.0, 0.0))
