@@ -32,6 +32,7 @@ fn watch(setup: Setup, steps: [Step]) -> Report {
         if step is :store(_, _) {
           seen[page].value = u64(at + 1)
           expect machine.holders(page).size == 1
+          expect_everyone_reads(machine, page, seen[page].value)
         }
 
         expect outcome == seen[page].value
@@ -78,6 +79,12 @@ fn watch_access(
   expect report.replications == before.replications + Int(was_copied and not has_moved)
   expect report.invalidations == before.invalidations + if has_moved { 0 } else { lost }
   seen.holders = holders
+}
+
+// Reads a copy of the machine, so that the run isn't disturbed.
+fn expect_everyone_reads(machine: Machine, page: Int, value: u64) {
+  var probe = copy machine
+  for node in 0..machine.node_count { expect probe.read(node, page) == value }
 }
 
 // Other pages may have lost replicas, but never their last copy, and they can't have gained any.
