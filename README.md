@@ -78,9 +78,9 @@ can't give it that much.
 
 | Nodes | Pages | `read` and `write` | `replay` |
 |-:|-:|-:|-:|
-| 4 | 1,024 | 4 ns | 4 ns |
-| 4 | 65,536 | 9 ns | 4 ns |
-| 8 | 16,777,216 | 66 ns | 10 ns |
+| 4 | 1,024 | 4 ns | 3 ns |
+| 4 | 65,536 | 10 ns | 4 ns |
+| 8 | 16,777,216 | 75 ns | 10 ns |
 
 ## What's proved, and what's tested
 These are **proved** of the decision that's made from a page's word of history (proved.stet):

@@ -2,7 +2,6 @@
 
 pub module
 
-import hint
 import random
 import ./frames { Frame, Frames }
 import ./history { History, Node, Rules, Sample, Time }
@@ -196,7 +195,6 @@ fn Machine.now(self) -> Time { @report.accesses + 1 }
 // Makes an access, and returns the frame that it reaches.
 inline fn Machine.access(edit self, node: Node, page: Page, is_write: Bool) -> Frame {
   if not @entry(node, page).allows(is_write) {
-    hint.cold_path()
     if is_write { @write_fault(node, page) } else { @read_fault(node, page) }
   }
 
