@@ -23,7 +23,8 @@
   after it. A first touch isn't a sample, and starts no cooling-off period.
 - A page that can't move for lack of room stays, and tries again at its next sample. Two full nodes
   don't swap pages.
-- A page that has one reader moves to it. Only a page with several gets replicas, one at each sample.
+- A page with one sampled reader since its last write moves to it. One with several gets replicas,
+  one at each sample, and keeps its original even if that node stops reading it.
 - A node that has no copy of a page uses the original, and its write keeps the original.
 - The access that makes a page move or replicate is served from the new copy, and so counts as
   local.
