@@ -225,6 +225,27 @@ test "a replica that a write has made the only copy is never evicted" {
   expect machine.holders(1) == [1] and machine.holders(0) == [0] and machine.read(0, 1) == 201
 }
 
+test "a replayed write removes the replicas, and leaves the page's word as it was" {
+  var machine = replicated(cooling_sweeps: 100)
+  (writer, keeper) = each((0, 0), (1, 1), (3, 0))
+  machine.replay([Access { node: u8(writer), page: 0, is_write: true }])
+  expect machine.holders(0) == [keeper]
+  read_from(edit machine, [0, 1, 2, 3], 42)
+}
+
+test "replayed writes move a page with its word, and leave a new page at 0" {
+  var machine = Machine.new([1, 1], 1, sampling_always())
+  writes = List.filled(2, Access { node: 1, page: 0, is_write: true })
+  machine.write(0, 0, 42)
+  machine.replay(writes)
+  expect machine.home(0) == 1
+  read_from(edit machine, [1, 0], 42)
+
+  machine.release(0)
+  machine.replay(writes)
+  read_from(edit machine, [1, 0], 0)
+}
+
 test "a replay stops at the first access that fails, wherever that points" {
   var machine = Machine.new([1, 1], 2)
   bad = each(Access { node: 255, page: 0 }, Access { node: 0, page: 0xffff_ffff })

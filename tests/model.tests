@@ -176,7 +176,14 @@ test "long runs agree with the plain version" {
 test "a replay does what the same calls would" {
   for seed in 0..60 {
     (setup, steps) = workloads.long_run(seed)
-    var called = setup.machine(), trace = List<Access>()
+    var called = setup.machine(), trace = List<Access>(), words = List.filled(setup.pages, u64(0))
+
+    // Every other page starts with a word of its own, if there's room. The rest are new.
+    for page in 0..setup.pages by 2 {
+      words[page] = workloads.perform(edit called, :store(0, page), u64(100 + page)) else 0
+    }
+
+    var replayed = copy called
     for step in steps {
       (node, page, is_write) = match step {
         :load(node, page) => (node, page, false)
@@ -184,14 +191,18 @@ test "a replay does what the same calls would" {
         :release(_) => continue
       }
 
-      if workloads.perform(edit called, step, 0) is not none {
+      if workloads.perform(edit called, step, words[page]) is not none {
         trace.push(Access { node: u8(node), page: u32(page), is_write })
       }
     }
 
-    var replayed = setup.machine()
     replayed.replay(trace)
     expect replayed.report == called.report
     for page in 0..setup.pages { expect replayed.holders(page) == called.holders(page) }
+    expect replayed == called
+    for page in 0..setup.pages {
+      if replayed.home(page) is none { continue }
+      for node in 0..replayed.node_count { expect replayed.read(node, page) == words[page] }
+    }
   }
 }
