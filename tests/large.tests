@@ -1,0 +1,50 @@
+// Runs machines whose page and frame numbers don't fit in 16 bits, and whose nodes queue thousands
+// of replicas. The other tests look at every page after every step, so theirs have to be small.
+import numa { Machine, Policy }
+import random
+
+const pages = 70_000
+
+// Counts each node's pages from the page tables, and not from its pool of frames.
+fn expect_pages_fit(machine: Machine, frames: [Int]) {
+  var held = List.filled(frames.size, 0)
+  for page in 0..pages {
+    for node in machine.holders(page) { held[node] += 1 }
+  }
+
+  for node, count in held {
+    expect count <= frames[node] and count == machine.frames_used(node)
+  }
+}
+
+test "a large, crowded machine keeps every page's word, and stays within its frames" {
+  set_time_limit(120s)
+  nodes = each(3, numa.max_nodes)
+  frames = List.filled(nodes, pages * 9 / 8 / nodes)
+  var machine = Machine.new(frames, pages, Policy { scan_interval: 1, cooling_sweeps: 1 })
+  var rng = random.new(nodes), words = List.filled(pages, u64(0))
+  for round in 0..3 {
+    for _ in 0..5 * pages {
+      // Every node reads the even pages. Each odd one has one user, which changes every round.
+      page = rng.below(pages)
+      is_shared = page % 2 == 0
+      node = if is_shared { rng.below(nodes) } else { (page / 2 + round) % nodes }
+      if rng.chance(0.01) {
+        machine.release(page)
+        words[page] = 0
+      } else if rng.chance(if is_shared { 0.03 } else { 0.5 }) {
+        words[page] = u64(machine.report.accesses + 1)
+        machine.write(node, page, words[page])
+        expect machine.holders(page).size == 1
+      } else {
+        expect machine.read(node, page) == words[page]
+      }
+    }
+
+    expect_pages_fit(machine, frames)
+  }
+
+  report = machine.report
+  expect report.moves > 1000 and report.replications > 1000 and report.invalidations > 1000
+  expect report.evictions > 1000 and report.no_room > 1000
+}
