@@ -5,7 +5,7 @@ pub module
 import random
 import ./frames { Frame, Frames }
 import ./history { History, Node, Rules, Sample, Time }
-import ./page_table { Entry }
+import ./page_table { Entry, Page, Tables }
 import ./report
 
 pub type Report = report.Report
@@ -20,7 +20,7 @@ pub const max_nodes = history.max_nodes
 pub const max_frames = frames.max_frames
 
 // A frame records its page in 32 bits.
-pub const max_pages = 1 << 32
+pub const max_pages = page_table.max_pages
 
 pub type Interval = Int where it >= 1
 
@@ -73,14 +73,12 @@ const prefetch_distance = 32
 
 type NodeCount = Int where 1 <= it <= max_nodes
 type PageCount = Int where 1 <= it <= max_pages
-type Page = Int where 0 <= it < max_pages
 
 pub type Machine {
   pub readonly node_count: NodeCount,
   pub readonly page_count: PageCount,
 
-  // The nodes' page tables are interleaved, so that all of a page's entries share a cache line.
-  tables: List<Entry>,
+  tables: Tables,
   histories: List<History>,
   frames: Frames,
   rules: Rules,
@@ -112,7 +110,7 @@ pub fn Machine.new(frames: [Int], pages: Int, policy: Policy = Policy {}) -> Mac
   Machine {
     node_count,
     page_count,
-    tables: List.filled(page_count * node_count, page_table.unmapped),
+    tables: Tables.new(node_count, page_count),
     histories: List.filled(page_count, history.blank),
     frames: Frames.new(frames.map(count => Size(count))),
     rules: Rules { cooling_off, reads_to_replicate: policy.reads_to_replicate },
@@ -138,9 +136,7 @@ pub fn Machine.write(edit self, node: Int, page: Int, value: u64) fails AccessEr
 // as it was. If an access fails, those before it stay done, and report.accesses counts them.
 pub fn Machine.replay(edit self, trace: [Access]) fails AccessError {
   for at, next in trace {
-    if trace.get(at + prefetch_distance) is some(later) {
-      @tables.prefetch(Int(later.page) * @node_count + later.node)
-    }
+    if trace.get(at + prefetch_distance) is some(later) { @tables.prefetch(later.node, later.page) }
 
     _ = @access(@checked_node(next.node), @checked_page(next.page), next.is_write)
   }
@@ -150,20 +146,19 @@ pub fn Machine.replay(edit self, trace: [Access]) fails AccessError {
 pub fn Machine.release(edit self, page: Int) fails AccessError {
   checked = @checked_page(page)
   for node in 0..@node_count { @free_copy(node, checked) }
-  @row(checked).fill(page_table.unmapped)
+  @tables.set_row(checked, page_table.unmapped)
   @histories[checked] = history.blank
 }
 
 // Returns the node that holds a page's original, or none if the page isn't in memory.
-pub fn Machine.home(self, page: Int) -> Int? fails AccessError {
-  page_table.home(@row(@checked_page(page)))
-}
+pub fn Machine.home(self, page: Int) -> Int? fails AccessError { @tables.home(@checked_page(page)) }
 
 // Returns the nodes that hold the page's original or a replica of it, in order.
 pub fn Machine.holders(self, page: Int) -> List<Int> fails AccessError {
   var nodes = List<Int>()
-  for node, entry in @row(@checked_page(page)) {
-    if entry.is_local() { nodes.push(node) }
+  checked = @checked_page(page)
+  for node in 0..@node_count {
+    if @entry(node, checked).is_local() { nodes.push(node) }
   }
 
   nodes
@@ -183,11 +178,7 @@ fn Machine.checked_page(self, page: Int) -> Page {
   page
 }
 
-fn Machine.row(self, page: Page) -> edit [Entry] {
-  @tables[page * @node_count..(page + 1) * @node_count]
-}
-
-fn Machine.entry(self, node: Node, page: Page) -> edit Entry { @tables[page * @node_count + node] }
+fn Machine.entry(self, node: Node, page: Page) -> Entry { @tables.entry(node, page) }
 
 // The time of the access that's under way.
 fn Machine.now(self) -> Time { @report.accesses + 1 }
@@ -209,7 +200,7 @@ fn Machine.scan(edit self) {
   // There's nothing more to learn from the nodes that hold a read-only page, and their samples
   // would crowd out those of its other readers. Their writes fault already.
   only_remote = @histories[@scan_page].is_read_only(@rules)
-  page_table.hide(edit @row(@scan_page), only_remote)
+  @tables.hide(@scan_page, only_remote)
 
   @next_scan += @scan_interval
   if @scan_page + 1 < @page_count {
@@ -239,12 +230,12 @@ fn Machine.write_fault(edit self, node: Node, page: Page) {
   if entry.kind() == :unmapped {
     @place(node, page)
   } else {
-    if page_table.has_replicas(@row(page)) { @remove_other_copies(node, page) }
+    if @tables.has_replicas(page) { @remove_other_copies(node, page) }
     if not entry.is_visible() { @sample(node, page, is_write: true) }
   }
 
   @histories[page] = @histories[page].after_write()
-  page_table.allow_writes(edit @row(page))
+  @tables.allow_writes(page)
 }
 
 // Puts a new page on the node that touched it, or else on the next one that has room.
@@ -253,7 +244,7 @@ fn Machine.place(edit self, toucher: Node, page: Page) {
     node = (toucher + step) % @node_count
     @make_room(node)
     frame = @frames.allocate(node, 0) else continue
-    page_table.map_only_copy(edit @row(page), node, frame)
+    @tables.map_only_copy(node, page, frame)
     return
   }
 
@@ -263,7 +254,7 @@ fn Machine.place(edit self, toucher: Node, page: Page) {
 // Learns from the first access to a page since it was hidden. The whole row is shown again, so that
 // a node that seldom uses the page is seldom sampled, and not once in every sweep.
 fn Machine.sample(edit self, node: Node, page: Page, is_write: Bool) {
-  page_table.show(edit @row(page))
+  @tables.show(page)
   @report.samples += 1
 
   sample = Sample { node, is_remote: not @entry(node, page).is_local(), is_write, time: @now() }
@@ -287,7 +278,7 @@ fn Machine.move(edit self, node: Node, page: Page) {
 // pages than frames would copy them in and out forever.
 fn Machine.replicate(edit self, node: Node, page: Page) {
   frame = @copy_to(node, page) else return
-  @entry(node, page) = Entry.new(:replica, frame)
+  @tables.set(node, page, Entry.new(:replica, frame))
   @frames.mark_replica(node, frame, u32(page))
   @report.replications += 1
 }
@@ -297,12 +288,12 @@ fn Machine.make_room(edit self, node: Node) {
   if not @frames.is_full(node) { return }
   page = @frames.oldest_replica(node) else return
   @free_copy(node, page)
-  @entry(node, page) = Entry.new(:remote, @entry(@home_of_replicated(page), page).frame())
+  @tables.set(node, page, Entry.new(:remote, @entry(@home_of_replicated(page), page).frame()))
   @report.evictions += 1
 }
 
 fn Machine.home_of_replicated(self, page: Page) -> Node {
-  page_table.home(@row(page)) else panic("a page with replicas has an original")
+  @tables.home(page) else panic("a page with replicas has an original")
 }
 
 // Copies a page into one of the node's frames, or returns none if it has no room.
@@ -316,7 +307,7 @@ fn Machine.copy_to(edit self, node: Node, page: Page) -> Frame? {
 fn Machine.remove_other_copies(edit self, writer: Node, page: Page) {
   entry = @entry(writer, page)
   keeper = if entry.is_local() { writer } else { @home_of_replicated(page) }
-  @report.invalidations += @row(page).count(other => other.is_local()) - 1
+  @report.invalidations += @tables.copy_count(page) - 1
   @keep_only(keeper, page, entry.frame())
 }
 
@@ -327,7 +318,7 @@ fn Machine.keep_only(edit self, keeper: Node, page: Page, frame: Frame) {
   }
 
   @frames.unmark_replica(frame)
-  page_table.map_only_copy(edit @row(page), keeper, frame)
+  @tables.map_only_copy(keeper, page, frame)
   @histories[page] = history.cooling_from(@now())
 }
 

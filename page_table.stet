@@ -1,8 +1,16 @@
-// Page table entries, and the changes that are made to all of one page's entries together.
+// The nodes' page tables. Each change claims what every entry is afterwards.
 //
 // A page's *row* is its entry in each node's table, in the order of the nodes. It's the only record
 // of where the page's copies are.
 import ./frames { Frame }
+import ./history { Node }
+
+// A frame records its page in 32 bits.
+pub const max_pages = 1 << 32
+
+pub type NodeCount = Int where 1 <= it <= history.max_nodes
+pub type PageCount = Int where 1 <= it <= max_pages
+pub type Page = Int where 0 <= it < max_pages
 
 // bits 0-1   the Kind
 // bit 2      whether it's visible, so that an access goes through without a fault
@@ -21,7 +29,8 @@ const writable_bit: u32 = 1 << 3
 const frame_shift = 4
 
 pub fn Entry.new(kind: Kind, frame: Frame) -> Entry {
-  claim result.kind() == kind and result.frame() == frame and result.is_visible()
+  claim result.kind() == kind and result.frame() == frame
+  claim result.is_visible() and not result.is_writable()
 
   Entry((frame << frame_shift) | visible_bit | u32(Int(kind)))
 }
@@ -42,57 +51,178 @@ pub fn Entry.is_local(self) -> Bool { @kind() is :original | :replica }
 
 pub fn Entry.is_visible(self) -> Bool { (u32(self) & visible_bit) != 0 }
 
+pub fn Entry.is_writable(self) -> Bool { (u32(self) & writable_bit) != 0 }
+
 // Whether an access goes through without a fault. It picks a bit by shifting, since a branch on a
 // trace's mix of reads and writes would often be mispredicted.
 pub fn Entry.allows(self, is_write: Bool) -> Bool {
-  claim result == ((u32(self) & if is_write { writable_bit } else { visible_bit }) != 0)
+  claim result == if is_write { @is_writable() } else { @is_visible() }
 
   (u32(self) & (visible_bit << Int(is_write))) != 0
 }
 
-pub fn has_replicas(row: [Entry]) -> Bool { row.any(entry => entry.kind() == :replica) }
+pub fn Entry.hidden(self) -> Entry {
+  claim result.kind() == @kind() and result.frame() == @frame()
+  claim not result.is_visible() and not result.is_writable()
+
+  Entry(u32(self) & ~(visible_bit | writable_bit))
+}
+
+pub fn Entry.shown(self) -> Entry {
+  claim result.kind() == @kind() and result.frame() == @frame()
+  claim result.is_visible() and result.is_writable() == @is_writable()
+
+  Entry(u32(self) | visible_bit)
+}
+
+pub fn Entry.made_writable(self) -> Entry {
+  claim result.kind() == @kind() and result.frame() == @frame()
+  claim result.is_visible() and result.is_writable()
+
+  Entry(u32(self) | visible_bit | writable_bit)
+}
+
+// The nodes' page tables are interleaved, so that all of a page's entries share a cache line.
+pub type Tables {
+  pub readonly node_count: NodeCount,
+  pub readonly page_count: PageCount,
+  entries: List<Entry>,
+}
+  claim @entries.size == @page_count * @node_count
+
+  claim every method except [row] {
+    @node_count == old @node_count and @page_count == old @page_count
+  }
+
+// A node's entry for a page. It's unmapped if either of them doesn't exist.
+pub spec fn Tables.at(self, node: Int, page: Int) -> Entry {
+  entry_in(@entries, @node_count, node, page)
+}
+
+spec fn entry_in(entries: [Entry], node_count: Int, node: Int, page: Int) -> Entry {
+  opaque
+
+  index = page * node_count + node
+  if 0 <= node < node_count and 0 <= index < entries.size { entries[index] } else { unmapped }
+}
+
+pub fn Tables.new(node_count: NodeCount, page_count: PageCount) -> Tables {
+  claim result.node_count == node_count and result.page_count == page_count
+  claim every p in 0..page_count {
+    every n in 0..node_count { result.at(n, p) == unmapped }
+  }
+
+  Tables { node_count, page_count, entries: List.filled(page_count * node_count, unmapped) }
+}
+
+fn Tables.row(self, page: Page) -> edit [Entry] {
+  @entries[page * @node_count..(page + 1) * @node_count]
+}
+
+pub fn Tables.entry(self, node: Node, page: Page) -> Entry {
+  claim if node < @node_count { result == @at(node, page) }
+
+  @entries[page * @node_count + node]
+}
+
+// Asks the host's cache for an entry, which needn't exist.
+pub fn Tables.prefetch(self, node: u8, page: u32) {
+  @entries.prefetch(Int(page) * @node_count + node)
+}
+
+// Returns the node that holds the original, or none if the page isn't in memory.
+pub fn Tables.home(self, page: Page) -> Node? {
+  claim if result is some(node) { node < @node_count and @at(node, page).kind() == :original }
+  claim if result is none {
+    every n in 0..@node_count { @at(n, page).kind() != :original }
+  }
+
+  Node(try @row(page).find_where(entry => entry.kind() == :original))
+}
+
+pub fn Tables.has_replicas(self, page: Page) -> Bool {
+  claim result == any n in 0..@node_count { @at(n, page).kind() == :replica }
+
+  @row(page).any(entry => entry.kind() == :replica)
+}
+
+pub fn Tables.copy_count(self, page: Page) -> Int {
+  claim result == range_list(0, @node_count).count(n => @at(n, page).is_local())
+
+  @row(page).count(entry => entry.is_local())
+}
 
 // Makes the next access to the page fault, and also the next write.
-pub fn hide(edit row: [Entry], only_remote: Bool) {
-  claim same_mappings(row, old row)
+pub fn Tables.hide(edit self, page: Page, only_remote: Bool) {
+  claim every p in 0..@page_count {
+    every n in 0..@node_count {
+      was = (old self).at(n, p)
+      @at(n, p)
+        == if p == page and not (only_remote and was.is_local()) { was.hidden() } else { was }
+    }
+  }
 
-  for edit entry in row {
+  for edit entry in @row(page) {
     if only_remote and entry.is_local() { continue }
-    entry = Entry(u32(entry) & ~(visible_bit | writable_bit))
+    entry = entry.hidden()
   }
 }
 
 // Lets every node read a page that's in memory.
-pub fn show(edit row: [Entry]) {
-  claim same_mappings(row, old row)
+pub fn Tables.show(edit self, page: Page) {
+  claim every p in 0..@page_count {
+    every n in 0..@node_count {
+      was = (old self).at(n, p)
+      @at(n, p) == if p == page { was.shown() } else { was }
+    }
+  }
 
-  for edit entry in row { entry = Entry(u32(entry) | visible_bit) }
+  for edit entry in @row(page) { entry = entry.shown() }
 }
 
 // Lets every node read and write a page that has just one copy.
-pub fn allow_writes(edit row: [Entry]) {
-  require not has_replicas(row)
-  claim same_mappings(row, old row)
-
-  for edit entry in row { entry = Entry(u32(entry) | visible_bit | writable_bit) }
-}
-
-spec fn same_mappings(a: [Entry], b: [Entry]) -> Bool {
-  a.size == b.size and every node, entry in a {
-    entry.kind() == b[node].kind() and entry.frame() == b[node].frame()
+pub fn Tables.allow_writes(edit self, page: Page) {
+  require not @has_replicas(page)
+  claim every p in 0..@page_count {
+    every n in 0..@node_count {
+      was = (old self).at(n, p)
+      @at(n, p) == if p == page { was.made_writable() } else { was }
+    }
   }
+
+  for edit entry in @row(page) { entry = entry.made_writable() }
 }
 
-// Returns the node that holds the original, or none if the page isn't in memory.
-pub fn home(row: [Entry]) -> Size? { row.find_where(entry => entry.kind() == :original) }
+pub fn Tables.set(edit self, node: Node, page: Page, entry: Entry) {
+  require node < @node_count
+  claim every p in 0..@page_count {
+    every n in 0..@node_count {
+      @at(n, p) == if p == page and n == node { entry } else { (old self).at(n, p) }
+    }
+  }
+
+  @entries[page * @node_count + node] = entry
+}
+
+pub fn Tables.set_row(edit self, page: Page, entry: Entry) {
+  claim every p in 0..@page_count {
+    every n in 0..@node_count {
+      @at(n, p) == if p == page { entry } else { (old self).at(n, p) }
+    }
+  }
+
+  @row(page).fill(entry)
+}
 
 // Points every node at one frame, which belongs to the given node.
-pub fn map_only_copy(edit row: [Entry], node: Size, frame: Frame) {
-  require node < row.size
-  claim every other, entry in row {
-    entry.frame() == frame and entry.is_local() == (other == node)
+pub fn Tables.map_only_copy(edit self, node: Node, page: Page, frame: Frame) {
+  claim every p in 0..@page_count {
+    every n in 0..@node_count {
+      kind: Kind = if n == node { :original } else { :remote }
+      @at(n, p) == if p == page { Entry.new(kind, frame) } else { (old self).at(n, p) }
+    }
   }
 
-  row.fill(Entry.new(:remote, frame))
-  row[node] = Entry.new(:original, frame)
+  @set_row(page, Entry.new(:remote, frame))
+  @set(node, page, Entry.new(:original, frame))
 }
