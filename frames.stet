@@ -8,6 +8,10 @@ pub type Frame = u32 where it < max_frames
 
 // The frames of one node.
 type Pool { first: Size, capacity: Size, free: List<Frame> } where free.size <= capacity
+  claim every frame in @free { @first <= frame < @first + @capacity }
+  claim every j in 0..@free.size {
+    every i in 0..j { @free[i] != @free[j] }
+  }
 
 // A place in a node's queue of replicas, which is a doubly linked ring.
 type Link { older: u32, newer: u32, page: u32 = 0 }
@@ -21,11 +25,67 @@ pub type Frames {
   // link that's in no queue points to itself.
   links: List<Link>,
 }
+  // No frame belongs to two nodes.
+  claim every j in 0..@pools.size {
+    every i in 0..j { @pools[i].first + @pools[i].capacity <= @pools[j].first }
+  }
+  claim every pool in @pools { pool.first + pool.capacity <= @contents.size }
+
+  // A node never gains or loses a frame.
+  claim every method { @has_layout_of(old self) }
+
+pub spec fn Frames.node_count(self) -> Int { @pools.size }
+
+pub spec fn Frames.capacity(self, node: Int) -> Int {
+  if 0 <= node < @pools.size { @pools[node].capacity } else { 0 }
+}
+
+pub spec fn Frames.owns(self, node: Int, frame: Int) -> Bool {
+  0 <= node < @pools.size
+    and @pools[node].first <= frame < @pools[node].first + @pools[node].capacity
+}
+
+pub spec fn Frames.has_layout_of(self, other: Frames) -> Bool {
+  @contents.size == other.contents.size
+    and @pools.size == other.pools.size
+    and every n in 0..@pools.size {
+      @pools[n].first == other.pools[n].first and @pools[n].capacity == other.pools[n].capacity
+    }
+}
+
+// Whether this is one of the node's frames, and is in use.
+pub spec fn Frames.is_taken(self, node: Int, frame: Frame) -> Bool {
+  @owns(node, frame) and not @pools[node].free.has(frame)
+}
+
+pub spec fn Frames.free_count(self, node: Int) -> Int {
+  if 0 <= node < @pools.size { @pools[node].free.size } else { 0 }
+}
+
+pub spec fn Frames.word(self, frame: Frame) -> u64 {
+  if frame < @contents.size { @contents[frame] } else { 0 }
+}
 
 // Takes the number of frames on each node.
 pub fn Frames.new(capacities: [Size]) -> Frames {
+  claim result.node_count() == capacities.size
+  claim every n, capacity in capacities {
+    result.capacity(n) == capacity and result.free_count(n) == capacity
+  }
+
   var pools = List<Pool>(), total = 0
-  for capacity in capacities {
+  for node, capacity in capacities {
+    invariant pools.size == node
+    invariant every n, pool in pools {
+      pool.capacity == capacities[n]
+        and pool.free.size == pool.capacity
+        and pool.first + pool.capacity <= total
+    }
+
+    invariant every j in 0..node {
+      every i in 0..j { pools[i].first + pools[i].capacity <= pools[j].first }
+    }
+
     free = List.filled_by(capacity, i => Frame(total + capacity - 1 - i))
     pools.push(Pool { first: total, capacity, free })
     total += capacity
@@ -37,20 +97,58 @@ pub fn Frames.new(capacities: [Size]) -> Frames {
 
 fn unlinked(at: u32) -> Link { Link { older: at, newer: at } }
 
-pub fn Frames.load(self, frame: Frame) -> u64 { @contents[frame] }
+pub fn Frames.load(self, frame: Frame) -> u64 {
+  claim result == @word(frame)
 
-pub fn Frames.store(edit self, frame: Frame, value: u64) { @contents[frame] = value }
+  @contents[frame]
+}
 
-pub fn Frames.used(self, node: Size) -> Size { @pools[node].capacity - @pools[node].free.size }
+pub fn Frames.store(edit self, frame: Frame, value: u64) {
+  claim every f: Frame {
+    @word(f) == if f == frame { value } else { (old self).word(f) }
+  }
+
+  @contents[frame] = value
+}
+
+pub fn Frames.used(self, node: Size) -> Size {
+  claim result == @capacity(node) - @free_count(node)
+
+  @pools[node].capacity - @pools[node].free.size
+}
 
 // Takes one of a node's free frames and fills it, or returns none if the node is full.
 pub fn Frames.allocate(edit self, node: Size, value: u64) -> Frame? {
+  claim (result is none) == ((old self).free_count(node) == 0)
+  claim if result is some(taken) { not (old self).is_taken(node, taken) }
+  claim every f: Frame {
+    @word(f) == if result == f { value } else { (old self).word(f) }
+  }
+
+  claim every n in 0..@node_count() {
+    @free_count(n) == (old self).free_count(n) - Int(n == node and result is not none)
+  }
+
+  claim every n in 0..@node_count() {
+    every f: Frame {
+      @is_taken(n, f) == ((old self).is_taken(n, f) or (n == node and result == f))
+    }
+  }
+
   frame = try @pools[node].free.pop()
   @contents[frame] = value
   frame
 }
 
 pub fn Frames.free(edit self, node: Size, frame: Frame) {
+  proved require @is_taken(node, frame)
+  claim every n in 0..@node_count() { @free_count(n) == (old self).free_count(n) + Int(n == node) }
+  claim every n in 0..@node_count() {
+    every f: Frame {
+      @is_taken(n, f) == ((old self).is_taken(n, f) and f != frame)
+    }
+  }
+
   edit pool = @pools[node]
   if not pool.first <= frame < pool.first + pool.capacity { panic("the frame is another node's") }
   pool.free.push(frame)
