@@ -3,9 +3,10 @@
 pub module
 
 import random
-import ./frames { Frame, Frames }
+import ./frames { Frame }
 import ./history { History, Node, Rules, Sample, Time }
-import ./page_table { Entry, Page, Tables }
+import ./memory { Memory }
+import ./page_table { Entry, Page }
 import ./report
 
 pub type Report = report.Report
@@ -78,9 +79,8 @@ pub type Machine {
   pub readonly node_count: NodeCount,
   pub readonly page_count: PageCount,
 
-  tables: Tables,
+  memory: Memory,
   histories: List<History>,
-  frames: Frames,
   rules: Rules,
 
   // Once there have been next_scan accesses, the scanner hides scan_page.
@@ -110,9 +110,8 @@ pub fn Machine.new(frames: [Int], pages: Int, policy: Policy = Policy {}) -> Mac
   Machine {
     node_count,
     page_count,
-    tables: Tables.new(node_count, page_count),
+    memory: Memory.new(frames.map(count => Size(count)), page_count),
     histories: List.filled(page_count, history.blank),
-    frames: Frames.new(frames.map(count => Size(count))),
     rules: Rules { cooling_off, reads_to_replicate: policy.reads_to_replicate },
     scan_interval,
     next_scan: scan_interval,
@@ -122,21 +121,23 @@ pub fn Machine.new(frames: [Int], pages: Int, policy: Policy = Policy {}) -> Mac
 
 // Reads a page from a thread on the given node. A page that hasn't been written holds 0.
 pub fn Machine.read(edit self, node: Int, page: Int) -> u64 fails AccessError {
-  @frames.load(@access(@checked_node(node), @checked_page(page), is_write: false))
+  @memory.frames.load(@access(@checked_node(node), @checked_page(page), is_write: false))
 }
 
 // Writes a page from a thread on the given node. If the page has replicas, only the copy that this
 // node was using is kept.
 pub fn Machine.write(edit self, node: Int, page: Int, value: u64) fails AccessError {
   frame = @access(@checked_node(node), @checked_page(page), is_write: true)
-  @frames.store(frame, value)
+  @memory.store(frame, value)
 }
 
 // Makes each access in a trace, as read and write would, but faster. A write leaves the page's word
 // as it was. If an access fails, those before it stay done, and report.accesses counts them.
 pub fn Machine.replay(edit self, trace: [Access]) fails AccessError {
   for at, next in trace {
-    if trace.get(at + prefetch_distance) is some(later) { @tables.prefetch(later.node, later.page) }
+    if trace.get(at + prefetch_distance) is some(later) {
+      @memory.tables.prefetch(later.node, later.page)
+    }
 
     _ = @access(@checked_node(next.node), @checked_page(next.page), next.is_write)
   }
@@ -145,13 +146,14 @@ pub fn Machine.replay(edit self, trace: [Access]) fails AccessError {
 // Frees a page's frames and forgets it, as if it had never been touched.
 pub fn Machine.release(edit self, page: Int) fails AccessError {
   checked = @checked_page(page)
-  for node in 0..@node_count { @free_copy(node, checked) }
-  @tables.set_row(checked, page_table.unmapped)
+  @memory.release(checked)
   @histories[checked] = history.blank
 }
 
 // Returns the node that holds a page's original, or none if the page isn't in memory.
-pub fn Machine.home(self, page: Int) -> Int? fails AccessError { @tables.home(@checked_page(page)) }
+pub fn Machine.home(self, page: Int) -> Int? fails AccessError {
+  @memory.tables.home(@checked_page(page))
+}
 
 // Returns the nodes that hold the page's original or a replica of it, in order.
 pub fn Machine.holders(self, page: Int) -> List<Int> fails AccessError {
@@ -165,7 +167,7 @@ pub fn Machine.holders(self, page: Int) -> List<Int> fails AccessError {
 }
 
 pub fn Machine.frames_used(self, node: Int) -> Int fails AccessError {
-  @frames.used(@checked_node(node))
+  @memory.frames.used(@checked_node(node))
 }
 
 fn Machine.checked_node(self, node: Int) -> Node {
@@ -178,7 +180,7 @@ fn Machine.checked_page(self, page: Int) -> Page {
   page
 }
 
-fn Machine.entry(self, node: Node, page: Page) -> Entry { @tables.entry(node, page) }
+fn Machine.entry(self, node: Node, page: Page) -> Entry { @memory.tables.entry(node, page) }
 
 // The time of the access that's under way.
 fn Machine.now(self) -> Time { @report.accesses + 1 }
@@ -200,7 +202,7 @@ fn Machine.scan(edit self) {
   // There's nothing more to learn from the nodes that hold a read-only page, and their samples
   // would crowd out those of its other readers. Their writes fault already.
   only_remote = @histories[@scan_page].is_read_only(@rules)
-  @tables.hide(@scan_page, only_remote)
+  @memory.hide(@scan_page, only_remote)
 
   @next_scan += @scan_interval
   if @scan_page + 1 < @page_count {
@@ -230,12 +232,12 @@ fn Machine.write_fault(edit self, node: Node, page: Page) {
   if entry.kind() == :unmapped {
     @place(node, page)
   } else {
-    if @tables.has_replicas(page) { @remove_other_copies(node, page) }
+    if @memory.tables.has_replicas(page) { @remove_other_copies(node, page) }
     if not entry.is_visible() { @sample(node, page, is_write: true) }
   }
 
   @histories[page] = @histories[page].after_write()
-  @tables.allow_writes(page)
+  @memory.allow_writes(page)
 }
 
 // Puts a new page on the node that touched it, or else on the next one that has room.
@@ -243,9 +245,7 @@ fn Machine.place(edit self, toucher: Node, page: Page) {
   for step in 0..@node_count {
     node = (toucher + step) % @node_count
     @make_room(node)
-    frame = @frames.allocate(node, 0) else continue
-    @tables.map_only_copy(node, page, frame)
-    return
+    if @memory.place(node, page) { return }
   }
 
   fail AccessError.out_of_frames
@@ -254,7 +254,7 @@ fn Machine.place(edit self, toucher: Node, page: Page) {
 // Learns from the first access to a page since it was hidden. The whole row is shown again, so that
 // a node that seldom uses the page is seldom sampled, and not once in every sweep.
 fn Machine.sample(edit self, node: Node, page: Page, is_write: Bool) {
-  @tables.show(page)
+  @memory.show(page)
   @report.samples += 1
 
   sample = Sample { node, is_remote: not @entry(node, page).is_local(), is_write, time: @now() }
@@ -269,61 +269,26 @@ fn Machine.sample(edit self, node: Node, page: Page, is_write: Bool) {
 
 fn Machine.move(edit self, node: Node, page: Page) {
   @make_room(node)
-  frame = @copy_to(node, page) else return
-  @keep_only(node, page, frame)
-  @report.moves += 1
+  if @memory.move(node, page) {
+    @histories[page] = history.cooling_from(@now())
+    @report.moves += 1
+  } else {
+    @report.no_room += 1
+  }
 }
 
 // A replica only takes a frame that's free. If it could evict another, a node with more read-only
 // pages than frames would copy them in and out forever.
 fn Machine.replicate(edit self, node: Node, page: Page) {
-  frame = @copy_to(node, page) else return
-  @tables.set(node, page, Entry.new(:replica, frame))
-  @frames.mark_replica(node, frame, u32(page))
-  @report.replications += 1
+  if @memory.replicate(node, page) { @report.replications += 1 } else { @report.no_room += 1 }
 }
 
-// If the node is full, evicts its oldest replica, if it has any.
 fn Machine.make_room(edit self, node: Node) {
-  if not @frames.is_full(node) { return }
-  page = @frames.oldest_replica(node) else return
-  @free_copy(node, page)
-  @tables.set(node, page, Entry.new(:remote, @entry(@home_of_replicated(page), page).frame()))
-  @report.evictions += 1
+  if @memory.evict_if_full(node) { @report.evictions += 1 }
 }
 
-fn Machine.home_of_replicated(self, page: Page) -> Node {
-  @tables.home(page) else panic("a page with replicas has an original")
-}
-
-// Copies a page into one of the node's frames, or returns none if it has no room.
-fn Machine.copy_to(edit self, node: Node, page: Page) -> Frame? {
-  frame = @frames.allocate(node, @frames.load(@entry(node, page).frame()))
-  if frame is none { @report.no_room += 1 }
-  frame
-}
-
-// Leaves only the copy that the writer reaches: its own if it has one, and otherwise the original.
 fn Machine.remove_other_copies(edit self, writer: Node, page: Page) {
-  entry = @entry(writer, page)
-  keeper = if entry.is_local() { writer } else { @home_of_replicated(page) }
-  @report.invalidations += @tables.copy_count(page) - 1
-  @keep_only(keeper, page, entry.frame())
-}
-
-// Makes one of the keeper's frames the page's only copy, and starts a cooling-off period.
-fn Machine.keep_only(edit self, keeper: Node, page: Page, frame: Frame) {
-  for node in 0..@node_count {
-    if node != keeper { @free_copy(node, page) }
-  }
-
-  @frames.unmark_replica(frame)
-  @tables.map_only_copy(keeper, page, frame)
+  @report.invalidations += @memory.tables.copy_count(page) - 1
+  @memory.remove_other_copies(writer, page)
   @histories[page] = history.cooling_from(@now())
-}
-
-// Frees the node's copy of a page, if it has one. The caller has to replace the entry.
-fn Machine.free_copy(edit self, node: Node, page: Page) {
-  entry = @entry(node, page)
-  if entry.is_local() { @frames.free(node, entry.frame()) }
 }
