@@ -175,7 +175,12 @@ pub fn Frames.used(self, node: Size) -> Size {
 // Takes one of a node's free frames and fills it, or returns none if the node is full.
 pub fn Frames.allocate(edit self, node: Size, value: u64) -> Frame? {
   claim (result is none) == ((old self).free_count(node) == 0)
-  claim if result is some(taken) { not (old self).is_taken(node, taken) }
+  claim if result is some(taken) {
+    not (old self).is_taken(node, taken)
+  } else {
+    identical(self, old self)
+  }
+
   claim every f: Frame {
     @word(f) == if result == f { value } else { (old self).word(f) }
   }

@@ -5,62 +5,280 @@ import ./history { Node }
 import ./page_table { Entry, Page, PageCount, Tables }
 
 pub type Memory { pub readonly tables: Tables, pub readonly frames: Frames }
+  claim @tables.node_count == @frames.node_count()
+
+  // No node holds more pages than it has frames, and no frame is ever lost.
+  claim every n in 0..@tables.node_count {
+    @tables.pages_held(n) + @frames.free_count(n) == @frames.capacity(n)
+  }
+
+  // No copy is ever stale: a page has the same word from every node.
+  claim every p in 0..@tables.page_count {
+    every n in 0..@tables.node_count { @word(n, p) == @word(0, p) }
+  }
+
+  // A page with replicas has no writable entry, so a write to it always faults.
+  claim every p in 0..@tables.page_count {
+    every n in 0..@tables.node_count {
+      if @tables.at(n, p).is_writable() {
+        not @tables.is_replicated(p)
+          and every m in 0..@tables.node_count { @tables.at(m, p).is_visible() }
+      }
+    }
+  }
+
+  // A page is either unmapped everywhere, or has one original that each node uses or has copied.
+  claim every p in 0..@tables.page_count {
+    every n in 0..@tables.node_count {
+      @tables.at(n, p) == page_table.unmapped
+        or any home in 0..@tables.node_count { @tables.at(home, p).kind() == :original }
+    }
+  }
+  claim every p in 0..@tables.page_count {
+    every home in 0..@tables.node_count {
+      every n in 0..@tables.node_count {
+        (original, other) = (@tables.at(home, p), @tables.at(n, p))
+        if original.kind() == :original and n != home {
+          other.kind() == :replica
+            or (other.kind() == :remote and other.frame() == original.frame())
+        }
+      }
+    }
+  }
+
+  // Each copy has one of its node's frames to itself.
+  claim has_its_frames(@tables, @frames)
+  claim every n in 0..@tables.node_count {
+    every p in 0..@tables.page_count {
+      every q in 0..@tables.page_count {
+        (a, b) = (@tables.at(n, p), @tables.at(n, q))
+        if p != q and a.is_local() and b.is_local() { a.frame() != b.frame() }
+      }
+    }
+  }
+
+  // A node's queue has all of its replicas, and nothing else.
+  claim every p in 0..@tables.page_count {
+    every n in 0..@tables.node_count {
+      entry = @tables.at(n, p)
+      if entry.kind() == :replica {
+        @frames.is_queued(n, entry.frame()) and @frames.page_in(entry.frame()) == p
+      }
+    }
+  }
+  claim every n in 0..@tables.node_count {
+    every f: Frame {
+      if @frames.is_queued(n, f) {
+        page = @frames.page_in(f)
+        page < @tables.page_count
+          and @tables.at(n, page).kind() == :replica
+          and @tables.at(n, page).frame() == f
+      }
+    }
+  }
+
+  claim every method { @has_layout_of(old self) }
+
+  // Wherever a page goes, it keeps its word.
+  claim every method except [store, release] {
+    every p in 0..@tables.page_count { @word(0, p) == (old self).word(0, p) }
+  }
+
+spec fn has_its_frames(tables: Tables, frames: Frames) -> Bool {
+  every p in 0..tables.page_count {
+    every n in 0..tables.node_count {
+      if tables.at(n, p).is_local() { frames.is_taken(n, tables.at(n, p).frame()) }
+    }
+  }
+}
+
+// What the node would read from the page.
+pub spec fn Memory.word(self, node: Int, page: Int) -> u64 {
+  entry = @tables.at(node, page)
+  if entry.kind() == :unmapped { 0 } else { @frames.word(entry.frame()) }
+}
+
+pub spec fn Memory.has_layout_of(self, other: Memory) -> Bool {
+  @tables.node_count == other.tables.node_count
+    and @tables.page_count == other.tables.page_count
+    and every n in 0..@tables.node_count { @frames.capacity(n) == other.frames.capacity(n) }
+}
 
 // Takes the number of frames on each node.
 pub fn Memory.new(capacities: [Size], page_count: PageCount) -> Memory {
+  claim result.tables.node_count == capacities.size and result.tables.page_count == page_count
+  claim every n, capacity in capacities { result.frames.capacity(n) == capacity }
+  claim every p in 0..page_count {
+    every n in 0..capacities.size { result.tables.at(n, p) == page_table.unmapped }
+  }
+
   Memory { tables: Tables.new(capacities.size, page_count), frames: Frames.new(capacities) }
 }
 
-pub fn Memory.hide(edit self, page: Page, only_remote: Bool) { @tables.hide(page, only_remote) }
+pub fn Memory.hide(edit self, page: Page, only_remote: Bool) {
+  proved require page < @tables.page_count
+  proved require if only_remote {
+    every n in 0..@tables.node_count { not @tables.at(n, page).is_writable() }
+  }
 
-pub fn Memory.show(edit self, page: Page) { @tables.show(page) }
+  @tables.hide(page, only_remote)
+  proof page_table.count_one_page(old @tables, @tables, page)
+}
 
-pub fn Memory.allow_writes(edit self, page: Page) { @tables.allow_writes(page) }
+pub fn Memory.show(edit self, page: Page) {
+  proved require page < @tables.page_count and @tables.at(0, page).kind() != :unmapped
 
-pub fn Memory.store(edit self, frame: Frame, value: u64) { @frames.store(frame, value) }
+  @tables.show(page)
+  proof page_table.count_one_page(old @tables, @tables, page)
+}
+
+pub fn Memory.allow_writes(edit self, page: Page) {
+  proved require page < @tables.page_count and @tables.at(0, page).kind() != :unmapped
+  proved require not @tables.is_replicated(page)
+
+  @tables.allow_writes(page)
+  proof page_table.count_one_page(old @tables, @tables, page)
+}
+
+// Writes to the frame that holds a page's only copy.
+pub fn Memory.store(edit self, page: ProofOnly<Int>, frame: Frame, value: u64) {
+  proved require 0 <= page < @tables.page_count and not @tables.is_replicated(page)
+  proved require @tables.at(0, page).kind() != :unmapped and @tables.at(0, page).frame() == frame
+  claim every p in 0..@tables.page_count {
+    @word(0, p) == if p == page { value } else { (old self).word(0, p) }
+  }
+
+  @frames.store(frame, value)
+}
 
 // Puts a new page on the node, or returns false if it's full.
 pub fn Memory.place(edit self, node: Node, page: Page) -> Bool {
+  proved require node < @tables.node_count and page < @tables.page_count
+  proved require @tables.at(node, page).kind() == :unmapped
+  claim result == ((old @frames).free_count(node) > 0)
+  claim if not result { identical(self, old self) }
+  claim if result {
+    @tables.maps_only_copy(node, page, @tables.at(node, page).frame())
+  }
+
+  claim @tables.differs_only_at(page, old @tables)
+
   frame = @frames.allocate(node, 0) else return false
   @tables.map_only_copy(node, page, frame)
+  proof page_table.count_one_page(old @tables, @tables, page)
   true
 }
 
 // Moves a page to a node that has no copy of it, or returns false if that's full.
 pub fn Memory.move(edit self, node: Node, page: Page) -> Bool {
+  proved require node < @tables.node_count and page < @tables.page_count
+  proved require @tables.at(node, page).kind() == :remote
+  claim result == ((old @frames).free_count(node) > 0)
+  claim if not result { identical(self, old self) }
+  claim if result {
+    @tables.maps_only_copy(node, page, @tables.at(node, page).frame())
+  }
+
+  claim @tables.differs_only_at(page, old @tables)
+
   frame = @frames.allocate(node, @load(node, page)) else return false
-  keep_only(edit @tables, edit @frames, node, page, frame)
+  free_copies(@tables, edit @frames, page, keeper: none)
+  @tables.map_only_copy(node, page, frame)
+  proof page_table.count_one_page(old @tables, @tables, page)
   true
 }
 
 // Copies a page to a node that has no copy of it, or returns false if that's full.
 pub fn Memory.replicate(edit self, node: Node, page: Page) -> Bool {
+  proved require node < @tables.node_count and page < @tables.page_count
+  proved require @tables.at(node, page).kind() == :remote
+  proved require every n in 0..@tables.node_count { not @tables.at(n, page).is_writable() }
+  claim result == ((old @frames).free_count(node) > 0)
+  claim if not result { identical(self, old self) }
+  claim if result {
+    @tables.at(node, page) == Entry.new(:replica, @tables.at(node, page).frame())
+  }
+
+  claim every n in 0..@tables.node_count {
+    n == node or @tables.at(n, page) == (old @tables).at(n, page)
+  }
+
+  claim @tables.differs_only_at(page, old @tables)
+
   frame = @frames.allocate(node, @load(node, page)) else return false
   @tables.set(node, page, Entry.new(:replica, frame))
   @frames.mark_replica(node, frame, u32(page))
+  proof page_table.count_one_page(old @tables, @tables, page)
   true
 }
 
 // If the node is full, evicts its oldest replica, if it has any. Returns whether it did.
 pub fn Memory.evict_if_full(edit self, node: Node) -> Bool {
+  proved require node < @tables.node_count
+  claim if result {
+    (old @frames).free_count(node) == 0 and @frames.free_count(node) == 1
+  } else {
+    identical(self, old self)
+  }
+
+  claim if @frames.free_count(node) == 0 {
+    every p in 0..@tables.page_count { @tables.at(node, p).kind() != :replica }
+  }
+
+  claim every p in 0..@tables.page_count {
+    every n in 0..@tables.node_count {
+      (was, now) = ((old @tables).at(n, p), @tables.at(n, p))
+      now == was
+        or (n == node and was.kind() == :replica and now == Entry.new(:remote, now.frame()))
+    }
+  }
+
   if not @frames.is_full(node) { return false }
   page = @frames.oldest_replica(node) else return false
   original = @tables.entry(@home_of_replicated(page), page)
   @frames.free(node, @tables.entry(node, page).frame())
   @tables.set(node, page, Entry.new(:remote, original.frame()))
+  proof page_table.count_one_page(old @tables, @tables, page)
   true
 }
 
 // Leaves only the copy that the writer reaches: its own if it has one, and otherwise the original.
 pub fn Memory.remove_other_copies(edit self, writer: Node, page: Page) {
+  proved require writer < @tables.node_count and page < @tables.page_count
+  proved require @tables.is_replicated(page)
+  claim @tables.differs_only_at(page, old @tables)
+  claim every n in 0..@tables.node_count {
+    reached = (old @tables).at(writer, page)
+    is_kept = if reached.is_local() {
+      n == writer
+    } else {
+      (old @tables).at(n, page).kind() == :original
+    }
+
+    @tables.at(n, page) == Entry.new(if is_kept { :original } else { :remote }, reached.frame())
+  }
+
   entry = @tables.entry(writer, page)
   keeper = if entry.is_local() { writer } else { @home_of_replicated(page) }
-  keep_only(edit @tables, edit @frames, keeper, page, entry.frame())
+  prove @tables.at(keeper, page).is_local() and @tables.at(keeper, page).frame() == entry.frame()
+  prove every n in 0..@tables.node_count { @frames.owns(n, entry.frame()) == (n == keeper) }
+  free_copies(@tables, edit @frames, page, keeper)
+  @frames.unmark_replica(entry.frame())
+  @tables.map_only_copy(keeper, page, entry.frame())
+  proof page_table.count_one_page(old @tables, @tables, page)
 }
 
 pub fn Memory.release(edit self, page: Page) {
+  proved require page < @tables.page_count
+  claim @tables.differs_only_at(page, old @tables)
+  claim every n in 0..@tables.node_count { @tables.at(n, page) == page_table.unmapped }
+  claim every p in 0..@tables.page_count {
+    @word(0, p) == if p == page { 0 } else { (old self).word(0, p) }
+  }
+
   free_copies(@tables, edit @frames, page, keeper: none)
   @tables.set_row(page, page_table.unmapped)
+  proof page_table.count_one_page(old @tables, @tables, page)
 }
 
 fn Memory.load(self, node: Node, page: Page) -> u64 {
@@ -71,17 +289,40 @@ fn Memory.home_of_replicated(self, page: Page) -> Node {
   @tables.home(page) else panic("a page with replicas has an original")
 }
 
-// Makes one of the keeper's frames the page's only copy.
-fn keep_only(edit tables: Tables, edit frames: Frames, keeper: Node, page: Page, frame: Frame) {
-  free_copies(tables, edit frames, page, keeper)
-  frames.unmark_replica(frame)
-  tables.map_only_copy(keeper, page, frame)
-}
-
 // Frees each copy of a page but the keeper's. The caller has to replace their entries.
 fn free_copies(tables: Tables, edit frames: Frames, page: Page, keeper: Node?) {
+  proved require tables.node_count == frames.node_count() and page < tables.page_count
+  proved require has_its_frames(tables, frames)
+  claim has_freed(tables, old frames, frames, page, keeper, tables.node_count)
+
   for node in 0..tables.node_count {
+    invariant has_freed(tables, old frames, frames, page, keeper, node)
+
     entry = tables.entry(node, page)
     if entry.is_local() and keeper != node { frames.free(node, entry.frame()) }
+  }
+}
+
+// What free_copies has done to the frames, once it has been through some of the nodes.
+spec fn has_freed(
+  tables: Tables,
+  before: Frames,
+  after: Frames,
+  page: Int,
+  keeper: Node?,
+  nodes_done: Int,
+) -> Bool {
+  after.has_layout_of(before) and every n in 0..tables.node_count {
+    entry = tables.at(n, page)
+    is_freed = n < nodes_done and entry.is_local() and keeper != n
+    after.free_count(n) == before.free_count(n) + Int(is_freed) and every f: Frame {
+      if is_freed and f == entry.frame() {
+        not after.is_taken(n, f) and not after.is_queued(n, f)
+      } else {
+        after.is_taken(n, f) == before.is_taken(n, f)
+          and after.is_queued(n, f) == before.is_queued(n, f)
+          and (not after.is_queued(n, f) or after.page_in(f) == before.page_in(f))
+      }
+    }
   }
 }

@@ -128,7 +128,7 @@ pub fn Machine.read(edit self, node: Int, page: Int) -> u64 fails AccessError {
 // node was using is kept.
 pub fn Machine.write(edit self, node: Int, page: Int, value: u64) fails AccessError {
   frame = @access(@checked_node(node), @checked_page(page), is_write: true)
-  @memory.store(frame, value)
+  @memory.store(proof_only(page), frame, value)
 }
 
 // Makes each access in a trace, as read and write would, but faster. A write leaves the page's word

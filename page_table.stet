@@ -99,6 +99,15 @@ pub spec fn Tables.at(self, node: Int, page: Int) -> Entry {
   entry_in(@entries, @node_count, node, page)
 }
 
+pub spec fn Tables.is_replicated(self, page: Int) -> Bool {
+  any n in 0..@node_count { @at(n, page).kind() == :replica }
+}
+
+// The number of pages that the node has a copy of.
+pub spec fn Tables.pages_held(self, node: Int) -> Int {
+  range_list(0, @page_count).count(page => @at(node, page).is_local())
+}
+
 spec fn entry_in(entries: [Entry], node_count: Int, node: Int, page: Int) -> Entry {
   opaque
 
@@ -141,7 +150,7 @@ pub fn Tables.home(self, page: Page) -> Node? {
 }
 
 pub fn Tables.has_replicas(self, page: Page) -> Bool {
-  claim result == any n in 0..@node_count { @at(n, page).kind() == :replica }
+  claim result == @is_replicated(page)
 
   @row(page).any(entry => entry.kind() == :replica)
 }
@@ -216,13 +225,37 @@ pub fn Tables.set_row(edit self, page: Page, entry: Entry) {
 
 // Points every node at one frame, which belongs to the given node.
 pub fn Tables.map_only_copy(edit self, node: Node, page: Page, frame: Frame) {
-  claim every p in 0..@page_count {
-    every n in 0..@node_count {
-      kind: Kind = if n == node { :original } else { :remote }
-      @at(n, p) == if p == page { Entry.new(kind, frame) } else { (old self).at(n, p) }
-    }
-  }
+  claim @maps_only_copy(node, page, frame) and @differs_only_at(page, old self)
 
   @set_row(page, Entry.new(:remote, frame))
   @set(node, page, Entry.new(:original, frame))
+}
+
+pub spec fn Tables.maps_only_copy(self, node: Int, page: Int, frame: Frame) -> Bool {
+  every n in 0..@node_count {
+    @at(n, page) == Entry.new(if n == node { :original } else { :remote }, frame)
+  }
+}
+
+pub spec fn Tables.differs_only_at(self, page: Int, other: Tables) -> Bool {
+  every p in 0..@page_count {
+    every n in 0..@node_count { p == page or @at(n, p) == other.at(n, p) }
+  }
+}
+
+// A change to one page's row only changes a node's count of pages by that page.
+pub proof fn count_one_page(before: Tables, after: Tables, page: Int) {
+  require before.node_count == after.node_count, before.page_count == after.page_count
+  require 0 <= page < after.page_count, after.differs_only_at(page, before)
+  claim every n in 0..after.node_count {
+    after.pages_held(n) - Int(after.at(n, page).is_local())
+      == before.pages_held(n) - Int(before.at(n, page).is_local())
+  } by {
+    count_differs_at(
+      range_list(0, after.page_count),
+      page,
+      p => after.at(n, p).is_local(),
+      p => before.at(n, p).is_local(),
+    )
+  }
 }
