@@ -121,12 +121,22 @@ pub fn Memory.hide(edit self, page: Page, only_remote: Bool) {
     every n in 0..@tables.node_count { not @tables.at(n, page).is_writable() }
   }
 
+  claim @tables.differs_only_at(page, old @tables)
+  claim every n in 0..@tables.node_count {
+    was = (old @tables).at(n, page)
+    @tables.at(n, page) == if only_remote and was.is_local() { was } else { was.hidden() }
+  }
+
   @tables.hide(page, only_remote)
   proof page_table.count_one_page(old @tables, @tables, page)
 }
 
 pub fn Memory.show(edit self, page: Page) {
   proved require page < @tables.page_count and @tables.at(0, page).kind() != :unmapped
+  claim @tables.differs_only_at(page, old @tables)
+  claim every n in 0..@tables.node_count {
+    @tables.at(n, page) == (old @tables).at(n, page).shown()
+  }
 
   @tables.show(page)
   proof page_table.count_one_page(old @tables, @tables, page)
@@ -135,6 +145,10 @@ pub fn Memory.show(edit self, page: Page) {
 pub fn Memory.allow_writes(edit self, page: Page) {
   proved require page < @tables.page_count and @tables.at(0, page).kind() != :unmapped
   proved require not @tables.is_replicated(page)
+  claim @tables.differs_only_at(page, old @tables)
+  claim every n in 0..@tables.node_count {
+    @tables.at(n, page) == (old @tables).at(n, page).made_writable()
+  }
 
   @tables.allow_writes(page)
   proof page_table.count_one_page(old @tables, @tables, page)

@@ -2,6 +2,8 @@
 
 pub module
 
+part rules
+
 import random
 import ./frames { Frame }
 import ./history { History, Node, Rules, Sample, Time }
@@ -92,11 +94,47 @@ pub type Machine {
   // Its count of accesses is also the machine's clock.
   pub readonly report: Report = Report {},
 }
+  claim @memory.tables.node_count == @node_count and @memory.tables.page_count == @page_count
+  claim @histories.size == @page_count and @scan_page < @page_count
+
+  // No node holds more pages than it has frames.
+  claim every n in 0..@node_count { @pages_held(n) <= @frame_count(n) }
+
+  // A page with replicas counts as read-only and shared, so no sample moves it.
+  claim every p, past in @histories {
+    if @is_replicated(p) { past.is_read_only(@rules) and past.is_shared() }
+  }
+
+  // A write only goes through without a fault if the history has no reads to forget.
+  claim every p, past in @histories {
+    every n in 0..@node_count {
+      if @at(n, p).is_writable() { past.reads() == 0 }
+    }
+  }
+
+  claim every method {
+    @node_count == old @node_count
+      and @page_count == old @page_count
+      and @rules == old @rules
+      and every n in 0..@node_count { @frame_count(n) == (old self).frame_count(n) }
+  }
+
+  // Nothing else changes a page's word, not even a replayed write.
+  claim every method except [write, release] {
+    every p in 0..@page_count { @word(p) == (old self).word(p) }
+  }
 
 // Makes a machine with a node for each item of frames, which says how many frames that node has.
 // Pages are numbered from 0, and take no frame until they're touched.
 pub fn Machine.new(frames: [Int], pages: Int, policy: Policy = Policy {}) -> Machine
     fails SetupError {
+  claim if succeeds {
+    result.node_count == frames.size
+      and result.page_count == pages
+      and (every n, count in frames { result.frame_count(n) == count })
+      and every p in 0..pages { not result.is_in_memory(p) and result.word(p) == 0 }
+  }
+
   node_count = NodeCount.of(frames.size) else fail SetupError.node_count(frames.size)
   page_count = PageCount.of(pages) else fail SetupError.page_count(pages)
   if frames.any(count => not 0 <= count <= max_frames) or frames.sum() > max_frames {
@@ -121,12 +159,27 @@ pub fn Machine.new(frames: [Int], pages: Int, policy: Policy = Policy {}) -> Mac
 
 // Reads a page from a thread on the given node. A page that hasn't been written holds 0.
 pub fn Machine.read(edit self, node: Int, page: Int) -> u64 fails AccessError {
+  claim fails == (old self).refuses(node, page)
+  claim if fails { identical(self, old self) }
+  claim if succeeds { result == (old self).word(page) }
+
   @memory.frames.load(@access(@checked_node(node), @checked_page(page), is_write: false))
 }
 
 // Writes a page from a thread on the given node. If the page has replicas, only the copy that this
 // node was using is kept.
 pub fn Machine.write(edit self, node: Int, page: Int, value: u64) fails AccessError {
+  claim fails == (old self).refuses(node, page)
+  claim if fails { identical(self, old self) }
+  claim if succeeds {
+    every p in 0..@page_count {
+      @word(p) == if p == page { value } else { (old self).word(p) }
+    }
+  }
+
+  // A write removes all other replicas before it completes.
+  claim if succeeds { @is_in_memory(page) and not @is_replicated(page) }
+
   frame = @access(@checked_node(node), @checked_page(page), is_write: true)
   @memory.store(proof_only(page), frame, value)
 }
@@ -145,6 +198,13 @@ pub fn Machine.replay(edit self, trace: [Access]) fails AccessError {
 
 // Frees a page's frames and forgets it, as if it had never been touched.
 pub fn Machine.release(edit self, page: Int) fails AccessError {
+  claim fails == not 0 <= page < @page_count
+  claim if fails { identical(self, old self) }
+  claim if succeeds { not @is_in_memory(page) }
+  claim every p in 0..@page_count {
+    @word(p) == if p == page { 0 } else { (old self).word(p) }
+  }
+
   checked = @checked_page(page)
   @memory.release(checked)
   @histories[checked] = history.blank
@@ -152,11 +212,21 @@ pub fn Machine.release(edit self, page: Int) fails AccessError {
 
 // Returns the node that holds a page's original, or none if the page isn't in memory.
 pub fn Machine.home(self, page: Int) -> Int? fails AccessError {
+  claim fails == not 0 <= page < @page_count
+  claim if succeeds {
+    every n: Int { (result == n) == @is_home(n, page) }
+  }
+
   @memory.tables.home(@checked_page(page))
 }
 
 // Returns the nodes that hold the page's original or a replica of it, in order.
 pub fn Machine.holders(self, page: Int) -> List<Int> fails AccessError {
+  claim fails == not 0 <= page < @page_count
+  claim if succeeds {
+    result == range_list(0, @node_count).filter(n => @holds(n, page))
+  }
+
   var nodes = List<Int>()
   checked = @checked_page(page)
   for node in 0..@node_count {
@@ -167,6 +237,9 @@ pub fn Machine.holders(self, page: Int) -> List<Int> fails AccessError {
 }
 
 pub fn Machine.frames_used(self, node: Int) -> Int fails AccessError {
+  claim fails == not 0 <= node < @node_count
+  claim if succeeds { result == @pages_held(node) }
+
   @memory.frames.used(@checked_node(node))
 }
 
@@ -187,6 +260,12 @@ fn Machine.now(self) -> Time { @report.accesses + 1 }
 
 // Makes an access, and returns the frame that it reaches.
 inline fn Machine.access(edit self, node: Node, page: Page, is_write: Bool) -> Frame {
+  proved require @has(node, page)
+  claim fails == (old self).refuses(node, page)
+  claim if fails { identical(self, old self) }
+  claim if succeeds { @is_in_memory(page) and result == @at(node, page).frame() }
+  claim if succeeds and is_write { not @is_replicated(page) }
+
   if not @entry(node, page).allows(is_write) {
     if is_write { @write_fault(node, page) } else { @read_fault(node, page) }
   }
@@ -199,6 +278,13 @@ inline fn Machine.access(edit self, node: Node, page: Page, is_write: Bool) -> F
 }
 
 fn Machine.scan(edit self) {
+  claim every p in 0..@page_count {
+    every n in 0..@node_count {
+      @at(n, p).kind() == (old self).at(n, p).kind()
+        and @at(n, p).frame() == (old self).at(n, p).frame()
+    }
+  }
+
   // There's nothing more to learn from the nodes that hold a read-only page, and their samples
   // would crowd out those of its other readers. Their writes fault already.
   only_remote = @histories[@scan_page].is_read_only(@rules)
@@ -218,6 +304,12 @@ fn Machine.scan(edit self) {
 }
 
 fn Machine.read_fault(edit self, node: Node, page: Page) {
+  proved require @has(node, page)
+  proved require not @at(node, page).is_visible()
+  claim fails == (old self).refuses(node, page)
+  claim if fails { identical(self, old self) }
+  claim if succeeds { @is_in_memory(page) }
+
   if @entry(node, page).kind() == :unmapped {
     @place(node, page)
   } else {
@@ -228,6 +320,11 @@ fn Machine.read_fault(edit self, node: Node, page: Page) {
 // The first write after each sample comes here, as it would set a processor's dirty bit. So the
 // history learns of writes that aren't sampled, and the rest of them needn't touch it.
 fn Machine.write_fault(edit self, node: Node, page: Page) {
+  proved require @has(node, page)
+  claim fails == (old self).refuses(node, page)
+  claim if fails { identical(self, old self) }
+  claim if succeeds { @is_in_memory(page) and not @is_replicated(page) }
+
   entry = @entry(node, page)
   if entry.kind() == :unmapped {
     @place(node, page)
@@ -242,7 +339,20 @@ fn Machine.write_fault(edit self, node: Node, page: Page) {
 
 // Puts a new page on the node that touched it, or else on the next one that has room.
 fn Machine.place(edit self, toucher: Node, page: Page) {
+  proved require @has(toucher, page) and not @is_in_memory(page)
+  claim fails == (old self).is_full()
+  claim if fails { identical(self, old self) }
+  claim if succeeds { @is_in_memory(page) and not @is_replicated(page) }
+
   for step in 0..@node_count {
+    invariant identical(self, old self)
+    invariant every n in 0..@node_count {
+      if toucher <= n < toucher + step or n < toucher + step - @node_count {
+        @memory.frames.free_count(n) == 0
+          and every p in 0..@page_count { @at(n, p).kind() != :replica }
+      }
+    }
+
     node = (toucher + step) % @node_count
     @make_room(node)
     if @memory.place(node, page) { return }
@@ -254,6 +364,12 @@ fn Machine.place(edit self, toucher: Node, page: Page) {
 // Learns from the first access to a page since it was hidden. The whole row is shown again, so that
 // a node that seldom uses the page is seldom sampled, and not once in every sweep.
 fn Machine.sample(edit self, node: Node, page: Page, is_write: Bool) {
+  proved require @has(node, page)
+  proved require @is_in_memory(page)
+  proved require every n in 0..@node_count { not @at(n, page).is_writable() }
+  proved require not (is_write and @is_replicated(page))
+  claim @is_in_memory(page) and not (is_write and @is_replicated(page))
+
   @memory.show(page)
   @report.samples += 1
 
@@ -268,6 +384,10 @@ fn Machine.sample(edit self, node: Node, page: Page, is_write: Bool) {
 }
 
 fn Machine.move(edit self, node: Node, page: Page) {
+  proved require @has(node, page)
+  proved require @at(node, page).kind() == :remote and not @is_replicated(page)
+  claim @is_in_memory(page) and not @is_replicated(page)
+
   @make_room(node)
   if @memory.move(node, page) {
     @histories[page] = history.cooling_from(@now())
@@ -280,14 +400,23 @@ fn Machine.move(edit self, node: Node, page: Page) {
 // A replica only takes a frame that's free. If it could evict another, a node with more read-only
 // pages than frames would copy them in and out forever.
 fn Machine.replicate(edit self, node: Node, page: Page) {
+  proved require @has(node, page)
+  proved require @at(node, page).kind() == :remote
+  proved require @histories[page].is_read_only(@rules) and @histories[page].is_shared()
+  claim @is_in_memory(page)
+
   if @memory.replicate(node, page) { @report.replications += 1 } else { @report.no_room += 1 }
 }
 
 fn Machine.make_room(edit self, node: Node) {
+  proved require node < @node_count
+
   if @memory.evict_if_full(node) { @report.evictions += 1 }
 }
 
 fn Machine.remove_other_copies(edit self, writer: Node, page: Page) {
+  proved require @has(writer, page) and @is_replicated(page)
+
   @report.invalidations += @memory.tables.copy_count(page) - 1
   @memory.remove_other_copies(writer, page)
   @histories[page] = history.cooling_from(@now())
