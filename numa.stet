@@ -96,14 +96,21 @@ pub type Machine {
 }
   claim @memory.tables.node_count == @node_count and @memory.tables.page_count == @page_count
   claim @histories.size == @page_count and @scan_page < @page_count
+  claim @report.accesses >= 0 and @rules.cooling_off >= 0
 
   // No node holds more pages than it has frames.
   claim every n in 0..@node_count { @pages_held(n) <= @frame_count(n) }
 
-  // A page with replicas counts as read-only and shared, so no sample moves it.
+  // A page with replicas counts as read-only and shared, so no sample moves it. It has also cooled,
+  // so a write may give it a new home.
   claim every p, past in @histories {
-    if @is_replicated(p) { past.is_read_only(@rules) and past.is_shared() }
+    if @is_replicated(p) {
+      past.is_read_only(@rules) and past.is_shared() and not @is_cooling_at(p, @report.accesses + 1)
+    }
   }
+
+  // A new page starts with no samples, and isn't cooling off.
+  claim every p, past in @histories { @is_in_memory(p) or past == history.blank }
 
   // A write only goes through without a fault if the history has no reads to forget.
   claim every p, past in @histories {
@@ -135,6 +142,10 @@ pub fn Machine.new(frames: [Int], pages: Int, policy: Policy = Policy {}) -> Mac
       and every p in 0..pages { not result.is_in_memory(p) and result.word(p) == 0 }
   }
 
+  claim if succeeds and policy.scan_interval is some(interval) {
+    result.cooling_off() == min(interval * pages * policy.cooling_sweeps, Int.max_value())
+  }
+
   node_count = NodeCount.of(frames.size) else fail SetupError.node_count(frames.size)
   page_count = PageCount.of(pages) else fail SetupError.page_count(pages)
   if frames.any(count => not 0 <= count <= max_frames) or frames.sum() > max_frames {
@@ -162,6 +173,9 @@ pub fn Machine.read(edit self, node: Int, page: Int) -> u64 fails AccessError {
   claim fails == (old self).refuses(node, page)
   claim if fails { identical(self, old self) }
   claim if succeeds { result == (old self).word(page) }
+  claim if succeeds {
+    Step { before: old self, after: self, node, page, is_write: false }.keeps_the_rules()
+  }
 
   @memory.frames.load(@access(@checked_node(node), @checked_page(page), is_write: false))
 }
@@ -179,6 +193,9 @@ pub fn Machine.write(edit self, node: Int, page: Int, value: u64) fails AccessEr
 
   // A write removes all other replicas before it completes.
   claim if succeeds { @is_in_memory(page) and not @is_replicated(page) }
+  claim if succeeds {
+    Step { before: old self, after: self, node, page, is_write: true }.keeps_the_rules()
+  }
 
   frame = @access(@checked_node(node), @checked_page(page), is_write: true)
   @memory.store(proof_only(page), frame, value)
@@ -201,6 +218,7 @@ pub fn Machine.release(edit self, page: Int) fails AccessError {
   claim fails == not 0 <= page < @page_count
   claim if fails { identical(self, old self) }
   claim if succeeds { not @is_in_memory(page) }
+  claim others_stay(old self, self, page)
   claim every p in 0..@page_count {
     @word(p) == if p == page { 0 } else { (old self).word(p) }
   }
@@ -265,6 +283,9 @@ inline fn Machine.access(edit self, node: Node, page: Page, is_write: Bool) -> F
   claim if fails { identical(self, old self) }
   claim if succeeds { @is_in_memory(page) and result == @at(node, page).frame() }
   claim if succeeds and is_write { not @is_replicated(page) }
+  claim if succeeds {
+    Step { before: old self, after: self, node, page, is_write }.keeps_the_rules()
+  }
 
   if not @entry(node, page).allows(is_write) {
     if is_write { @write_fault(node, page) } else { @read_fault(node, page) }
@@ -278,12 +299,7 @@ inline fn Machine.access(edit self, node: Node, page: Page, is_write: Bool) -> F
 }
 
 fn Machine.scan(edit self) {
-  claim every p in 0..@page_count {
-    every n in 0..@node_count {
-      @at(n, p).kind() == (old self).at(n, p).kind()
-        and @at(n, p).frame() == (old self).at(n, p).frame()
-    }
-  }
+  claim has_same_mappings(old self, self)
 
   // There's nothing more to learn from the nodes that hold a read-only page, and their samples
   // would crowd out those of its other readers. Their writes fault already.
@@ -309,6 +325,9 @@ fn Machine.read_fault(edit self, node: Node, page: Page) {
   claim fails == (old self).refuses(node, page)
   claim if fails { identical(self, old self) }
   claim if succeeds { @is_in_memory(page) }
+  claim if succeeds {
+    Step { before: old self, after: self, node, page, is_write: false }.keeps_the_rules()
+  }
 
   if @entry(node, page).kind() == :unmapped {
     @place(node, page)
@@ -324,6 +343,9 @@ fn Machine.write_fault(edit self, node: Node, page: Page) {
   claim fails == (old self).refuses(node, page)
   claim if fails { identical(self, old self) }
   claim if succeeds { @is_in_memory(page) and not @is_replicated(page) }
+  claim if succeeds {
+    Step { before: old self, after: self, node, page, is_write: true }.keeps_the_rules()
+  }
 
   entry = @entry(node, page)
   if entry.kind() == :unmapped {
@@ -332,6 +354,21 @@ fn Machine.write_fault(edit self, node: Node, page: Page) {
     if @memory.tables.has_replicas(page) { @remove_other_copies(node, page) }
     if not entry.is_visible() { @sample(node, page, is_write: true) }
   }
+
+  @note_write(page)
+  spec step = Step { before: old self, after: self, node, page, is_write: true }
+  prove step.moves_only_when_due()
+  prove step.copies_only_on_a_sample()
+  prove step.copies_when_due()
+  prove step.remembers_its_sample()
+  prove step.starts_cooling_off()
+  prove others_stay(old self, self, page)
+}
+
+fn Machine.note_write(edit self, page: Page) {
+  proved require page < @page_count and @is_in_memory(page) and not @is_replicated(page)
+  claim has_same_mappings(old self, self)
+  claim @histories == (old @histories).with_item_at(page, (old self).past(page).after_write())
 
   @histories[page] = @histories[page].after_write()
   @memory.allow_writes(page)
@@ -343,6 +380,7 @@ fn Machine.place(edit self, toucher: Node, page: Page) {
   claim fails == (old self).is_full()
   claim if fails { identical(self, old self) }
   claim if succeeds { @is_in_memory(page) and not @is_replicated(page) }
+  claim others_stay(old self, self, page)
 
   for step in 0..@node_count {
     invariant identical(self, old self)
@@ -369,6 +407,8 @@ fn Machine.sample(edit self, node: Node, page: Page, is_write: Bool) {
   proved require every n in 0..@node_count { not @at(n, page).is_writable() }
   proved require not (is_write and @is_replicated(page))
   claim @is_in_memory(page) and not (is_write and @is_replicated(page))
+  claim others_stay(old self, self, page)
+  claim took_sample(old self, self, node, page)
 
   @memory.show(page)
   @report.samples += 1
@@ -386,7 +426,13 @@ fn Machine.sample(edit self, node: Node, page: Page, is_write: Bool) {
 fn Machine.move(edit self, node: Node, page: Page) {
   proved require @has(node, page)
   proved require @at(node, page).kind() == :remote and not @is_replicated(page)
+  claim others_stay(old self, self, page)
   claim @is_in_memory(page) and not @is_replicated(page)
+  claim if @is_home(node, page) {
+    @has_begun_cooling(page)
+  } else {
+    stays(old self, self, page) and not (old self).has_free_frame(node)
+  }
 
   @make_room(node)
   if @memory.move(node, page) {
@@ -403,19 +449,33 @@ fn Machine.replicate(edit self, node: Node, page: Page) {
   proved require @has(node, page)
   proved require @at(node, page).kind() == :remote
   proved require @histories[page].is_read_only(@rules) and @histories[page].is_shared()
-  claim @is_in_memory(page)
+  proved require not @is_cooling_at(page, @report.accesses + 1)
+  claim others_stay(old self, self, page)
+  claim every n in 0..@node_count {
+    is_new = n == node and (old self).has_free_frame(node)
+    @at(n, page).kind() == if is_new { :replica } else { (old self).at(n, page).kind() }
+  }
 
   if @memory.replicate(node, page) { @report.replications += 1 } else { @report.no_room += 1 }
 }
 
 fn Machine.make_room(edit self, node: Node) {
   proved require node < @node_count
+  claim every p in 0..@page_count { stays(old self, self, p) }
+  claim if (old self).has_free_frame(node) { identical(self, old self) }
 
   if @memory.evict_if_full(node) { @report.evictions += 1 }
 }
 
 fn Machine.remove_other_copies(edit self, writer: Node, page: Page) {
   proved require @has(writer, page) and @is_replicated(page)
+  claim others_stay(old self, self, page)
+  claim @has_begun_cooling(page)
+  claim @is_in_memory(page) and not @is_replicated(page)
+  claim every n in 0..@node_count {
+    is_kept = if (old self).holds(writer, page) { n == writer } else { (old self).is_home(n, page) }
+    @is_home(n, page) == is_kept and not @at(n, page).is_writable()
+  }
 
   @report.invalidations += @memory.tables.copy_count(page) - 1
   @memory.remove_other_copies(writer, page)

@@ -28,6 +28,10 @@ pub spec fn Machine.pages_held(self, node: Int) -> Int { @memory.tables.pages_he
 
 pub spec fn Machine.frame_count(self, node: Int) -> Int { @memory.frames.capacity(node) }
 
+pub spec fn Machine.has_free_frame(self, node: Int) -> Bool {
+  @pages_held(node) < @frame_count(node)
+}
+
 // Whether every frame holds a different page.
 pub spec fn Machine.is_full(self) -> Bool {
   (every n in 0..@node_count { @pages_held(n) == @frame_count(n) })
@@ -39,4 +43,156 @@ pub spec fn Machine.refuses(self, node: Int, page: Int) -> Bool {
   not @has(node, page) or (not @is_in_memory(page) and @is_full())
 }
 
+// Whether the node's next access to the page would be a sample.
+pub spec fn Machine.is_hidden(self, node: Int, page: Int) -> Bool {
+  @is_in_memory(page) and not @at(node, page).is_visible()
+}
+
+// Whether the page's latest sample came from this node, and was remote.
+pub spec fn Machine.was_last_remote_sample(self, node: Int, page: Int) -> Bool {
+  @past(page).was_remote() and @past(page).last_node() == node
+}
+
+// The number of the access that began the page's latest cooling-off period, or 0 if none has.
+pub spec fn Machine.cooling_since(self, page: Int) -> Int { @past(page).cooling_since() }
+
+// The number of accesses in a cooling-off period.
+pub spec fn Machine.cooling_off(self) -> Int { @rules.cooling_off }
+
+// Whether the page's cooling-off period covers the access with this number.
+pub spec fn Machine.is_cooling_at(self, page: Int, time: Int) -> Bool {
+  @cooling_since(page) != 0 and time <= @cooling_since(page) + @cooling_off()
+}
+
+// The access that's under way has started a cooling-off period, and forgotten the page's samples.
+spec fn Machine.has_begun_cooling(self, page: Int) -> Bool {
+  @cooling_since(page) == @report.accesses + 1 and not @past(page).was_remote()
+}
+
+spec fn Machine.past(self, page: Int) -> History { @histories.get(page) else history.blank }
+
 spec fn Machine.at(self, node: Int, page: Int) -> Entry { @memory.tables.at(node, page) }
+
+// One access that succeeded, with the machine before and after it.
+pub spec data Step { before: Machine, after: Machine, node: Int, page: Int, is_write: Bool }
+
+pub spec fn Step.keeps_the_rules(self) -> Bool {
+  @moves_only_when_due()
+    and @copies_only_on_a_sample()
+    and @copies_when_due()
+    and @remembers_its_sample()
+    and @starts_cooling_off()
+    and others_stay(@before, @after, @page)
+    and @removes_replicas()
+}
+
+// A write removes all other replicas before it completes.
+spec fn Step.removes_replicas(self) -> Bool {
+  @after.is_in_memory(@page) and not (@is_write and @after.is_replicated(@page))
+}
+
+// A page only leaves its home for the node that's using it, and never while it's cooling off. That
+// takes a second sample in a row from that node, unless the node writes to its own replica.
+spec fn Step.moves_only_when_due(self) -> Bool {
+  every n in 0..@before.node_count {
+    if @before.is_home(n, @page) and not @after.is_home(n, @page) {
+      @after.is_home(@node, @page)
+        and not @is_cooling()
+        and (@is_second_sample() or (@is_write and @before.holds(@node, @page)))
+    }
+  }
+}
+
+// A node only gains a copy of a page that's in memory by its own sample, once the page has cooled.
+spec fn Step.copies_only_on_a_sample(self) -> Bool {
+  every n in 0..@before.node_count {
+    if @before.is_in_memory(@page) and @after.holds(n, @page) and not @before.holds(n, @page) {
+      n == @node and @is_sample() and not @is_cooling()
+    }
+  }
+}
+
+// A second sample always gets a node a copy if the page has cooled and the node has a free frame,
+// unless it's a write that removes replicas.
+spec fn Step.copies_when_due(self) -> Bool {
+  has_room = @before.has_free_frame(@node)
+  if @is_second_sample() and has_room and not @is_cooling() and not @invalidates() {
+    @after.holds(@node, @page)
+  }
+}
+
+// The latest sample is remembered until there's another, or the page moves or loses its replicas to
+// a write.
+spec fn Step.remembers_its_sample(self) -> Bool {
+  every n in 0..@before.node_count {
+    @after.was_last_remote_sample(n, @page)
+      == if @is_sample() {
+        n == @node and not @before.holds(n, @page) and not @moves()
+      } else {
+        @before.was_last_remote_sample(n, @page) and not @invalidates()
+      }
+  }
+}
+
+// A move starts a cooling-off period, and so does a write that removes replicas. Nothing else
+// starts or ends one.
+spec fn Step.starts_cooling_off(self) -> Bool {
+  @after.cooling_since(@page)
+    == if @moves() or @invalidates() { @time() } else { @before.cooling_since(@page) }
+}
+
+// The most that can happen to any other page is that it loses a replica.
+spec fn others_stay(before: Machine, after: Machine, page: Int) -> Bool {
+  every p in 0..before.page_count { p == page or stays(before, after, p) }
+}
+
+spec fn stays(before: Machine, after: Machine, page: Int) -> Bool {
+  after.past(page) == before.past(page) and every n in 0..before.node_count {
+    after.is_home(n, page) == before.is_home(n, page)
+      and (before.holds(n, page) or not after.holds(n, page))
+  }
+}
+
+// Every entry still points where it did, though it may have been hidden or shown.
+spec fn has_same_mappings(before: Machine, after: Machine) -> Bool {
+  every p in 0..before.page_count {
+    every n in 0..before.node_count {
+      after.at(n, p).kind() == before.at(n, p).kind()
+        and after.at(n, p).frame() == before.at(n, p).frame()
+    }
+  }
+}
+
+spec fn Step.time(self) -> Int { @before.report.accesses + 1 }
+
+spec fn Step.is_cooling(self) -> Bool { @before.is_cooling_at(@page, @time()) }
+
+spec fn Step.is_sample(self) -> Bool { @before.is_hidden(@node, @page) }
+
+spec fn Step.is_second_sample(self) -> Bool {
+  @is_sample() and not @before.holds(@node, @page) and @before.was_last_remote_sample(@node, @page)
+}
+
+spec fn Step.moves(self) -> Bool {
+  @before.is_in_memory(@page) and not @before.holds(@node, @page) and @after.is_home(@node, @page)
+}
+
+spec fn Step.invalidates(self) -> Bool { @is_write and @before.is_replicated(@page) }
+
+// What Machine.sample does to the page. A write may have shown the page by then, so this doesn't
+// ask whether it's hidden.
+spec fn took_sample(before: Machine, after: Machine, node: Int, page: Int) -> Bool {
+  time = before.report.accesses + 1
+  may_copy = not before.holds(node, page) and not before.is_cooling_at(page, time)
+  is_due = may_copy and before.was_last_remote_sample(node, page)
+  moves = not before.holds(node, page) and after.is_home(node, page)
+  (is_due or not moves)
+    and (after.holds(node, page) or not is_due or not before.has_free_frame(node))
+    and after.cooling_since(page) == (if moves { time } else { before.cooling_since(page) })
+    and every n in 0..before.node_count {
+      (moves or after.is_home(n, page) == before.is_home(n, page))
+        and (before.holds(n, page) or not after.holds(n, page) or (n == node and may_copy))
+        and after.was_last_remote_sample(n, page)
+          == (n == node and not before.holds(n, page) and not moves)
+    }
+}
