@@ -291,10 +291,14 @@ inline fn Machine.access(edit self, node: Node, page: Page, is_write: Bool) -> F
     if is_write { @write_fault(node, page) } else { @read_fault(node, page) }
   }
 
+  spec faulted = Step { before: old self, after: self, node, page, is_write }
+  prove faulted.places_rightly() and faulted.counts_its_fault()
+
   entry = @entry(node, page)
   @report.accesses += 1
   @report.remote_accesses += Int(not entry.is_local())
   if @report.accesses == @next_scan { @scan() }
+  proof scanning_breaks_no_rule(faulted, self)
   entry.frame()
 }
 
@@ -326,7 +330,8 @@ fn Machine.read_fault(edit self, node: Node, page: Page) {
   claim if fails { identical(self, old self) }
   claim if succeeds { @is_in_memory(page) }
   claim if succeeds {
-    Step { before: old self, after: self, node, page, is_write: false }.keeps_the_rules()
+    step = Step { before: old self, after: self, node, page, is_write: false }
+    step.places_rightly() and step.counts_its_fault()
   }
 
   if @entry(node, page).kind() == :unmapped {
@@ -344,7 +349,8 @@ fn Machine.write_fault(edit self, node: Node, page: Page) {
   claim if fails { identical(self, old self) }
   claim if succeeds { @is_in_memory(page) and not @is_replicated(page) }
   claim if succeeds {
-    Step { before: old self, after: self, node, page, is_write: true }.keeps_the_rules()
+    step = Step { before: old self, after: self, node, page, is_write: true }
+    step.places_rightly() and step.counts_its_fault()
   }
 
   entry = @entry(node, page)
@@ -408,7 +414,8 @@ fn Machine.sample(edit self, node: Node, page: Page, is_write: Bool) {
   proved require not (is_write and @is_replicated(page))
   claim @is_in_memory(page) and not (is_write and @is_replicated(page))
   claim others_stay(old self, self, page)
-  claim took_sample(old self, self, node, page)
+  claim took_sample(old self, self, node, page) and @report.samples == old @report.samples + 1
+  claim Step { before: old self, after: self, node, page, is_write }.counts_its_copy()
 
   @memory.show(page)
   @report.samples += 1
@@ -434,6 +441,8 @@ fn Machine.move(edit self, node: Node, page: Page) {
     stays(old self, self, page) and not (old self).has_free_frame(node)
   }
 
+  claim @report.moves == old @report.moves + Int(@is_home(node, page))
+
   @make_room(node)
   if @memory.move(node, page) {
     @histories[page] = history.cooling_from(@now())
@@ -456,6 +465,8 @@ fn Machine.replicate(edit self, node: Node, page: Page) {
     @at(n, page).kind() == if is_new { :replica } else { (old self).at(n, page).kind() }
   }
 
+  claim @report.replications == old @report.replications + Int(@holds(node, page))
+
   if @memory.replicate(node, page) { @report.replications += 1 } else { @report.no_room += 1 }
 }
 
@@ -476,6 +487,8 @@ fn Machine.remove_other_copies(edit self, writer: Node, page: Page) {
     is_kept = if (old self).holds(writer, page) { n == writer } else { (old self).is_home(n, page) }
     @is_home(n, page) == is_kept and not @at(n, page).is_writable()
   }
+
+  claim @report.invalidations == old @report.invalidations + (old self).copy_count(page) - 1
 
   @report.invalidations += @memory.tables.copy_count(page) - 1
   @memory.remove_other_copies(writer, page)

@@ -77,6 +77,10 @@ spec fn Machine.at(self, node: Int, page: Int) -> Entry { @memory.tables.at(node
 pub spec data Step { before: Machine, after: Machine, node: Int, page: Int, is_write: Bool }
 
 pub spec fn Step.keeps_the_rules(self) -> Bool {
+  @places_rightly() and @counts_the_access() and @counts_its_fault()
+}
+
+spec fn Step.places_rightly(self) -> Bool {
   @moves_only_when_due()
     and @copies_only_on_a_sample()
     and @copies_when_due()
@@ -141,6 +145,26 @@ spec fn Step.starts_cooling_off(self) -> Bool {
     == if @moves() or @invalidates() { @time() } else { @before.cooling_since(@page) }
 }
 
+spec fn Step.counts_the_access(self) -> Bool {
+  (was, now) = (@before.report, @after.report)
+  now.accesses == was.accesses + 1
+    and now.remote_accesses == was.remote_accesses + Int(not @after.holds(@node, @page))
+}
+
+spec fn Step.counts_its_fault(self) -> Bool {
+  (was, now) = (@before.report, @after.report)
+  removed = if @invalidates() { @before.copy_count(@page) - 1 } else { 0 }
+  now.samples == was.samples + Int(@is_sample())
+    and now.invalidations == was.invalidations + removed
+    and @counts_its_copy()
+}
+
+spec fn Step.counts_its_copy(self) -> Bool {
+  (was, now) = (@before.report, @after.report)
+  now.moves == was.moves + Int(@moves())
+    and now.replications == was.replications + Int(@copies() and not @moves())
+}
+
 // The most that can happen to any other page is that it loses a replica.
 spec fn others_stay(before: Machine, after: Machine, page: Int) -> Bool {
   every p in 0..before.page_count { p == page or stays(before, after, p) }
@@ -173,9 +197,11 @@ spec fn Step.is_second_sample(self) -> Bool {
   @is_sample() and not @before.holds(@node, @page) and @before.was_last_remote_sample(@node, @page)
 }
 
-spec fn Step.moves(self) -> Bool {
-  @before.is_in_memory(@page) and not @before.holds(@node, @page) and @after.is_home(@node, @page)
+spec fn Step.copies(self) -> Bool {
+  @before.is_in_memory(@page) and not @before.holds(@node, @page) and @after.holds(@node, @page)
 }
+
+spec fn Step.moves(self) -> Bool { @copies() and @after.is_home(@node, @page) }
 
 spec fn Step.invalidates(self) -> Bool { @is_write and @before.is_replicated(@page) }
 
@@ -195,4 +221,13 @@ spec fn took_sample(before: Machine, after: Machine, node: Int, page: Int) -> Bo
         and after.was_last_remote_sample(n, page)
           == (n == node and not before.holds(n, page) and not moves)
     }
+}
+
+proof fn scanning_breaks_no_rule(step: Step, scanned: Machine) {
+  require step.before.has(step.node, step.page)
+  require step.before.node_count == step.after.node_count == scanned.node_count
+  require step.before.page_count == step.after.page_count == scanned.page_count
+  require has_same_mappings(step.after, scanned), scanned.histories == step.after.histories
+  require step.places_rightly()
+  claim Step { ..step, after: scanned }.places_rightly()
 }
