@@ -119,12 +119,7 @@ pub type Machine {
     }
   }
 
-  claim every method {
-    @node_count == old @node_count
-      and @page_count == old @page_count
-      and @rules == old @rules
-      and every n in 0..@node_count { @frame_count(n) == (old self).frame_count(n) }
-  }
+  claim every method { @has_setup_of(old self) }
 
   // Nothing else changes a page's word, not even a replayed write.
   claim every method except [write, release] {
@@ -204,12 +199,42 @@ pub fn Machine.write(edit self, node: Int, page: Int, value: u64) fails AccessEr
 // Makes each access in a trace, as read and write would, but faster. A write leaves the page's word
 // as it was. If an access fails, those before it stay done, and report.accesses counts them.
 pub fn Machine.replay(edit self, trace: [Access]) fails AccessError {
+  claim if succeeds { @report.accesses == old @report.accesses + trace.size }
+  claim if fails {
+    done = @report.accesses - old @report.accesses
+    0 <= done < trace.size and @refuses(trace[done].node, trace[done].page)
+  }
+
+  claim every p in 0..@page_count {
+    if (old self).is_in_memory(p) { @is_in_memory(p) }
+  }
+
+  // Each access that it makes keeps the same rules as a read or a write.
+  claim any made: Run { made.replays(trace, old self, self) }
+
+  spec var run = Run { steps: [] }
   for at, next in trace {
+    invariant run.steps.size == at and run.replays(trace, old self, self)
+    invariant every p in 0..@page_count {
+      if (old self).is_in_memory(p) { @is_in_memory(p) }
+    }
+
+    spec before = self
     if trace.get(at + prefetch_distance) is some(later) {
       @memory.tables.prefetch(later.node, later.page)
     }
 
     _ = @access(@checked_node(next.node), @checked_page(next.page), next.is_write)
+    spec step = Step {
+      before,
+      after: self,
+      node: next.node,
+      page: next.page,
+      is_write: next.is_write,
+    }
+
+    proof unfold step.keeps_the_rules()
+    spec run = Run { steps: run.steps + [step] }
   }
 }
 

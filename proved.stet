@@ -1,6 +1,103 @@
 // The placement rules, stated about the samples themselves and not about the bits that record them.
 // This file is only here for its proofs, and the package's users can't import it.
 import ./history { Decision, History, Rules, Sample, Time }
+import ./numa { Access, Machine, Run, Step }
+
+// Any node reads what was written, whatever the machine has done with the page in between.
+pub fn read_back(
+  edit machine: Machine,
+  writer: Int,
+  reader: Int,
+  page: Int,
+  value: u64,
+  trace: [Access],
+) -> u64 fails numa.AccessError {
+  claim if succeeds { result == value }
+  claim if not (old machine).refuses(writer, page) and machine.has(reader, page) { succeeds }
+
+  machine.write(writer, page, value)
+  machine.replay(trace) catch _ {}
+  machine.read(reader, page)
+}
+
+// In a run that begins before a page is touched, a move of that page is a sample, and the page's
+// sample before it came from the same remote node.
+pub proof fn a_move_takes_two_samples(run: Run, at: Int) {
+  require run.keeps_the_rules(), 0 <= at < run.steps.size
+  require run.steps[at].moves(), not run.steps[0].before.is_in_memory(run.steps[at].page)
+  claim run.steps[at].is_sample()
+    and was_last_sampled_from(run, at, run.steps[at].node, run.steps[at].page)
+
+  a_move_follows_a_sample(run.steps[at])
+  remembers_the_last_sample(run, at, run.steps[at].node, run.steps[at].page)
+}
+
+// Whether the page's last sample before this step was a remote one from the node.
+spec fn was_last_sampled_from(run: Run, at: Int, node: Int, page: Int) -> Bool {
+  if not 0 < at <= run.steps.size { return false }
+  step = run.steps[at - 1]
+  if step.page == page and step.is_sample() {
+    return step.node == node and not step.before.holds(node, page)
+  }
+
+  was_last_sampled_from(run, at - 1, node, page)
+}
+
+proof fn a_move_follows_a_sample(step: Step) {
+  require step.keeps_the_rules(), step.moves()
+  claim step.is_sample() and step.before.was_last_remote_sample(step.node, step.page)
+
+  unfold step.keeps_the_rules()
+  has_one_home(step.before, step.page)
+  has_one_home(step.after, step.page)
+}
+
+// A page that's in memory has exactly one original.
+pub proof fn has_one_home(machine: Machine, page: Int) {
+  require 0 <= page < machine.page_count, machine.is_in_memory(page)
+  claim any home in 0..machine.node_count {
+    machine.is_home(home, page)
+      and every n in 0..machine.node_count { n == home or not machine.is_home(n, page) }
+  }
+}
+
+proof fn remembers_the_last_sample(run: Run, at: Int, node: Int, page: Int) {
+  require run.keeps_the_rules(),
+    0 <= at < run.steps.size,
+    not run.steps[0].before.is_in_memory(page)
+  require run.steps[at].before.has(node, page),
+    run.steps[at].before.was_last_remote_sample(node, page)
+  decreases at
+  claim was_last_sampled_from(run, at, node, page)
+
+  if at > 0 {
+    step = run.steps[at - 1]
+    prove step.keeps_the_rules()
+    unfold step.keeps_the_rules()
+    if step.page != page or not step.is_sample() {
+      remembers_the_last_sample(run, at - 1, node, page)
+    }
+  }
+}
+
+// A page that has moved stays at its new home for the whole of the cooling-off period.
+pub proof fn a_moved_page_stays(run: Run, moved_at: Int, at: Int) {
+  require run.keeps_the_rules(), 0 <= moved_at <= at < run.steps.size
+  require run.steps[moved_at].moves(), at <= moved_at + run.steps[moved_at].before.cooling_off()
+  decreases at
+
+  spec move = run.steps[moved_at]
+  spec later = run.steps[at].after
+  claim later.is_home(move.node, move.page)
+  claim later.has(move.node, move.page) and later.cooling_off() == move.before.cooling_off()
+  claim later.cooling_since(move.page)
+    == move.before.report.accesses + 1
+    == later.report.accesses - (at - moved_at)
+
+  prove run.steps[at].keeps_the_rules()
+  unfold run.steps[at].keeps_the_rules()
+  if at > moved_at { a_moved_page_stays(run, moved_at, at - 1) }
+}
 
 // Whatever came before, a move takes two consecutive samples from the same remote node. Two such
 // samples always get that node a copy, once the page has cooled.

@@ -6,6 +6,13 @@ pub spec fn Machine.has(self, node: Int, page: Int) -> Bool {
   0 <= node < @node_count and 0 <= page < @page_count
 }
 
+pub spec fn Machine.has_setup_of(self, other: Machine) -> Bool {
+  @node_count == other.node_count
+    and @page_count == other.page_count
+    and @rules == other.rules
+    and every n in 0..@node_count { @frame_count(n) == other.frame_count(n) }
+}
+
 // What a read of the page returns.
 pub spec fn Machine.word(self, page: Int) -> u64 { @memory.word(0, page) }
 
@@ -77,7 +84,13 @@ spec fn Machine.at(self, node: Int, page: Int) -> Entry { @memory.tables.at(node
 pub spec data Step { before: Machine, after: Machine, node: Int, page: Int, is_write: Bool }
 
 pub spec fn Step.keeps_the_rules(self) -> Bool {
-  @places_rightly() and @counts_the_access() and @counts_its_fault()
+  opaque
+
+  @before.has(@node, @page)
+    and @after.has_setup_of(@before)
+    and @places_rightly()
+    and @counts_the_access()
+    and @counts_its_fault()
 }
 
 spec fn Step.places_rightly(self) -> Bool {
@@ -171,10 +184,12 @@ spec fn others_stay(before: Machine, after: Machine, page: Int) -> Bool {
 }
 
 spec fn stays(before: Machine, after: Machine, page: Int) -> Bool {
-  after.past(page) == before.past(page) and every n in 0..before.node_count {
-    after.is_home(n, page) == before.is_home(n, page)
-      and (before.holds(n, page) or not after.holds(n, page))
-  }
+  after.past(page) == before.past(page)
+    and after.is_in_memory(page) == before.is_in_memory(page)
+    and every n in 0..before.node_count {
+      after.is_home(n, page) == before.is_home(n, page)
+        and (before.holds(n, page) or not after.holds(n, page))
+    }
 }
 
 // Every entry still points where it did, though it may have been hidden or shown.
@@ -191,7 +206,7 @@ spec fn Step.time(self) -> Int { @before.report.accesses + 1 }
 
 spec fn Step.is_cooling(self) -> Bool { @before.is_cooling_at(@page, @time()) }
 
-spec fn Step.is_sample(self) -> Bool { @before.is_hidden(@node, @page) }
+pub spec fn Step.is_sample(self) -> Bool { @before.is_hidden(@node, @page) }
 
 spec fn Step.is_second_sample(self) -> Bool {
   @is_sample() and not @before.holds(@node, @page) and @before.was_last_remote_sample(@node, @page)
@@ -201,9 +216,34 @@ spec fn Step.copies(self) -> Bool {
   @before.is_in_memory(@page) and not @before.holds(@node, @page) and @after.holds(@node, @page)
 }
 
-spec fn Step.moves(self) -> Bool { @copies() and @after.is_home(@node, @page) }
+pub spec fn Step.moves(self) -> Bool { @copies() and @after.is_home(@node, @page) }
 
 spec fn Step.invalidates(self) -> Bool { @is_write and @before.is_replicated(@page) }
+
+// Accesses that were made one after another.
+pub spec data Run { steps: List<Step> }
+
+pub spec fn Run.keeps_the_rules(self) -> Bool {
+  (every step in @steps { step.keeps_the_rules() })
+    and every i in 1..@steps.size { identical(@steps[i].before, @steps[i - 1].after) }
+}
+
+// Whether these are the first accesses of the trace, and lead from one machine to the other.
+pub spec fn Run.replays(self, trace: [Access], start: Machine, end: Machine) -> Bool {
+  @keeps_the_rules()
+    and @steps.size == end.report.accesses - start.report.accesses
+    and (if @steps.size == 0 {
+      identical(start, end)
+    } else {
+      identical(@steps[0].before, start) and identical(@steps[@steps.size - 1].after, end)
+    })
+    and @steps.size <= trace.size
+    and every i, step in @steps {
+      step.node == trace[i].node
+        and step.page == trace[i].page
+        and step.is_write == trace[i].is_write
+    }
+}
 
 // What Machine.sample does to the page. A write may have shown the page by then, so this doesn't
 // ask whether it's hidden.
