@@ -219,6 +219,7 @@ pub fn Frames.free(edit self, node: Size, frame: Frame) {
 
   edit pool = @pools[node]
   if not pool.first <= frame < pool.first + pool.capacity { panic("the frame is another node's") }
+  proof pigeonhole_in_range(pool.free + [frame], f => f, pool.first, pool.first + pool.capacity)
   pool.free.push(frame)
   @unmark_replica(frame)
 }

@@ -121,6 +121,7 @@ pub fn Memory.hide(edit self, page: Page, only_remote: Bool) {
     every n in 0..@tables.node_count { not @tables.at(n, page).is_writable() }
   }
 
+  claim never panics
   claim @tables.differs_only_at(page, old @tables)
   claim every n in 0..@tables.node_count {
     was = (old @tables).at(n, page)
@@ -133,6 +134,7 @@ pub fn Memory.hide(edit self, page: Page, only_remote: Bool) {
 
 pub fn Memory.show(edit self, page: Page) {
   proved require page < @tables.page_count and @tables.at(0, page).kind() != :unmapped
+  claim never panics
   claim @tables.differs_only_at(page, old @tables)
   claim every n in 0..@tables.node_count {
     @tables.at(n, page) == (old @tables).at(n, page).shown()
@@ -145,6 +147,7 @@ pub fn Memory.show(edit self, page: Page) {
 pub fn Memory.allow_writes(edit self, page: Page) {
   proved require page < @tables.page_count and @tables.at(0, page).kind() != :unmapped
   proved require not @tables.is_replicated(page)
+  claim never panics
   claim @tables.differs_only_at(page, old @tables)
   claim every n in 0..@tables.node_count {
     @tables.at(n, page) == (old @tables).at(n, page).made_writable()
@@ -158,6 +161,7 @@ pub fn Memory.allow_writes(edit self, page: Page) {
 pub fn Memory.store(edit self, page: ProofOnly<Int>, frame: Frame, value: u64) {
   proved require 0 <= page < @tables.page_count and not @tables.is_replicated(page)
   proved require @tables.at(0, page).kind() != :unmapped and @tables.at(0, page).frame() == frame
+  claim never panics
   claim every p in 0..@tables.page_count {
     @word(0, p) == if p == page { value } else { (old self).word(0, p) }
   }
@@ -169,6 +173,7 @@ pub fn Memory.store(edit self, page: ProofOnly<Int>, frame: Frame, value: u64) {
 pub fn Memory.place(edit self, node: Node, page: Page) -> Bool {
   proved require node < @tables.node_count and page < @tables.page_count
   proved require @tables.at(node, page).kind() == :unmapped
+  claim never panics
   claim result == ((old @frames).free_count(node) > 0)
   claim if not result { identical(self, old self) }
   claim if result {
@@ -187,6 +192,7 @@ pub fn Memory.place(edit self, node: Node, page: Page) -> Bool {
 pub fn Memory.move(edit self, node: Node, page: Page) -> Bool {
   proved require node < @tables.node_count and page < @tables.page_count
   proved require @tables.at(node, page).kind() == :remote
+  claim never panics
   claim result == ((old @frames).free_count(node) > 0)
   claim if not result { identical(self, old self) }
   claim if result {
@@ -207,6 +213,7 @@ pub fn Memory.replicate(edit self, node: Node, page: Page) -> Bool {
   proved require node < @tables.node_count and page < @tables.page_count
   proved require @tables.at(node, page).kind() == :remote
   proved require every n in 0..@tables.node_count { not @tables.at(n, page).is_writable() }
+  claim never panics
   claim result == ((old @frames).free_count(node) > 0)
   claim if not result { identical(self, old self) }
   claim if result {
@@ -229,6 +236,7 @@ pub fn Memory.replicate(edit self, node: Node, page: Page) -> Bool {
 // If the node is full, evicts its oldest replica, if it has any. Returns whether it did.
 pub fn Memory.evict_if_full(edit self, node: Node) -> Bool {
   proved require node < @tables.node_count
+  claim never panics
   claim if result {
     (old @frames).free_count(node) == 0 and @frames.free_count(node) == 1
   } else {
@@ -260,6 +268,7 @@ pub fn Memory.evict_if_full(edit self, node: Node) -> Bool {
 pub fn Memory.remove_other_copies(edit self, writer: Node, page: Page) {
   proved require writer < @tables.node_count and page < @tables.page_count
   proved require @tables.is_replicated(page)
+  claim never panics
   claim @tables.differs_only_at(page, old @tables)
   claim every n in 0..@tables.node_count {
     reached = (old @tables).at(writer, page)
@@ -284,6 +293,7 @@ pub fn Memory.remove_other_copies(edit self, writer: Node, page: Page) {
 
 pub fn Memory.release(edit self, page: Page) {
   proved require page < @tables.page_count
+  claim never panics
   claim @tables.differs_only_at(page, old @tables)
   claim every n in 0..@tables.node_count { @tables.at(n, page) == page_table.unmapped }
   claim every p in 0..@tables.page_count {

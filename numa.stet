@@ -130,12 +130,19 @@ pub type Machine {
 // Pages are numbered from 0, and take no frame until they're touched.
 pub fn Machine.new(frames: [Int], pages: Int, policy: Policy = Policy {}) -> Machine
     fails SetupError {
+  claim succeeds
+    == (1 <= frames.size <= max_nodes
+      and 1 <= pages <= max_pages
+      and frames.sum() <= max_frames
+      and every count in frames { count >= 0 })
   claim if succeeds {
     result.node_count == frames.size
       and result.page_count == pages
       and (every n, count in frames { result.frame_count(n) == count })
       and every p in 0..pages { not result.is_in_memory(p) and result.word(p) == 0 }
   }
+
+  claim never panics
 
   claim if succeeds and policy.scan_interval is some(interval) {
     result.cooling_off() == min(interval * pages * policy.cooling_sweeps, Int.max_value())
@@ -247,6 +254,8 @@ pub fn Machine.release(edit self, page: Int) fails AccessError {
   claim every p in 0..@page_count {
     @word(p) == if p == page { 0 } else { (old self).word(p) }
   }
+
+  claim never panics
 
   checked = @checked_page(page)
   @memory.release(checked)
