@@ -129,7 +129,6 @@ pub fn Memory.hide(edit self, page: Page, only_remote: Bool) {
   }
 
   @tables.hide(page, only_remote)
-  proof page_table.count_one_page(old @tables, @tables, page)
 }
 
 pub fn Memory.show(edit self, page: Page) {

@@ -240,7 +240,6 @@ pub fn Machine.replay(edit self, trace: [Access]) fails AccessError {
       is_write: next.is_write,
     }
 
-    proof unfold step.keeps_the_rules()
     spec run = Run { steps: run.steps + [step] }
   }
 }
