@@ -121,9 +121,15 @@ pub type Machine {
 
   claim every method { @has_setup_of(old self) }
 
-  // Nothing else changes a page's word, not even a replayed write.
+  // Only write and release change a page's word, so a replayed write doesn't.
   claim every method except [write, release] {
     every p in 0..@page_count { @word(p) == (old self).word(p) }
+  }
+
+  // Only an access can move a page, or add to the report.
+  claim every pub method except [read, write, replay] {
+    @report == old @report
+      and every p in 0..@page_count { stays(old self, self, p) or not @is_in_memory(p) }
   }
 
 // Makes a machine with a node for each item of frames, which says how many frames that node has.
@@ -395,6 +401,8 @@ fn Machine.write_fault(edit self, node: Node, page: Page) {
   }
 
   @note_write(page)
+
+  // The rules are too much for the prover to take all at once here.
   spec step = Step { before: old self, after: self, node, page, is_write: true }
   prove step.moves_only_when_due()
   prove step.copies_only_on_a_sample()

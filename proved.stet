@@ -1,4 +1,5 @@
-// The placement rules, stated about the samples themselves and not about the bits that record them.
+// The rules that span several calls. They're about the samples themselves, and not the bits that
+// record them.
 // This file is only here for its proofs, and the package's users can't import it.
 import ./history { Decision, History, Rules, Sample, Time }
 import ./numa { Access, Machine, Run, Step }
