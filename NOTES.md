@@ -3,7 +3,9 @@
 ## Open questions
 - **Which copy outlives a write?** The spec says that a write removes "all other replicas". Here a
   writer that holds a replica keeps it, and the other copies go, the original too. Nothing is
-  copied, so that isn't counted as a move, and it needs no samples.
+  copied, so that isn't counted as a move, and it needs no samples. But a node can get its replica
+  from one sample, so a page's home can change without two in a row from that node. If rule 3 should
+  forbid that, a write has to keep the original instead.
 - **What starts a cooling-off period, and what does it stop?** The spec doesn't say. Here a move
   starts one, and so does a write that removes replicas. It stops replication as well as moves.
 

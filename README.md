@@ -83,19 +83,44 @@ can't give it that much.
 | 8 | 16,777,216 | 75 ns | 10 ns |
 
 ## What's proved, and what's tested
-These are **proved** of the decision that's made from a page's word of history (proved.stet):
-- It says to move only after two consecutive samples from the same remote node. Once the page has
-  cooled, two such samples always make it say to move or replicate.
-- It says to leave a page alone for the whole of a cooling-off period, whatever samples and writes
-  come.
-- It says to replicate only after enough read samples in a row since the last write, and only if more
-  than one node has been sampled since that write.
+These are **proved** of the machine's own calls, for every size of machine. The claims are in
+numa.stet, their terms in rules.stet, and the rules about whole runs in proved.stet.
+- A read from any node returns what was last written to the page, or 0 if it's new or was released.
+  A replay changes no page's word.
+- After a write, the page has one copy. A page with replicas has no writable entry, and counts as
+  read-only.
+- No node holds more pages than it has frames. No two copies share a frame, and no frame is lost.
+- A page moves only after two consecutive samples from the same remote node, and only to that node.
+  Its home changes in one other way, which isn't counted as a move: a node that writes to its own
+  replica keeps it, and the original goes (see NOTES.md).
+- A move starts a cooling-off period of the policy's length, and so does a write that removes
+  replicas. Until that ends or the page is released, its home stays put and it gets no replicas.
+- The second such sample always gets the node a copy, if the page has cooled, the node has a free
+  frame, and that access isn't a write that removes replicas.
+- An access fails only for the reasons under Calls, and then changes nothing. A replay stops there.
+  Each access that it makes keeps all of these rules.
+- `home`, `holders` and `frames_used` agree with the page tables. The report counts each access,
+  remote access, sample, move, replication and invalidation once.
 
-It's also proved that hiding and showing a page never change where its entries point.
+It's also proved that the word of history only says to replicate after enough read samples since the
+last write that it was told of, from more than one node.
 
-The machine around that decision is **only tested**: that it takes the right samples, starts each
-cooling-off period and does as it's told, that a write removes the other replicas, that a read returns
-the last write, that no node holds more pages than it has frames, and that the report is right.
-tests/rules.tests checks those after every step of generated runs, and tests/model.tests compares the
-same kind of runs with a plain version. At run time, it's **checked** that a frame is freed on the node
-that owns it, and that a page is made writable only while it has no replicas.
+**Where the proofs stop.** They're about calls that don't panic. `Machine.new`, `release` and each
+change to the tables and frames (memory.stet) are proved not to, unless the host runs out of memory.
+The rest of an access isn't: its clock, its counters and the scanner's sums are **checked at run
+time**. A sample is any access that finds its mapping hidden, so a scanner that never hid anything
+would pass every proof.
+
+These are **only tested**:
+- Which pages the scanner hides, and when.
+- That the history is told of every write, and that the machine replicates just when it says to.
+- Which node a new page goes to, and that a move evicts a replica, the oldest first.
+- The report's `evictions` and `no_room`, `since`, and the amounts in `costs`.
+- That a replay ends in exactly the state that the same calls would.
+
+tests/rules.tests checks the rules after every step of generated runs, and tests/model.tests compares
+such runs with a plain version, both on up to ten pages. tests/large.tests checks words, replicas and
+frames on 70,000 pages.
+
+A program that imports this package proves some of its claims again, which adds about half a minute to
+its first `stet prove`.
