@@ -103,16 +103,17 @@ numa.stet, their terms in rules.stet, and the rules about whole runs in proved.s
   remote access, sample, move, replication and invalidation once.
 
 It's also proved that the word of history only says to replicate after enough read samples since the
-last write that it was told of, from more than one node.
+last write that it was told of, from more than one node, and that each step of the scanner hides the
+next page from every node but the holders of a read-only one.
 
 **Where the proofs stop.** They're about calls that don't panic. `Machine.new`, `release` and each
 change to the tables and frames (memory.stet) are proved not to, unless the host runs out of memory.
 The rest of an access isn't: its clock, its counters and the scanner's sums are **checked at run
-time**. A sample is any access that finds its mapping hidden, so a scanner that never hid anything
+time**. A sample is any access that finds its mapping hidden, so a machine that never ran its scanner
 would pass every proof.
 
 These are **only tested**:
-- Which pages the scanner hides, and when.
+- When the scanner runs, and that nothing else hides a page.
 - That the history is told of every write, and that the machine replicates just when it says to.
 - Which node a new page goes to, and that a move evicts a replica, the oldest first.
 - The report's `evictions` and `no_room`, `since`, and the amounts in `costs`.

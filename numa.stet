@@ -343,6 +343,14 @@ inline fn Machine.access(edit self, node: Node, page: Page, is_write: Bool) -> F
 
 fn Machine.scan(edit self) {
   claim has_same_mappings(old self, self)
+  claim @scan_page == (old @scan_page + 1) % @page_count
+  claim @next_scan >= old @next_scan + @scan_interval
+
+  // The page is hidden from every node, unless it's read-only and that node has a copy.
+  claim every n in 0..@node_count {
+    page = old @scan_page
+    not @at(n, page).is_visible() or (@holds(n, page) and @past(page).is_read_only(@rules))
+  }
 
   // There's nothing more to learn from the nodes that hold a read-only page, and their samples
   // would crowd out those of its other readers. Their writes fault already.
