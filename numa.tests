@@ -146,6 +146,16 @@ test "a write keeps the writer's copy, or else the original, and removes the res
   read_from(edit machine, [0, 1, 2, 3], 43)
 }
 
+test "one read and one write don't take a page from the node that uses it" {
+  var machine = Machine.new([8, 8], 4)
+  read_from(edit machine, List.filled(5000, 0), 0)
+  before = machine.report
+  read_from(edit machine, [1], 0)
+  machine.write(1, 0, 43)
+  expect machine.report.since(before).samples == 1
+  expect machine.holders(0) == [0]
+}
+
 test "a page that has lost its replicas cools off before it gets more" {
   var machine = replicated(cooling_sweeps: 5)
   machine.write(0, 0, 43)
