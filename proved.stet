@@ -21,11 +21,11 @@ pub fn read_back(
   machine.read(reader, page)
 }
 
-// In a run that begins before a page is touched, a move of that page is a sample, and the page's
-// sample before it came from the same remote node.
+// In a run that begins before a page is touched, any access that changes that page's home is a
+// sample, and the page's sample before it came from the same remote node.
 pub proof fn a_move_takes_two_samples(run: Run, at: Int) {
   require run.keeps_the_rules(), 0 <= at < run.steps.size
-  require run.steps[at].moves(), not run.steps[0].before.is_in_memory(run.steps[at].page)
+  require run.steps[at].changes_home(), not run.steps[0].before.is_in_memory(run.steps[at].page)
   claim run.steps[at].is_sample()
     and was_last_sampled_from(run, at, run.steps[at].node, run.steps[at].page)
 
@@ -45,7 +45,8 @@ spec fn was_last_sampled_from(run: Run, at: Int, node: Int, page: Int) -> Bool {
 }
 
 proof fn a_move_follows_a_sample(step: Step) {
-  require step.keeps_the_rules(), step.moves()
+  require step.keeps_the_rules(), step.changes_home()
+  claim step.moves()
   claim step.is_sample() and step.before.was_last_remote_sample(step.node, step.page)
 
   unfold step.keeps_the_rules()

@@ -109,13 +109,11 @@ spec fn Step.removes_replicas(self) -> Bool {
 }
 
 // A page only leaves its home for the node that's using it, and never while it's cooling off. That
-// takes a second sample in a row from that node, unless the node writes to its own replica.
+// takes a second sample in a row from that node.
 spec fn Step.moves_only_when_due(self) -> Bool {
   every n in 0..@before.node_count {
     if @before.is_home(n, @page) and not @after.is_home(n, @page) {
-      @after.is_home(@node, @page)
-        and not @is_cooling()
-        and (@is_second_sample() or (@is_write and @before.holds(@node, @page)))
+      @after.is_home(@node, @page) and not @is_cooling() and @is_second_sample()
     }
   }
 }
@@ -217,6 +215,10 @@ spec fn Step.copies(self) -> Bool {
 }
 
 pub spec fn Step.moves(self) -> Bool { @copies() and @after.is_home(@node, @page) }
+
+pub spec fn Step.changes_home(self) -> Bool {
+  any n in 0..@before.node_count { @before.is_home(n, @page) and not @after.is_home(n, @page) }
+}
 
 spec fn Step.invalidates(self) -> Bool { @is_write and @before.is_replicated(@page) }
 

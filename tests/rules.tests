@@ -6,6 +6,7 @@ import ./workloads { Setup, Sketch, Step }
 // What the watcher has seen of a page since it was last released.
 data Seen {
   value: u64 = 0,
+  home: Int? = none,
   holders: List<Int> = [],
 
   // Each sample's node, or none if it was local.
@@ -62,8 +63,8 @@ fn watch_access(
 
   was_copied = not seen.holders.is_empty() and holders.any(holder => not seen.holders.has(holder))
   lost = seen.holders.count(holder => not holders.has(holder))
-  has_moved = was_copied and lost > 0
-  if was_copied { expect report.accesses > seen.cool_until }
+  has_moved = seen.home is not none and after.home(page) != seen.home
+  if was_copied or has_moved { expect report.accesses > seen.cool_until }
   if has_moved {
     expect holders == [node] and seen.samples.last_items(2) == [some(node), some(node)]
   }
@@ -78,6 +79,7 @@ fn watch_access(
   expect report.moves == before.moves + Int(has_moved)
   expect report.replications == before.replications + Int(was_copied and not has_moved)
   expect report.invalidations == before.invalidations + if has_moved { 0 } else { lost }
+  seen.home = after.home(page)
   seen.holders = holders
 }
 
