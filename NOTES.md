@@ -1,11 +1,10 @@
 # Notes
 
 ## Open questions
-- **Which copy outlives a write?** The spec says that a write removes "all other replicas". Here a
-  writer that holds a replica keeps it, and the other copies go, the original too. Nothing is
-  copied, so that isn't counted as a move, and it needs no samples. But a node can get its replica
-  from one sample, so a page's home can change without two in a row from that node. If rule 3 should
-  forbid that, a write has to keep the original instead.
+- **Which copy outlives a write?** The spec says that a write removes "all other replicas". Here the
+  original stays, and the writer's own replica goes too, so its writes are remote until the page
+  moves. Keeping the writer's would save that, but needs an exception to rule 3, since one sample can
+  get a node a replica.
 - **What starts a cooling-off period, and what does it stop?** The spec doesn't say. Here a move
   starts one, and so does a write that removes replicas. It stops replication as well as moves.
 
@@ -27,7 +26,7 @@
   don't swap pages.
 - A page with one sampled reader since its last write moves to it. One with several gets replicas,
   one at each sample, and keeps its original even if that node stops reading it.
-- A node that has no copy of a page uses the original, and its write keeps the original.
+- A node that has no copy of a page uses the original.
 - The access that makes a page move or replicate is served from the new copy, and so counts as
   local.
 - The scanner pauses at random for up to a quarter of a sweep after each one, so that it can't fall

@@ -55,7 +55,7 @@ pass over them all is a *sweep*. The next access to a hidden page is a *sample*.
 and the page isn't cooling off:
 
 - It's **replicated** on that node, if it has had enough samples since its last write, from more
-  than one node. The next write removes the other copies.
+  than one node. The next write removes the replicas, and goes to the original.
 - Or else it's **moved** there, if the sample before came from the same remote node.
 
 | `Policy` field | Default | Meaning |
@@ -90,9 +90,8 @@ numa.stet, their terms in rules.stet, and the rules about whole runs in proved.s
 - After a write, the page has one copy. A page with replicas has no writable entry, and counts as
   read-only.
 - No node holds more pages than it has frames. No two copies share a frame, and no frame is lost.
-- A page moves only after two consecutive samples from the same remote node, and only to that node.
-  Its home changes in one other way, which isn't counted as a move: a node that writes to its own
-  replica keeps it, and the original goes (see NOTES.md).
+- A page's home changes only after two consecutive samples from the same remote node, and only to
+  that node.
 - A move starts a cooling-off period of the policy's length, and so does a write that removes
   replicas. Until that ends or the page is released, its home stays put and it gets no replicas.
 - The second such sample always gets the node a copy, if the page has cooled, the node has a free

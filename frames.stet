@@ -249,7 +249,7 @@ pub fn Frames.mark_replica(edit self, node: Size, frame: Frame, page: u32) {
 }
 
 // Takes a frame out of its node's queue of replicas, if it's there.
-pub fn Frames.unmark_replica(edit self, frame: Frame) {
+fn Frames.unmark_replica(edit self, frame: Frame) {
   proved require any n in 0..@node_count() { @owns(n, frame) }
   claim every n in 0..@node_count() {
     every f: Frame {

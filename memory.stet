@@ -263,30 +263,20 @@ pub fn Memory.evict_if_full(edit self, node: Node) -> Bool {
   true
 }
 
-// Leaves only the copy that the writer reaches: its own if it has one, and otherwise the original.
-pub fn Memory.remove_other_copies(edit self, writer: Node, page: Page) {
-  proved require writer < @tables.node_count and page < @tables.page_count
-  proved require @tables.is_replicated(page)
+// Leaves only the original.
+pub fn Memory.remove_replicas(edit self, page: Page) {
+  proved require page < @tables.page_count and @tables.is_replicated(page)
   claim never panics
   claim @tables.differs_only_at(page, old @tables)
-  claim every n in 0..@tables.node_count {
-    reached = (old @tables).at(writer, page)
-    is_kept = if reached.is_local() {
-      n == writer
-    } else {
-      (old @tables).at(n, page).kind() == :original
-    }
-
-    @tables.at(n, page) == Entry.new(if is_kept { :original } else { :remote }, reached.frame())
+  claim any home in 0..@tables.node_count {
+    original = (old @tables).at(home, page)
+    original.kind() == :original and @tables.maps_only_copy(home, page, original.frame())
   }
 
-  entry = @tables.entry(writer, page)
-  keeper = if entry.is_local() { writer } else { @home_of_replicated(page) }
-  prove @tables.at(keeper, page).is_local() and @tables.at(keeper, page).frame() == entry.frame()
-  prove every n in 0..@tables.node_count { @frames.owns(n, entry.frame()) == (n == keeper) }
-  free_copies(@tables, edit @frames, page, keeper)
-  @frames.unmark_replica(entry.frame())
-  @tables.map_only_copy(keeper, page, entry.frame())
+  home = @home_of_replicated(page)
+  frame = @tables.entry(home, page).frame()
+  free_copies(@tables, edit @frames, page, keeper: home)
+  @tables.map_only_copy(home, page, frame)
   proof page_table.count_one_page(old @tables, @tables, page)
 }
 

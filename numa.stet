@@ -101,11 +101,17 @@ pub type Machine {
   // No node holds more pages than it has frames.
   claim every n in 0..@node_count { @pages_held(n) <= @frame_count(n) }
 
-  // A page with replicas counts as read-only and shared, so no sample moves it. It has also cooled,
-  // so a write may give it a new home.
+  // A page with replicas counts as read-only and shared, so no sample moves it. It has also cooled.
   claim every p, past in @histories {
     if @is_replicated(p) {
       past.is_read_only(@rules) and past.is_shared() and not @is_cooling_at(p, @report.accesses + 1)
+    }
+  }
+
+  // A replica is never hidden, so the write that removes its own node's replica isn't a sample.
+  claim every p in 0..@page_count {
+    every n in 0..@node_count {
+      if @at(n, p).kind() == :replica { @at(n, p).is_visible() }
     }
   }
 
@@ -188,8 +194,8 @@ pub fn Machine.read(edit self, node: Int, page: Int) -> u64 fails AccessError {
   @memory.frames.load(@access(@checked_node(node), @checked_page(page), is_write: false))
 }
 
-// Writes a page from a thread on the given node. If the page has replicas, only the copy that this
-// node was using is kept.
+// Writes a page from a thread on the given node. If the page has replicas, they're removed, and
+// the write goes to the original.
 pub fn Machine.write(edit self, node: Int, page: Int, value: u64) fails AccessError {
   claim fails == (old self).refuses(node, page)
   claim if fails { identical(self, old self) }
@@ -404,7 +410,7 @@ fn Machine.write_fault(edit self, node: Node, page: Page) {
   if entry.kind() == :unmapped {
     @place(node, page)
   } else {
-    if @memory.tables.has_replicas(page) { @remove_other_copies(node, page) }
+    if @memory.tables.has_replicas(page) { @remove_replicas(page) }
     if not entry.is_visible() { @sample(node, page, is_write: true) }
   }
 
@@ -527,19 +533,20 @@ fn Machine.make_room(edit self, node: Node) {
   if @memory.evict_if_full(node) { @report.evictions += 1 }
 }
 
-fn Machine.remove_other_copies(edit self, writer: Node, page: Page) {
-  proved require @has(writer, page) and @is_replicated(page)
+// The original stays even if the writer has a replica. One sample can get a node a replica, so
+// keeping that would move the page without a second.
+fn Machine.remove_replicas(edit self, page: Page) {
+  proved require page < @page_count and @is_replicated(page)
   claim others_stay(old self, self, page)
   claim @has_begun_cooling(page)
   claim @is_in_memory(page) and not @is_replicated(page)
   claim every n in 0..@node_count {
-    is_kept = if (old self).holds(writer, page) { n == writer } else { (old self).is_home(n, page) }
-    @is_home(n, page) == is_kept and not @at(n, page).is_writable()
+    @is_home(n, page) == (old self).is_home(n, page) and not @at(n, page).is_writable()
   }
 
   claim @report.invalidations == old @report.invalidations + (old self).copy_count(page) - 1
 
   @report.invalidations += @memory.tables.copy_count(page) - 1
-  @memory.remove_other_copies(writer, page)
+  @memory.remove_replicas(page)
   @histories[page] = history.cooling_from(@now())
 }

@@ -136,13 +136,12 @@ test "a page that everybody only reads gets a replica on each reader, and then c
   expect machine.report == Report { ..settled, accesses: 10 }
 }
 
-test "a write keeps the writer's copy, or else the original, and removes the rest" {
+test "a write from any node keeps the original, and removes the replicas" {
   var machine = replicated(cooling_sweeps: 100)
-  (writer, keeper) = each((0, 0), (1, 1), (2, 2), (3, 0))
-  machine.write(writer, 0, 43)
-  expect machine.holders(0) == [keeper] and machine.home(0) == keeper
+  machine.write(each(0..4), 0, 43)
+  expect machine.holders(0) == [0] and machine.home(0) == 0
   expect machine.report.invalidations == 2 and machine.report.moves == 0
-  for node in 0..4 { expect machine.frames_used(node) == Int(node == keeper) }
+  for node in 0..4 { expect machine.frames_used(node) == Int(node == 0) }
   read_from(edit machine, [0, 1, 2, 3], 43)
 }
 
@@ -228,18 +227,20 @@ test "a replica doesn't evict another" {
   expect machine.holders(2) == [0] and machine.report.evictions == 0 and machine.report.no_room > 0
 }
 
-test "a replica that a write has made the only copy is never evicted" {
+test "a page that takes a removed replica's frame is never evicted" {
   var machine = full_of_replicas()
   machine.write(1, 1, 201)
   machine.write(1, 4, 104)
-  expect machine.holders(1) == [1] and machine.holders(0) == [0] and machine.read(0, 1) == 201
+  expect machine.holders(0) == [0, 1]
+  machine.write(1, 5, 105)
+  expect machine.holders(4) == [1] and machine.holders(0) == [0]
+  expect machine.read(0, 1) == 201 and machine.read(0, 4) == 104
 }
 
 test "a replayed write removes the replicas, and leaves the page's word as it was" {
   var machine = replicated(cooling_sweeps: 100)
-  (writer, keeper) = each((0, 0), (1, 1), (3, 0))
-  machine.replay([Access { node: u8(writer), page: 0, is_write: true }])
-  expect machine.holders(0) == [keeper]
+  machine.replay([Access { node: u8(each(0..4)), page: 0, is_write: true }])
+  expect machine.holders(0) == [0]
   read_from(edit machine, [0, 1, 2, 3], 42)
 }
 

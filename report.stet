@@ -12,7 +12,7 @@ pub data Report {
   moves: Int = 0,
   replications: Int = 0,
 
-  // Copies that a write removed.
+  // Replicas that a write removed.
   invalidations: Int = 0,
 
   // Replicas that gave up their frames to another page's only copy.

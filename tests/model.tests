@@ -98,7 +98,6 @@ fn Model.sample(edit self, node: Int, page: Int, is_write: Bool) {
 fn Model.write(edit self, node: Int, page: Int, value: u64) {
   replica_count = @replicas.count(replica => replica.page == page)
   if replica_count > 0 {
-    if @holds(node, page) { @pages[page].home = node }
     @replicas.retain(replica => replica.page != page)
     @report.invalidations += replica_count
     @cool_off(page)
