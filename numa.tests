@@ -195,6 +195,18 @@ fn keep_reading(edit machine: Machine, reads: [(Int, Int)]) {
   }
 }
 
+test "a page isn't moved on an old sample when its home has been reading it since" {
+  var machine = Machine.new([1, 1], 2, sampling_always())
+  for node in 0..2 { machine.write(node, node, 42) }
+  keep_reading(edit machine, [(1, 0)])  // Node 1 has no room for it yet.
+  keep_reading(edit machine, [(0, 0)])
+  machine.release(1)
+  before = machine.report
+  read_from(edit machine, [1], 42)
+  expect machine.report.since(before).samples == 1
+  expect machine.holders(0) == [0, 1]
+}
+
 // Pages 0 to 3 are on node 0, and hold 100 more than their numbers. Node 1 is full of replicas, of
 // page 1 and then of page 0.
 fn full_of_replicas() -> Machine {
