@@ -109,11 +109,14 @@ spec fn Step.removes_replicas(self) -> Bool {
 }
 
 // A page only leaves its home for the node that's using it, and never while it's cooling off. That
-// takes a second sample in a row from that node.
+// takes a second sample in a row from that node, which the home could have given in its place.
 spec fn Step.moves_only_when_due(self) -> Bool {
   every n in 0..@before.node_count {
     if @before.is_home(n, @page) and not @after.is_home(n, @page) {
-      @after.is_home(@node, @page) and not @is_cooling() and @is_second_sample()
+      @after.is_home(@node, @page)
+        and not @is_cooling()
+        and @is_second_sample()
+        and @before.is_hidden(n, @page)
     }
   }
 }
