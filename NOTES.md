@@ -31,4 +31,5 @@
   local.
 - The scanner pauses at random for up to a quarter of a sweep after each one, so that it can't fall
   into step with a loop. The same seed always gives the same run.
-- Once a page counts as read-only, it's hidden only from the nodes that have no copy of it.
+- Once a page counts as read-only, it's hidden only from the nodes that have no copy of it. If
+  one of those gave its last sample, it's hidden from its home too, since another could move it.

@@ -91,7 +91,8 @@ numa.stet, their terms in rules.stet, and the rules about whole runs in proved.s
   read-only.
 - No node holds more pages than it has frames. No two copies share a frame, and no frame is lost.
 - A page's home changes only after two consecutive samples from the same remote node, and only to
-  that node.
+  that node. The page was hidden from its home too for the second, so the home could have given it
+  instead.
 - A move starts a cooling-off period of the policy's length, and so does a write that removes
   replicas. Until that ends or the page is released, its home stays put and it gets no replicas.
 - The second such sample always gets the node a copy, if the page has cooled, the node has a free

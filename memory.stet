@@ -115,9 +115,9 @@ pub fn Memory.new(capacities: [Size], page_count: PageCount) -> Memory {
   Memory { tables: Tables.new(capacities.size, page_count), frames: Frames.new(capacities) }
 }
 
-pub fn Memory.hide(edit self, page: Page, only_remote: Bool) {
+pub fn Memory.hide(edit self, page: Page, from_home: Bool) {
   proved require page < @tables.page_count
-  proved require if only_remote {
+  proved require if not from_home {
     every n in 0..@tables.node_count { not @tables.at(n, page).is_writable() }
   }
 
@@ -125,10 +125,11 @@ pub fn Memory.hide(edit self, page: Page, only_remote: Bool) {
   claim @tables.differs_only_at(page, old @tables)
   claim every n in 0..@tables.node_count {
     was = (old @tables).at(n, page)
-    @tables.at(n, page) == if only_remote and was.is_local() { was } else { was.hidden() }
+    hides = was.kind() == :remote or (from_home and was.kind() == :original)
+    @tables.at(n, page) == if hides { was.hidden() } else { was }
   }
 
-  @tables.hide(page, only_remote)
+  @tables.hide(page, from_home)
 }
 
 pub fn Memory.show(edit self, page: Page) {

@@ -115,6 +115,15 @@ pub type Machine {
     }
   }
 
+  // If a node could give a page its second sample in a row, the home could give one first.
+  claim every p in 0..@page_count {
+    every n in 0..@node_count {
+      if @was_last_remote_sample(n, p) and @is_hidden(n, p) {
+        every home in 0..@node_count { not @is_home(home, p) or @is_hidden(home, p) }
+      }
+    }
+  }
+
   // A new page starts with no samples, and isn't cooling off.
   claim every p, past in @histories { @is_in_memory(p) or past == history.blank }
 
@@ -359,9 +368,11 @@ fn Machine.scan(edit self) {
   }
 
   // There's nothing more to learn from the nodes that hold a read-only page, and their samples
-  // would crowd out those of its other readers. Their writes fault already.
-  only_remote = @histories[@scan_page].is_read_only(@rules)
-  @memory.hide(@scan_page, only_remote)
+  // would crowd out those of its other readers. Their writes fault already. But if one more sample
+  // could move the page, its home needs the chance to show that it's using it.
+  past = @histories[@scan_page]
+  may_move = past.was_remote() and not @entry(past.last_node(), @scan_page).is_local()
+  @memory.hide(@scan_page, from_home: may_move or not past.is_read_only(@rules))
 
   @next_scan += @scan_interval
   if @scan_page + 1 < @page_count {
@@ -418,6 +429,7 @@ fn Machine.write_fault(edit self, node: Node, page: Page) {
 
   // The rules are too much for the prover to take all at once here.
   spec step = Step { before: old self, after: self, node, page, is_write: true }
+  prove if step.changes_home() { step.is_second_sample() }
   prove step.moves_only_when_due()
   prove step.copies_only_on_a_sample()
   prove step.copies_when_due()

@@ -161,19 +161,21 @@ pub fn Tables.copy_count(self, page: Page) -> Int {
   @row(page).count(entry => entry.is_local())
 }
 
-// Makes the next access to the page fault, and also the next write.
-pub fn Tables.hide(edit self, page: Page, only_remote: Bool) {
+// Makes the next access to the page fault, and also the next write, on each node that has no copy,
+// and perhaps on its home.
+pub fn Tables.hide(edit self, page: Page, from_home: Bool) {
   claim every p in 0..@page_count {
     every n in 0..@node_count {
       was = (old self).at(n, p)
-      @at(n, p)
-        == if p == page and not (only_remote and was.is_local()) { was.hidden() } else { was }
+      hides = p == page and (was.kind() == :remote or (from_home and was.kind() == :original))
+      @at(n, p) == if hides { was.hidden() } else { was }
     }
   }
 
   for edit entry in @row(page) {
-    if only_remote and entry.is_local() { continue }
-    entry = entry.hidden()
+    if entry.kind() == :remote or (from_home and entry.kind() == :original) {
+      entry = entry.hidden()
+    }
   }
 }
 

@@ -114,8 +114,11 @@ fn Model.scan(edit self) {
   if elapsed <= 0 or elapsed % interval != 0 { return }
 
   page = elapsed / interval - 1
-  @pages[page].hidden_from =
-    @nodes().filter(node => not (@is_read_only(page) and @holds(node, page)))
+  may_move = @pages[page].samples.last() is some(some(sampled)) and not @holds(sampled, page)
+  @pages[page].hidden_from = @nodes().filter(node => {
+    not (@is_read_only(page) and @holds(node, page)) or (may_move and @pages[page].home == node)
+  })
+
   if page == @setup.pages - 1 {
     var rng = random.stream(@setup.policy.seed, @report.accesses)
     @sweep_start += elapsed + rng.below(elapsed / 4 + 1)
