@@ -293,6 +293,18 @@ test "nodes that take strict turns are all sampled" {
   for page in 0..16 { expect machine.holders(page) == [0, 1, 2, 3] }
 }
 
+test "a full node that reads each page first doesn't keep the others from their replicas" {
+  var machine = Machine.new([each(0, 8), 64, 64, 64], 64)
+  for page in 0..64 { machine.write(3, page, 42) }
+  for _ in 0..1000 {  // That's about 18 sweeps.
+    for page in 0..64 {
+      for node in 0..4 { _ = machine.read(node, page) }
+    }
+  }
+
+  expect [machine.frames_used(1), machine.frames_used(2)] == [64, 64]
+}
+
 test "no node keeps a page just because its writes are in step with the scanner" {
   var machine = Machine.new([1, 1, 1, 1], 1, Policy { cooling_sweeps: 0 }), homes = Set<Int>()
   for _ in 0..10_000 { homes.extend(homes_after(edit machine, [0, 1, 2, 3])) }
