@@ -55,6 +55,12 @@ pub spec fn Machine.is_hidden(self, node: Int, page: Int) -> Bool {
   @is_in_memory(page) and not @at(node, page).is_visible()
 }
 
+spec fn Machine.is_hidden_where_it_fits(self, page: Int) -> Bool {
+  every n in 0..@node_count {
+    if @has_free_frame(n) and not @holds(n, page) { @is_hidden(n, page) }
+  }
+}
+
 // Whether the page's latest sample came from this node, and was remote.
 pub spec fn Machine.was_last_remote_sample(self, node: Int, page: Int) -> Bool {
   @past(page).was_remote() and @past(page).last_node() == node
@@ -97,6 +103,7 @@ spec fn Step.places_rightly(self) -> Bool {
   @moves_only_when_due()
     and @copies_only_on_a_sample()
     and @copies_when_due()
+    and @crowds_nobody_out()
     and @remembers_its_sample()
     and @starts_cooling_off()
     and others_stay(@before, @after, @page)
@@ -136,6 +143,16 @@ spec fn Step.copies_when_due(self) -> Bool {
   has_room = @before.has_free_frame(@node)
   if @is_second_sample() and has_room and not @is_cooling() and not @invalidates() {
     @after.holds(@node, @page)
+  }
+}
+
+// If a node is due a copy of a read-only page and doesn't get one, each other node that lacks one
+// and has a free frame can still be sampled.
+spec fn Step.crowds_nobody_out(self) -> Bool {
+  past = @after.past(@page)
+  is_due = not @is_cooling() and (@is_second_sample() or (@is_sample() and past.is_shared()))
+  if is_due and past.is_read_only(@before.rules) and not @after.holds(@node, @page) {
+    @after.is_hidden_where_it_fits(@page)
   }
 }
 
