@@ -33,3 +33,5 @@
   into step with a loop. The same seed always gives the same run.
 - Once a page counts as read-only, it's hidden only from the nodes that have no copy of it. If
   one of those gave its last sample, it's hidden from its home too, since another could move it.
+- If a sample finds no room for a read-only page, the page is hidden again at once from the nodes
+  that have a free frame and no copy.

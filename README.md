@@ -65,9 +65,9 @@ and the page isn't cooling off:
 | `reads_to_replicate` | 3 | How many samples are enough, from 2 to 7. `none` turns replication off. |
 | `seed` | 0 | Seeds the scanner's pauses between sweeps. |
 
-A page gets at most one sample a sweep, so run for several sweeps, or lower `scan_interval` for a short
-trace. All that's remembered of a page's past is one 64-bit word (history.stet). NOTES.md has the
-finer rules.
+A page gets at most one sample a sweep, not counting those that find their node full. So run for
+several sweeps, or lower `scan_interval` for a short trace. All that's remembered of a page's past is
+one 64-bit word (history.stet). NOTES.md has the finer rules.
 
 ## Size and speed
 A machine has up to 64 nodes, 2^28 frames and 2^32 pages, and runs for 2^53 accesses. It takes 24
@@ -97,6 +97,8 @@ numa.stet, their terms in rules.stet, and the rules about whole runs in proved.s
   replicas. Until that ends or the page is released, its home stays put and it gets no replicas.
 - The second such sample always gets the node a copy, if the page has cooled, the node has a free
   frame, and that access isn't a write that removes replicas.
+- If a node is due a copy of a read-only page and has no room, each other node that has a free frame
+  and no copy can be sampled at once, without waiting for the next sweep.
 - An access fails only for the reasons under Calls, and then changes nothing. A replay stops there.
   Each access that it makes keeps all of these rules.
 - `home`, `holders` and `frames_used` agree with the page tables. The report counts each access,

@@ -115,6 +115,7 @@ pub fn Memory.new(capacities: [Size], page_count: PageCount) -> Memory {
   Memory { tables: Tables.new(capacities.size, page_count), frames: Frames.new(capacities) }
 }
 
+// Hides a page from each node that has no copy of it, and perhaps from its home.
 pub fn Memory.hide(edit self, page: Page, from_home: Bool) {
   proved require page < @tables.page_count
   proved require if not from_home {
@@ -129,7 +130,23 @@ pub fn Memory.hide(edit self, page: Page, from_home: Bool) {
     @tables.at(n, page) == if hides { was.hidden() } else { was }
   }
 
-  @tables.hide(page, from_home)
+  @tables.hide(page, (_, kind) => kind == :remote or (from_home and kind == :original))
+}
+
+// Hides a page from each node that has no copy of it, and has a free frame for one.
+pub fn Memory.hide_where_it_fits(edit self, page: Page) {
+  proved require page < @tables.page_count
+  proved require every n in 0..@tables.node_count { not @tables.at(n, page).is_writable() }
+  claim never panics
+  claim @tables.differs_only_at(page, old @tables)
+  claim every n in 0..@tables.node_count {
+    was = (old @tables).at(n, page)
+    hides = was.kind() == :remote and @frames.free_count(n) > 0
+    @tables.at(n, page) == if hides { was.hidden() } else { was }
+  }
+
+  @tables.hide(page, (node, kind) => kind == :remote and not @frames.is_full(node))
+  proof page_table.count_one_page(old @tables, @tables, page)
 }
 
 pub fn Memory.show(edit self, page: Page) {

@@ -483,6 +483,7 @@ fn Machine.sample(edit self, node: Node, page: Page, is_write: Bool) {
   claim others_stay(old self, self, page)
   claim took_sample(old self, self, node, page) and @report.samples == old @report.samples + 1
   claim Step { before: old self, after: self, node, page, is_write }.counts_its_copy()
+  claim Step { before: old self, after: self, node, page, is_write }.crowds_nobody_out()
 
   @memory.show(page)
   @report.samples += 1
@@ -498,7 +499,7 @@ fn Machine.sample(edit self, node: Node, page: Page, is_write: Bool) {
 }
 
 fn Machine.move(edit self, node: Node, page: Page) {
-  proved require @has(node, page)
+  proved require @has(node, page) and @was_last_remote_sample(node, page)
   proved require @at(node, page).kind() == :remote and not @is_replicated(page)
   claim others_stay(old self, self, page)
   claim @is_in_memory(page) and not @is_replicated(page)
@@ -509,20 +510,23 @@ fn Machine.move(edit self, node: Node, page: Page) {
   }
 
   claim @report.moves == old @report.moves + Int(@is_home(node, page))
+  claim if @past(page).is_read_only(@rules) and not @holds(node, page) {
+    @is_hidden_where_it_fits(page)
+  }
 
   @make_room(node)
   if @memory.move(node, page) {
     @histories[page] = history.cooling_from(@now())
     @report.moves += 1
   } else {
-    @report.no_room += 1
+    @note_no_room(page)
   }
 }
 
 // A replica only takes a frame that's free. If it could evict another, a node with more read-only
 // pages than frames would copy them in and out forever.
 fn Machine.replicate(edit self, node: Node, page: Page) {
-  proved require @has(node, page)
+  proved require @has(node, page) and @was_last_remote_sample(node, page)
   proved require @at(node, page).kind() == :remote
   proved require @histories[page].is_read_only(@rules) and @histories[page].is_shared()
   proved require not @is_cooling_at(page, @report.accesses + 1)
@@ -533,8 +537,25 @@ fn Machine.replicate(edit self, node: Node, page: Page) {
   }
 
   claim @report.replications == old @report.replications + Int(@holds(node, page))
+  claim if @past(page).is_read_only(@rules) and not @holds(node, page) {
+    @is_hidden_where_it_fits(page)
+  }
 
-  if @memory.replicate(node, page) { @report.replications += 1 } else { @report.no_room += 1 }
+  if @memory.replicate(node, page) { @report.replications += 1 } else { @note_no_room(page) }
+}
+
+// A read-only page is hidden again from the nodes that do have room. Otherwise a full node that
+// always gets to it first would take every sample, and they'd never get their replicas.
+fn Machine.note_no_room(edit self, page: Page) {
+  proved require page < @page_count
+  proved require not @has_free_frame(@past(page).last_node())
+  claim has_same_mappings(old self, self)
+  claim if @is_in_memory(page) and @past(page).is_read_only(@rules) {
+    @is_hidden_where_it_fits(page)
+  }
+
+  @report.no_room += 1
+  if @histories[page].is_read_only(@rules) { @memory.hide_where_it_fits(page) }
 }
 
 fn Machine.make_room(edit self, node: Node) {

@@ -161,21 +161,17 @@ pub fn Tables.copy_count(self, page: Page) -> Int {
   @row(page).count(entry => entry.is_local())
 }
 
-// Makes the next access to the page fault, and also the next write, on each node that has no copy,
-// and perhaps on its home.
-pub fn Tables.hide(edit self, page: Page, from_home: Bool) {
+// Makes the chosen nodes' next access to the page fault, and also their next write.
+pub fn Tables.hide(edit self, page: Page, is_chosen: pure fn(Node, Kind) -> Bool) {
   claim every p in 0..@page_count {
     every n in 0..@node_count {
       was = (old self).at(n, p)
-      hides = p == page and (was.kind() == :remote or (from_home and was.kind() == :original))
-      @at(n, p) == if hides { was.hidden() } else { was }
+      @at(n, p) == if p == page and is_chosen(n, was.kind()) { was.hidden() } else { was }
     }
   }
 
-  for edit entry in @row(page) {
-    if entry.kind() == :remote or (from_home and entry.kind() == :original) {
-      entry = entry.hidden()
-    }
+  for node, edit entry in @row(page) {
+    if is_chosen(node, entry.kind()) { entry = entry.hidden() }
   }
 }
 

@@ -290,6 +290,11 @@ proof fn scanning_breaks_no_rule(step: Step, scanned: Machine) {
   require step.before.node_count == step.after.node_count == scanned.node_count
   require step.before.page_count == step.after.page_count == scanned.page_count
   require has_same_mappings(step.after, scanned), scanned.histories == step.after.histories
+  require every n in 0..scanned.node_count {
+    scanned.has_free_frame(n) == step.after.has_free_frame(n)
+      and (scanned.is_hidden(n, step.page) or not step.after.is_hidden(n, step.page))
+  }
+
   require step.places_rightly()
   claim Step { ..step, after: scanned }.places_rightly()
 }

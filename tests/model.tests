@@ -82,7 +82,7 @@ fn Model.sample(edit self, node: Int, page: Int, is_write: Bool) {
       @replicas.push(Replica { node, page })
       @report.replications += 1
     } else {
-      @report.no_room += 1
+      @find_no_room(page)
     }
   } else if @pages[page].samples.last_items(2) == [some(node), some(node)] {
     if @make_room(node) {
@@ -90,8 +90,16 @@ fn Model.sample(edit self, node: Int, page: Int, is_write: Bool) {
       @cool_off(page)
       @report.moves += 1
     } else {
-      @report.no_room += 1
+      @find_no_room(page)
     }
+  }
+}
+
+fn Model.find_no_room(edit self, page: Int) {
+  @report.no_room += 1
+  if @is_read_only(page) {
+    @pages[page].hidden_from =
+      @nodes().filter(node => @has_free_frame(node) and not @holds(node, page))
   }
 }
 
