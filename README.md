@@ -99,23 +99,24 @@ numa.stet, their terms in rules.stet, and the rules about whole runs in proved.s
   frame, and that access isn't a write that removes replicas.
 - If a node is due a copy of a read-only page and has no room, each other node that has a free frame
   and no copy can be sampled at once, without waiting for the next sweep.
+- The scanner hides the next page after every `scan_interval` accesses, and pauses for at most a quarter
+  of a sweep between sweeps. It only ever leaves a page visible to the holders of a read-only one.
 - An access fails only for the reasons under Calls, and then changes nothing. A replay stops there.
   Each access that it makes keeps all of these rules.
 - `home`, `holders` and `frames_used` agree with the page tables. The report counts each access,
   remote access, sample, move, replication and invalidation once.
 
 It's also proved that the word of history only says to replicate after enough read samples since the
-last write that it was told of, from more than one node, and that each step of the scanner hides the
-next page from every node but the holders of a read-only one.
+last write that it was told of, from more than one node.
 
 **Where the proofs stop.** They're about calls that don't panic. `Machine.new`, `release` and each
 change to the tables and frames (memory.stet) are proved not to, unless the host runs out of memory.
 The rest of an access isn't: its clock, its counters and the scanner's sums are **checked at run
-time**. A sample is any access that finds its mapping hidden, so a machine that never ran its scanner
-would pass every proof.
+time**. A sample is any access that finds its mapping hidden.
 
 These are **only tested**:
-- When the scanner runs, and that nothing else hides a page.
+- That a page is only hidden by the scanner or a sample that finds no room, and that it stays hidden
+  until it's sampled or written.
 - That the history is told of every write, and that the machine replicates just when it says to.
 - Which node a new page goes to, and that a move evicts a replica, the oldest first.
 - The report's `evictions` and `no_room`, `since`, and the amounts in `costs`.

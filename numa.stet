@@ -141,9 +141,10 @@ pub type Machine {
     every p in 0..@page_count { @word(p) == (old self).word(p) }
   }
 
-  // Only an access can move a page, or add to the report.
+  // Only an access can move a page, add to the report or advance the scanner.
   claim every pub method except [read, write, replay] {
     @report == old @report
+      and scanner_waits(old self, self)
       and every p in 0..@page_count { stays(old self, self, p) or not @is_in_memory(p) }
   }
 
@@ -164,7 +165,7 @@ pub fn Machine.new(frames: [Int], pages: Int, policy: Policy = Policy {}) -> Mac
   }
 
   claim never panics
-
+  claim if succeeds { result.starts_with(policy) and result.report == Report {} }
   claim if succeeds and policy.scan_interval is some(interval) {
     result.cooling_off() == min(interval * pages * policy.cooling_sweeps, Int.max_value())
   }
@@ -358,14 +359,7 @@ inline fn Machine.access(edit self, node: Node, page: Page, is_write: Bool) -> F
 
 fn Machine.scan(edit self) {
   claim has_same_mappings(old self, self)
-  claim @scan_page == (old @scan_page + 1) % @page_count
-  claim @next_scan >= old @next_scan + @scan_interval
-
-  // The page is hidden from every node, unless it's read-only and that node has a copy.
-  claim every n in 0..@node_count {
-    page = old @scan_page
-    not @at(n, page).is_visible() or (@holds(n, page) and @past(page).is_read_only(@rules))
-  }
+  claim has_scanned(old self, self)
 
   // There's nothing more to learn from the nodes that hold a read-only page, and their samples
   // would crowd out those of its other readers. Their writes fault already. But if one more sample

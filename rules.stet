@@ -10,7 +10,13 @@ pub spec fn Machine.has_setup_of(self, other: Machine) -> Bool {
   @node_count == other.node_count
     and @page_count == other.page_count
     and @rules == other.rules
+    and @scan_interval == other.scan_interval
     and every n in 0..@node_count { @frame_count(n) == other.frame_count(n) }
+}
+
+pub spec fn Machine.starts_with(self, policy: Policy) -> Bool {
+  @rules.reads_to_replicate == policy.reads_to_replicate
+    and @next_scan == @scan_interval == (policy.scan_interval else Int.max_value())
 }
 
 // What a read of the page returns.
@@ -97,6 +103,7 @@ pub spec fn Step.keeps_the_rules(self) -> Bool {
     and @places_rightly()
     and @counts_the_access()
     and @counts_its_fault()
+    and scans_on_time(@before, @after)
 }
 
 spec fn Step.places_rightly(self) -> Bool {
@@ -218,6 +225,38 @@ spec fn has_same_mappings(before: Machine, after: Machine) -> Bool {
         and after.at(n, p).frame() == before.at(n, p).frame()
     }
   }
+}
+
+// An access runs the scanner exactly when that's due.
+spec fn scans_on_time(before: Machine, after: Machine) -> Bool {
+  if after.report.accesses == before.next_scan {
+    has_scanned(before, after)
+  } else {
+    scanner_waits(before, after)
+  }
+}
+
+spec fn scanner_waits(before: Machine, after: Machine) -> Bool {
+  after.next_scan == before.next_scan and after.scan_page == before.scan_page
+}
+
+// The scanner's page is hidden from every node, except perhaps the holders of a read-only one. The
+// next page is due after one interval, or between sweeps up to a quarter of a sweep later.
+spec fn has_scanned(before: Machine, after: Machine) -> Bool {
+  page = before.scan_page
+  pause = after.next_scan - before.next_scan - before.scan_interval
+  longest_pause = if after.scan_page == 0 {
+    before.scan_interval * before.page_count / 4
+  } else {
+    0
+  }
+
+  after.scan_page == (page + 1) % before.page_count
+    and 0 <= pause <= longest_pause
+    and every n in 0..before.node_count {
+      not after.at(n, page).is_visible()
+        or (after.holds(n, page) and after.past(page).is_read_only(before.rules))
+    }
 }
 
 spec fn Step.time(self) -> Int { @before.report.accesses + 1 }
