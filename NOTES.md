@@ -5,6 +5,10 @@
   original stays, and the writer's own replica goes too, so its writes are remote until the page
   moves. Keeping the writer's would save that, but needs an exception to rule 3, since one sample can
   get a node a replica.
+- **Should a replica that's no longer read give way to one that would be?** Here it doesn't, so a node
+  that's full of yesterday's fares reads today's remotely until something frees a frame. Only
+  `no_room` shows why. Evicting the oldest would cure that, but a node that reads more shared pages
+  than it has frames would then copy them in and out forever.
 - **What starts a cooling-off period, and what does it stop?** The spec doesn't say. Here a move
   starts one, and so does a write that removes replicas. It stops replication as well as moves.
 
@@ -30,7 +34,8 @@
 - The access that makes a page move or replicate is served from the new copy, and so counts as
   local.
 - The scanner pauses at random for up to a quarter of a sweep after each one, so that it can't fall
-  into step with a loop. The same seed always gives the same run.
+  into step with a loop. A sweep of under four accesses has no pause. The same seed always gives the
+  same run.
 - Once a page counts as read-only, it's hidden only from the nodes that have no copy of it. If
   one of those gave its last sample, it's hidden from its home too, since another could move it.
 - If a sample finds no room for a read-only page, the page is hidden again at once from the nodes

@@ -116,9 +116,10 @@ time**. A sample is any access that finds its mapping hidden.
 
 These are **only tested**:
 - That a page is only hidden by the scanner or a sample that finds no room, and that it stays hidden
-  until it's sampled or written.
+  until it's sampled, written or released.
 - That the history is told of every write, and that the machine replicates just when it says to.
 - Which node a new page goes to, and that a move evicts a replica, the oldest first.
+- That a replica is only lost to a write, a release or a page that needs its frame.
 - The report's `evictions` and `no_room`, `since`, and the amounts in `costs`.
 - That a replay ends in exactly the state that the same calls would.
 
