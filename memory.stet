@@ -146,7 +146,6 @@ pub fn Memory.hide_where_it_fits(edit self, page: Page) {
   }
 
   @tables.hide(page, (node, kind) => kind == :remote and not @frames.is_full(node))
-  proof page_table.count_one_page(old @tables, @tables, page)
 }
 
 pub fn Memory.show(edit self, page: Page) {

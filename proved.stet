@@ -26,10 +26,10 @@ pub fn read_back(
 pub proof fn a_move_takes_two_samples(run: Run, at: Int) {
   require run.keeps_the_rules(), 0 <= at < run.steps.size
   require run.steps[at].changes_home(), not run.steps[0].before.is_in_memory(run.steps[at].page)
+  claim run.steps[at].moves()
   claim run.steps[at].is_sample()
     and was_last_sampled_from(run, at, run.steps[at].node, run.steps[at].page)
 
-  a_move_follows_a_sample(run.steps[at])
   remembers_the_last_sample(run, at, run.steps[at].node, run.steps[at].page)
 }
 
@@ -42,16 +42,6 @@ spec fn was_last_sampled_from(run: Run, at: Int, node: Int, page: Int) -> Bool {
   }
 
   was_last_sampled_from(run, at - 1, node, page)
-}
-
-proof fn a_move_follows_a_sample(step: Step) {
-  require step.keeps_the_rules(), step.changes_home()
-  claim step.moves()
-  claim step.is_sample() and step.before.was_last_remote_sample(step.node, step.page)
-
-  unfold step.keeps_the_rules()
-  has_one_home(step.before, step.page)
-  has_one_home(step.after, step.page)
 }
 
 // A page that's in memory has exactly one original.
