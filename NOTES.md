@@ -1,16 +1,7 @@
 # Notes
 
 ## Open questions
-- **Which copy outlives a write?** The spec says that a write removes "all other replicas". Here the
-  original stays, and the writer's own replica goes too, so its writes are remote until the page
-  moves. Keeping the writer's would save that, but needs an exception to rule 3, since one sample can
-  get a node a replica.
-- **Should a replica that's no longer read give way to one that would be?** Here it doesn't, so a node
-  that's full of yesterday's fares reads today's remotely until something frees a frame. Only
-  `no_room` shows why. Evicting the oldest would cure that, but a node that reads more shared pages
-  than it has frames would then copy them in and out forever.
-- **What starts a cooling-off period, and what does it stop?** The spec doesn't say. Here a move
-  starts one, and so does a write that removes replicas. It stops replication as well as moves.
+None.
 
 ## Rules that must always hold
 1. A read returns what was last written to the page, from any node, wherever the page has been.
@@ -20,9 +11,23 @@
 5. No node holds more pages than it has frames.
 6. Replicas never cost me a page: a new one is refused only when every frame holds a different page.
 7. The report counts every access and every copy once.
+8. A replica that isn't idle never gives way to another replica.
+9. A node that's due a replica gets it, if it has a free frame or an idle replica.
+10. In a run in which no node ever fills up, idle replicas make no difference to any answer or to the
+    report.
 
 ## Other rules
-- A full node evicts its oldest replica for a page that's new or moving, but not for another replica.
+- A write keeps the original, even where the writer has a replica.
+- A cooling-off period starts with a move or a write that removes replicas, and stops replication too.
+- A replica becomes idle when the scanner reaches its page for the second time since its own node last
+  read it. The read that made it counts, and an access comes before the scan that it runs. That node's
+  next read makes it busy again, and starts the count afresh. An original is never idle.
+- A full node evicts the replica that has been idle longest, for another replica or for a page that's
+  new or moving. If none is idle, it evicts its oldest replica for such a page, and a sample that
+  calls for a replica counts in `no_room`.
+- An idle replica stays until its frame is needed, or its page is written or released. Reading it is
+  local, isn't a sample and costs nothing. Evicting it starts no cooling-off period, and leaves its
+  page's history alone.
 - A new page whose node has no room, even so, goes to the next node that has, counting up and around.
 - Samples that are taken during a cooling-off period count, so a page can move on the first sample
   after it. A first touch isn't a sample, and starts no cooling-off period.
@@ -39,4 +44,4 @@
 - Once a page counts as read-only, it's hidden only from the nodes that have no copy of it. If
   one of those gave its last sample, it's hidden from its home too, since another could move it.
 - If a sample finds no room for a read-only page, the page is hidden again at once from the nodes
-  that have a free frame and no copy.
+  that have no copy of it, and have either a free frame or an idle replica.
