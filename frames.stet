@@ -1,5 +1,6 @@
 // The machine's physical memory. Frames are numbered across the whole machine, and each node owns a
 // run of them.
+import ./queues { Queues }
 
 // A page table entry has 28 bits for a frame. With 4 KiB pages, that's 1 TiB.
 pub const max_frames = 1 << 28
@@ -13,28 +14,14 @@ type Pool { first: Size, capacity: Size, free: List<Frame> } where free.size <= 
     every i in 0..j { @free[i] != @free[j] }
   }
 
-// A place in a node's queue of replicas, which is a doubly linked ring.
-type Link { older: u32, newer: u32, page: u32 = 0 }
-
-// For proofs only: a number for each frame, which rises along a queue from its oldest replica. That
-// rules out a ring of links that has come loose from its queue.
-spec data Numbers { items: List<Int> }
-type Ranks { numbers: ProofOnly<Numbers> }
-
-// Nothing is stored, so this only lets a machine be compared.
-Ranks is Equal {
-  fn equals(self, _other: Ranks) -> Bool { true }
-}
-
 pub type Frames {
   // One word stands for all that a frame holds, which is enough to show a stale or a lost copy.
   contents: List<u64>,
   pools: List<Pool>,
 
-  // There's a link for each frame, and then one for each node, which joins the ends of its queue. A
-  // link that's in no queue points to itself.
-  links: List<Link>,
-  ranks: Ranks,
+  // The frames that hold replicas, in the order that those were made, and the page in each.
+  replicas: Queues,
+  pages: List<u32>,
 }
   // No frame belongs to two nodes.
   claim every j in 0..@pools.size {
@@ -43,26 +30,14 @@ pub type Frames {
   claim every pool in @pools { pool.first + pool.capacity <= @contents.size }
   claim @contents.size <= max_frames
 
-  // Each node's links make one ring, and no other link leads into it.
-  claim @links.size == @contents.size + @pools.size and @links.size <= 1 << 32
-  claim @ranks.numbers.items.size == @contents.size
-  claim every f in 0..@contents.size { @links[f].older != f or @links[f].newer == f }
+  // A node only queues its own frames.
+  claim @replicas.frame_count == @contents.size and @replicas.node_count == @pools.size
+  claim @pages.size == @contents.size
   claim every n in 0..@pools.size {
-    every at, link in @links {
-      if @is_in_ring(n, at) {
-        @is_in_ring(n, link.older)
-          and @links[link.older].newer == at
-          and @is_in_ring(n, link.newer)
-          and @links[link.newer].older == at
-      }
+    every f: Int {
+      if @is_queued(n, f) { @owns(n, f) }
     }
   }
-  claim every n in 0..@pools.size {
-    every at, link in @links {
-      if @is_queued(n, at) and link.older < @contents.size { @rank(link.older) < @rank(at) }
-    }
-  }
-  claim every rank in @ranks.numbers.items { rank >= 0 }
 
   // A node never gains or loses a frame.
   claim every method { @has_layout_of(old self) }
@@ -100,20 +75,12 @@ pub spec fn Frames.word(self, frame: Frame) -> u64 {
 }
 
 // Whether this is one of the node's frames, and is in its queue of replicas.
-pub spec fn Frames.is_queued(self, node: Int, frame: Int) -> Bool {
-  @owns(node, frame) and frame < @links.size and @links[frame].older != frame
-}
+pub spec fn Frames.is_queued(self, node: Int, frame: Int) -> Bool { @replicas.has(node, frame) }
 
 // The page that a queued frame holds.
 pub spec fn Frames.page_in(self, frame: Int) -> u32 {
-  if 0 <= frame < @links.size { @links[frame].page } else { 0 }
+  if 0 <= frame < @pages.size { @pages[frame] } else { 0 }
 }
-
-spec fn Frames.is_in_ring(self, node: Int, at: Int) -> Bool {
-  at == @contents.size + node or @is_queued(node, at)
-}
-
-spec fn Frames.rank(self, frame: Int) -> Int { @ranks.numbers.items.get(frame) else 0 }
 
 // Takes the number of frames on each node.
 pub fn Frames.new(capacities: [Size]) -> Frames {
@@ -145,12 +112,13 @@ pub fn Frames.new(capacities: [Size]) -> Frames {
     total += capacity
   }
 
-  links = List.filled_by(total + pools.size, at => unlinked(u32(at)))
-  ranks = Ranks { numbers: proof_only(Numbers { items: range_list(0, total) }) }
-  Frames { contents: List.filled(total, u64(0)), pools, links, ranks }
+  Frames {
+    contents: List.filled(total, u64(0)),
+    pools,
+    replicas: Queues.new(total, pools.size),
+    pages: List.filled(total, u32(0)),
+  }
 }
-
-fn unlinked(at: u32) -> Link { Link { older: at, newer: at } }
 
 pub fn Frames.load(self, frame: Frame) -> u64 {
   claim result == @word(frame)
@@ -224,8 +192,6 @@ pub fn Frames.free(edit self, node: Size, frame: Frame) {
   @unmark_replica(frame)
 }
 
-fn Frames.queue_end(self, node: Size) -> u32 { u32(@contents.size + node) }
-
 // Records that a frame holds its node's newest replica.
 pub fn Frames.mark_replica(edit self, node: Size, frame: Frame, page: u32) {
   proved require @owns(node, frame) and not @is_queued(node, frame)
@@ -239,13 +205,8 @@ pub fn Frames.mark_replica(edit self, node: Size, frame: Frame, page: u32) {
     @page_in(f) == if f == frame { page } else { (old self).page_in(f) }
   }
 
-  end = @queue_end(node)
-  newest = @links[end].older
-  spec rank = @rank(newest) + 1
-  @links[frame] = Link { older: newest, newer: end, page }
-  @links[newest].newer = frame
-  @links[end].older = frame
-  @ranks.numbers = proof_only(Numbers { items: @ranks.numbers.items.with_item_at(frame, rank) })
+  @replicas.push(node, frame)
+  @pages[frame] = page
 }
 
 // Takes a frame out of its node's queue of replicas, if it's there.
@@ -259,10 +220,7 @@ fn Frames.unmark_replica(edit self, frame: Frame) {
 
   claim every f: Frame { f == frame or @page_in(f) == (old self).page_in(f) }
 
-  link = replace(edit @links[frame], unlinked(frame))
-  if link.older == frame { return }
-  @links[link.older].newer = link.newer
-  @links[link.newer].older = link.older
+  @replicas.remove(frame)
 }
 
 pub fn Frames.is_full(self, node: Size) -> Bool {
@@ -273,6 +231,7 @@ pub fn Frames.is_full(self, node: Size) -> Bool {
 
 // Returns the page of the replica that the node has held longest.
 pub fn Frames.oldest_replica(self, node: Size) -> u32? {
+  proved require node < @node_count()
   claim if result is some(page) {
     any f: Frame { @is_queued(node, f) and @page_in(f) == page }
   }
@@ -281,24 +240,5 @@ pub fn Frames.oldest_replica(self, node: Size) -> u32? {
     every f: Frame { not @is_queued(node, f) }
   }
 
-  end = @queue_end(node)
-  oldest = @links[end].newer
-  prove every f: Frame {
-    if @is_queued(node, f) { oldest != end }
-  } by {
-    leads_to_the_end(self, node, f)
-  }
-
-  prove if oldest != end { @is_queued(node, oldest) and oldest < max_frames }
-  if oldest == end { none } else { @links[oldest].page }
-}
-
-// The older links from any queued frame lead to its queue's end, so that queue doesn't look empty.
-proof fn leads_to_the_end(frames: Frames, node: Int, frame: Int) {
-  require frames.is_queued(node, frame)
-  decreases frames.rank(frame)
-  claim frames.links[frames.contents.size + node].newer != frames.contents.size + node
-
-  older = frames.links[frame].older
-  if older != frames.contents.size + node { leads_to_the_end(frames, node, older) }
+  @pages[try @replicas.oldest(node)]
 }
