@@ -22,6 +22,9 @@ pub type Frames {
   // The frames that hold replicas, in the order that those were made, and the page in each.
   replicas: Queues,
   pages: List<u32>,
+
+  // Those whose replicas are idle, in the order that they became so.
+  idle: Queues,
 }
   // No frame belongs to two nodes.
   claim every j in 0..@pools.size {
@@ -36,6 +39,14 @@ pub type Frames {
   claim every n in 0..@pools.size {
     every f: Int {
       if @is_queued(n, f) { @owns(n, f) }
+    }
+  }
+
+  // Only a replica is ever idle.
+  claim @idle.frame_count == @contents.size and @idle.node_count == @pools.size
+  claim every n in 0..@pools.size {
+    every f: Int {
+      if @is_idle(n, f) { @is_queued(n, f) }
     }
   }
 
@@ -77,6 +88,8 @@ pub spec fn Frames.word(self, frame: Frame) -> u64 {
 // Whether this is one of the node's frames, and is in its queue of replicas.
 pub spec fn Frames.is_queued(self, node: Int, frame: Int) -> Bool { @replicas.has(node, frame) }
 
+pub spec fn Frames.is_idle(self, node: Int, frame: Int) -> Bool { @idle.has(node, frame) }
+
 // The page that a queued frame holds.
 pub spec fn Frames.page_in(self, frame: Int) -> u32 {
   if 0 <= frame < @pages.size { @pages[frame] } else { 0 }
@@ -117,6 +130,7 @@ pub fn Frames.new(capacities: [Size]) -> Frames {
     pools,
     replicas: Queues.new(total, pools.size),
     pages: List.filled(total, u32(0)),
+    idle: Queues.new(total, pools.size),
   }
 }
 
@@ -209,7 +223,7 @@ pub fn Frames.mark_replica(edit self, node: Size, frame: Frame, page: u32) {
   @pages[frame] = page
 }
 
-// Takes a frame out of its node's queue of replicas, if it's there.
+// Takes a frame out of its node's queues, if it's there.
 fn Frames.unmark_replica(edit self, frame: Frame) {
   proved require any n in 0..@node_count() { @owns(n, frame) }
   claim every n in 0..@node_count() {
@@ -221,6 +235,20 @@ fn Frames.unmark_replica(edit self, frame: Frame) {
   claim every f: Frame { f == frame or @page_in(f) == (old self).page_in(f) }
 
   @replicas.remove(frame)
+  @idle.remove(frame)
+}
+
+// Records that a frame's replica is idle. If it already was, it keeps its place in the queue.
+pub fn Frames.mark_idle(edit self, node: Size, frame: Frame) {
+  proved require @is_queued(node, frame)
+
+  if not @idle.is_queued(frame) { @idle.push(node, frame) }
+}
+
+pub fn Frames.mark_busy(edit self, frame: Frame) {
+  proved require any n in 0..@node_count() { @owns(n, frame) }
+
+  @idle.remove(frame)
 }
 
 pub fn Frames.is_full(self, node: Size) -> Bool {
@@ -241,4 +269,11 @@ pub fn Frames.oldest_replica(self, node: Size) -> u32? {
   }
 
   @pages[try @replicas.oldest(node)]
+}
+
+// Returns the page of the node's replica that has been idle longest.
+pub fn Frames.longest_idle(self, node: Size) -> u32? {
+  proved require node < @node_count()
+
+  @pages[try @idle.oldest(node)]
 }

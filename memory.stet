@@ -153,11 +153,36 @@ pub fn Memory.show(edit self, page: Page) {
   claim never panics
   claim @tables.differs_only_at(page, old @tables)
   claim every n in 0..@tables.node_count {
-    @tables.at(n, page) == (old @tables).at(n, page).shown()
+    was = (old @tables).at(n, page)
+    @tables.at(n, page) == if was.kind() == :replica { was } else { was.shown() }
   }
 
   @tables.show(page)
   proof page_table.count_one_page(old @tables, @tables, page)
+}
+
+// Marks each of a page's replicas as unread. One that was still unread from last time becomes idle.
+pub fn Memory.age_replicas(edit self, page: Page) {
+  proved require page < @tables.page_count
+
+  for node in 0..@tables.node_count {
+    entry = @tables.entry(node, page)
+    if entry.kind() == :replica and not entry.is_visible() {
+      @frames.mark_idle(node, entry.frame())
+    }
+  }
+
+  @tables.hide(page, (_, kind) => kind == :replica)
+}
+
+// Records that the node has read its replica of a page.
+pub fn Memory.mark_read(edit self, node: Node, page: Page) {
+  proved require node < @tables.node_count and page < @tables.page_count
+  proved require @tables.at(node, page).kind() == :replica
+
+  entry = @tables.entry(node, page)
+  @frames.mark_busy(entry.frame())
+  @tables.set(node, page, entry.shown())
 }
 
 pub fn Memory.allow_writes(edit self, page: Page) {
@@ -249,7 +274,8 @@ pub fn Memory.replicate(edit self, node: Node, page: Page) -> Bool {
   true
 }
 
-// If the node is full, evicts its oldest replica, if it has any. Returns whether it did.
+// If the node is full, evicts the replica that has been idle longest, or else its oldest, if it has
+// any. Returns whether it did.
 pub fn Memory.evict_if_full(edit self, node: Node) -> Bool {
   proved require node < @tables.node_count
   claim never panics
@@ -272,7 +298,7 @@ pub fn Memory.evict_if_full(edit self, node: Node) -> Bool {
   }
 
   if not @frames.is_full(node) { return false }
-  page = @frames.oldest_replica(node) else return false
+  page = @frames.longest_idle(node) else @frames.oldest_replica(node) else return false
   original = @tables.entry(@home_of_replicated(page), page)
   @frames.free(node, @tables.entry(node, page).frame())
   @tables.set(node, page, Entry.new(:remote, original.frame()))

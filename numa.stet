@@ -108,13 +108,6 @@ pub type Machine {
     }
   }
 
-  // A replica is never hidden, so the write that removes its own node's replica isn't a sample.
-  claim every p in 0..@page_count {
-    every n in 0..@node_count {
-      if @at(n, p).kind() == :replica { @at(n, p).is_visible() }
-    }
-  }
-
   // If a node could give a page its second sample in a row, the home could give one first.
   claim every p in 0..@page_count {
     every n in 0..@node_count {
@@ -367,6 +360,7 @@ fn Machine.scan(edit self) {
   past = @histories[@scan_page]
   may_move = past.was_remote() and not @entry(past.last_node(), @scan_page).is_local()
   @memory.hide(@scan_page, from_home: may_move or not past.is_read_only(@rules))
+  @memory.age_replicas(@scan_page)
 
   @next_scan += @scan_interval
   if @scan_page + 1 < @page_count {
@@ -392,10 +386,10 @@ fn Machine.read_fault(edit self, node: Node, page: Page) {
     step.places_rightly() and step.counts_its_fault()
   }
 
-  if @entry(node, page).kind() == :unmapped {
-    @place(node, page)
-  } else {
-    @sample(node, page, is_write: false)
+  match @entry(node, page).kind() {
+    :unmapped => @place(node, page)
+    :remote | :original => @sample(node, page, is_write: false)
+    :replica => @memory.mark_read(node, page)
   }
 }
 
@@ -416,7 +410,7 @@ fn Machine.write_fault(edit self, node: Node, page: Page) {
     @place(node, page)
   } else {
     if @memory.tables.has_replicas(page) { @remove_replicas(page) }
-    if not entry.is_visible() { @sample(node, page, is_write: true) }
+    if entry.is_hidden() { @sample(node, page, is_write: true) }
   }
 
   @note_write(page)

@@ -16,6 +16,9 @@ pub type Page = Int where 0 <= it < max_pages
 // bit 2      whether it's visible, so that an access goes through without a fault
 // bit 3      whether a write does too, which is never so for a page that has replicas
 // bits 4-31  the frame
+//
+// For a replica, bit 2 does the job of a processor's accessed bit. The scanner clears it, and only
+// a read from that node sets it again. That read faults, but isn't a sample.
 pub type Entry = distinct u32
 
 // What the entry's frame is to the node whose table it's in.
@@ -50,6 +53,9 @@ pub fn Entry.frame(self) -> Frame { u32(self) >> frame_shift }
 pub fn Entry.is_local(self) -> Bool { @kind() is :original | :replica }
 
 pub fn Entry.is_visible(self) -> Bool { (u32(self) & visible_bit) != 0 }
+
+// Whether an access to a page that's in memory would be a sample.
+pub fn Entry.is_hidden(self) -> Bool { not @is_visible() and @kind() != :replica }
 
 pub fn Entry.is_writable(self) -> Bool { (u32(self) & writable_bit) != 0 }
 
@@ -175,16 +181,19 @@ pub fn Tables.hide(edit self, page: Page, is_chosen: pure fn(Node, Kind) -> Bool
   }
 }
 
-// Lets every node read a page that's in memory.
+// Lets every node read a page that's in memory without being sampled. A replica that hasn't been
+// read stays marked so.
 pub fn Tables.show(edit self, page: Page) {
   claim every p in 0..@page_count {
     every n in 0..@node_count {
       was = (old self).at(n, p)
-      @at(n, p) == if p == page { was.shown() } else { was }
+      @at(n, p) == if p == page and was.kind() != :replica { was.shown() } else { was }
     }
   }
 
-  for edit entry in @row(page) { entry = entry.shown() }
+  for edit entry in @row(page) {
+    if entry.kind() != :replica { entry = entry.shown() }
+  }
 }
 
 // Lets every node read and write a page that has just one copy.

@@ -81,6 +81,13 @@ fn unlinked(at: u32) -> Link { Link { older: at, newer: at } }
 
 fn Queues.end(self, node: Size) -> u32 { u32(@frame_count + node) }
 
+pub fn Queues.is_queued(self, frame: u32) -> Bool {
+  proved require frame < @frame_count and @node_count > 0
+  claim result == any n in 0..@node_count { @has(n, frame) }
+
+  @links[frame].older != frame
+}
+
 // Makes a frame the newest in the node's queue.
 pub fn Queues.push(edit self, node: Size, frame: u32) {
   proved require node < @node_count and frame < @frame_count

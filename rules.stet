@@ -58,7 +58,7 @@ pub spec fn Machine.refuses(self, node: Int, page: Int) -> Bool {
 
 // Whether the node's next access to the page would be a sample.
 pub spec fn Machine.is_hidden(self, node: Int, page: Int) -> Bool {
-  @is_in_memory(page) and not @at(node, page).is_visible()
+  @is_in_memory(page) and not @at(node, page).is_visible() and @at(node, page).kind() != :replica
 }
 
 spec fn Machine.is_hidden_where_it_fits(self, page: Int) -> Bool {

@@ -15,7 +15,15 @@ data Page {
   cool_until: Int = 0,
 }
 
-data Replica { node: Int, page: Int }
+data Replica {
+  node: Int,
+  page: Int,
+
+  // The times at which the scanner has reached the page since this node last read it.
+  scans: List<Int> = [],
+}
+
+fn Replica.idle_since(self) -> Int? { try @scans.get(1) }
 
 data Model {
   setup: Setup,
@@ -26,7 +34,8 @@ data Model {
 }
 
 fn Model.holds(self, node: Int, page: Int) -> Bool {
-  @pages[page].home == node or @replicas.has(Replica { node, page })
+  @pages[page].home == node
+    or @replicas.any(replica => replica.node == node and replica.page == page)
 }
 
 fn Model.nodes(self) -> List<Int> { List.filled_by(@setup.frames.size, node => node) }
@@ -43,10 +52,18 @@ fn Model.has_free_frame(self, node: Int) -> Bool {
     < @setup.frames[node]
 }
 
+// Returns a position in replicas.
+fn Model.longest_idle(self, node: Int) -> Int? {
+  times =
+    @replicas.filter(replica => replica.node == node).filter_map(replica => replica.idle_since())
+  earliest = try times.min()
+  @replicas.find_where(replica => replica.node == node and replica.idle_since() == earliest)
+}
+
 fn Model.make_room(edit self, node: Int) -> Bool {
   if @has_free_frame(node) { return true }
   oldest = @replicas.find_where(replica => replica.node == node) else return false
-  _ = @replicas.remove(oldest)
+  _ = @replicas.remove(@longest_idle(node) else oldest)
   @report.evictions += 1
   true
 }
@@ -127,6 +144,10 @@ fn Model.scan(edit self) {
     not (@is_read_only(page) and @holds(node, page)) or (may_move and @pages[page].home == node)
   })
 
+  for edit replica in @replicas {
+    if replica.page == page { replica.scans.push(@report.accesses) }
+  }
+
   if page == @setup.pages - 1 {
     var rng = random.stream(@setup.policy.seed, @report.accesses)
     @sweep_start += elapsed + rng.below(elapsed / 4 + 1)
@@ -138,6 +159,9 @@ fn Model.access(edit self, node: Int, page: Int, written: u64?) -> u64? {
   is_hidden = @pages[page].hidden_from.has(node)
   if written is some(value) { @write(node, page, value) }
   if is_hidden { @sample(node, page, is_write: written is not none) }
+  for edit replica in @replicas {
+    if replica.node == node and replica.page == page { replica.scans = [] }
+  }
 
   @report.accesses += 1
   if not @holds(node, page) { @report.remote_accesses += 1 }

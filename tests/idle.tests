@@ -1,0 +1,66 @@
+// When a replica becomes idle, and who may then take its frame.
+import numa { Access, Machine, Policy, Report }
+
+// "1r0" means that node 1 reads page 0, and "0w2" that node 0 writes page 2.
+fn parse(word: Str) -> Access {
+  Access { node: word[0] - '0', page: word[2] - '0', is_write: word[1] == 'w' }
+}
+
+// Runs a script on three pages, by calls and by a replay. The scanner reaches page 0 after accesses
+// 1, 4, 7 and so on.
+fn run(frames: [Int], script: Str) -> Machine {
+  policy = Policy { scan_interval: 1, cooling_sweeps: 0, reads_to_replicate: 2 }
+  var called = Machine.new(frames, 3, policy), replayed = Machine.new(frames, 3, policy)
+  trace = script.words().map(word => parse(word))
+  for access in trace {
+    if access.is_write {
+      called.write(access.node, access.page, 0)
+    } else {
+      _ = called.read(access.node, access.page)
+    }
+  }
+
+  replayed.replay(trace)
+  expect replayed == called
+  called
+}
+
+fn all_holders(machine: Machine) -> List<List<Int>> {
+  [machine.holders(0), machine.holders(1), machine.holders(2)]
+}
+
+// On frames [3, 1], node 1 gets page 0 at the fifth access, and that's idle after the tenth.
+const until_idle = "0w0 0w1 0w2 0r0 1r0 0r1 0r2 0r2 1r1 0r2"
+
+test "a write removes an idle replica as it would any other" {
+  machine = run([3, 1], "{until_idle} 0w0")
+  expect machine.report.invalidations == 1 and machine.report.evictions == 0
+  expect machine.frames_used(1) == 0
+}
+
+test "reading an idle replica is local and costs nothing, and writing it isn't a sample" {
+  before = run([3, 1], until_idle).report
+  expect run([3, 1], "{until_idle} 1r0").report.since(before) == Report { accesses: 1 }
+  expect run([3, 1], "{until_idle} 1w0").report.since(before)
+    == Report { accesses: 1, remote_accesses: 1, invalidations: 1 }
+}
+
+// On frames [2, 2], node 1 gets page 0 and then page 1.
+const two_replicas = "0w0 0w1 0r0 0r1 1r0 1r1"
+
+test "a new page takes an idle replica's frame, though another is older" {
+  machine = run([2, 2], "{two_replicas} 1r0 1r0 1r0 1r0 1r0 1w2")
+  expect all_holders(machine) == [[0, 1], [0], [1]] and machine.report.evictions == 1
+}
+
+test "a new page takes the frame that has been idle longest, however often that's scanned again" {
+  more_reads = "0r0 ".repeat(each(0..7))
+  machine = run([2, 2], "{two_replicas} 1r0 1r0 0r0 0r0 0r0 0r0 0r0 {more_reads}1w2")
+  expect all_holders(machine) == [[0, 1], [0], [1]] and machine.report.evictions == 1
+}
+
+test "a page that moves takes an idle replica's frame, though another is older" {
+  machine = run([3, 2], "{two_replicas} 0w2 1r0 1r0 1w2 1r0 1r0 1w2")
+  expect all_holders(machine) == [[0, 1], [0], [1]]
+  expect machine.report.moves == 1 and machine.report.evictions == 1
+}
