@@ -257,6 +257,12 @@ pub fn Frames.is_full(self, node: Size) -> Bool {
   @pools[node].free.is_empty()
 }
 
+pub fn Frames.has_idle(self, node: Size) -> Bool {
+  proved require node < @node_count()
+
+  @idle.oldest(node) is not none
+}
+
 // Returns the page of the replica that the node has held longest.
 pub fn Frames.oldest_replica(self, node: Size) -> u32? {
   proved require node < @node_count()

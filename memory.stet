@@ -133,7 +133,7 @@ pub fn Memory.hide(edit self, page: Page, from_home: Bool) {
   @tables.hide(page, (_, kind) => kind == :remote or (from_home and kind == :original))
 }
 
-// Hides a page from each node that has no copy of it, and has a free frame for one.
+// Hides a page from each node that has no copy of it, and has a free frame or an idle replica.
 pub fn Memory.hide_where_it_fits(edit self, page: Page) {
   proved require page < @tables.page_count
   proved require every n in 0..@tables.node_count { not @tables.at(n, page).is_writable() }
@@ -145,7 +145,9 @@ pub fn Memory.hide_where_it_fits(edit self, page: Page) {
     @tables.at(n, page) == if hides { was.hidden() } else { was }
   }
 
-  @tables.hide(page, (node, kind) => kind == :remote and not @frames.is_full(node))
+  @tables.hide(page, (node, kind) => {
+    kind == :remote and (not @frames.is_full(node) or @frames.has_idle(node))
+  })
 }
 
 pub fn Memory.show(edit self, page: Page) {

@@ -511,8 +511,8 @@ fn Machine.move(edit self, node: Node, page: Page) {
   }
 }
 
-// A replica only takes a frame that's free. If it could evict another, a node with more read-only
-// pages than frames would copy them in and out forever.
+// A replica only takes a frame that's free or idle. If it could evict a busy one, a node that reads
+// more read-only pages than it has frames would copy them in and out forever.
 fn Machine.replicate(edit self, node: Node, page: Page) {
   proved require @has(node, page) and @was_last_remote_sample(node, page)
   proved require @at(node, page).kind() == :remote
@@ -529,6 +529,7 @@ fn Machine.replicate(edit self, node: Node, page: Page) {
     @is_hidden_where_it_fits(page)
   }
 
+  if @memory.frames.has_idle(node) { @make_room(node) }
   if @memory.replicate(node, page) { @report.replications += 1 } else { @note_no_room(page) }
 }
 

@@ -233,10 +233,23 @@ test "a page that moves evicts a replica" {
   expect machine.holders(2) == [1] and machine.holders(1) == [0] and machine.read(1, 2) == 102
 }
 
-test "a replica doesn't evict another" {
+test "a replica doesn't evict another that's still being read" {
   var machine = full_of_replicas()
-  keep_reading(edit machine, [(0, 2), (1, 2)])
+  for _ in 0..100 {
+    for (node, page) in [(1, 0), (1, 1), (0, 2), (1, 2)] { _ = machine.read(node, page) }
+  }
+
   expect machine.holders(2) == [0] and machine.report.evictions == 0 and machine.report.no_room > 0
+}
+
+test "a replica evicts one that only other nodes still read, whose page keeps its word" {
+  var machine = full_of_replicas()
+  for _ in 0..100 {
+    for (node, page) in [(1, 1), (0, 0), (0, 2), (1, 2)] { _ = machine.read(node, page) }
+  }
+
+  expect machine.holders(0) == [0] and machine.holders(1) == [0, 1] and machine.holders(2) == [0, 1]
+  expect machine.report.evictions == 1 and machine.read(1, 0) == 100 and machine.read(1, 2) == 102
 }
 
 test "a page that takes a removed replica's frame is never evicted" {

@@ -15,7 +15,8 @@ pub data Report {
   // Replicas that a write removed.
   invalidations: Int = 0,
 
-  // Replicas that gave up their frames to another page's only copy.
+  // Replicas that gave up their frames to another page's only copy, or when idle to another
+  // replica.
   evictions: Int = 0,
 
   // Samples that called for a copy on a node that had no room for it.

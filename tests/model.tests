@@ -60,6 +60,10 @@ fn Model.longest_idle(self, node: Int) -> Int? {
   @replicas.find_where(replica => replica.node == node and replica.idle_since() == earliest)
 }
 
+fn Model.fits_a_replica(self, node: Int) -> Bool {
+  @has_free_frame(node) or @longest_idle(node) is not none
+}
+
 fn Model.make_room(edit self, node: Int) -> Bool {
   if @has_free_frame(node) { return true }
   oldest = @replicas.find_where(replica => replica.node == node) else return false
@@ -95,7 +99,8 @@ fn Model.sample(edit self, node: Int, page: Int, is_write: Bool) {
   if is_local or @report.accesses + 1 <= @pages[page].cool_until { return }
 
   if @is_read_only(page) and Set.of(@pages[page].readers_since_write).size > 1 {
-    if @has_free_frame(node) {
+    if @fits_a_replica(node) {
+      expect @make_room(node)
       @replicas.push(Replica { node, page })
       @report.replications += 1
     } else {
@@ -116,7 +121,7 @@ fn Model.find_no_room(edit self, page: Int) {
   @report.no_room += 1
   if @is_read_only(page) {
     @pages[page].hidden_from =
-      @nodes().filter(node => @has_free_frame(node) and not @holds(node, page))
+      @nodes().filter(node => @fits_a_replica(node) and not @holds(node, page))
   }
 }
 
