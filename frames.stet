@@ -72,6 +72,13 @@ pub spec fn Frames.has_layout_of(self, other: Frames) -> Bool {
     }
 }
 
+pub spec fn Frames.differs_only_in_idle(self, other: Frames) -> Bool {
+  identical(@contents, other.contents)
+    and identical(@pools, other.pools)
+    and identical(@replicas, other.replicas)
+    and identical(@pages, other.pages)
+}
+
 // Whether this is one of the node's frames, and is in use.
 pub spec fn Frames.is_taken(self, node: Int, frame: Frame) -> Bool {
   @owns(node, frame) and not @pools[node].free.has(frame)
@@ -88,6 +95,7 @@ pub spec fn Frames.word(self, frame: Frame) -> u64 {
 // Whether this is one of the node's frames, and is in its queue of replicas.
 pub spec fn Frames.is_queued(self, node: Int, frame: Int) -> Bool { @replicas.has(node, frame) }
 
+// Whether this is one of the node's frames, and is in its queue of idle replicas.
 pub spec fn Frames.is_idle(self, node: Int, frame: Int) -> Bool { @idle.has(node, frame) }
 
 // The page that a queued frame holds.
@@ -197,6 +205,10 @@ pub fn Frames.free(edit self, node: Size, frame: Frame) {
     }
   }
 
+  claim every n in 0..@node_count() {
+    every f: Frame { @is_idle(n, f) == ((old self).is_idle(n, f) and f != frame) }
+  }
+
   claim every f: Frame { f == frame or @page_in(f) == (old self).page_in(f) }
 
   edit pool = @pools[node]
@@ -232,6 +244,10 @@ fn Frames.unmark_replica(edit self, frame: Frame) {
     }
   }
 
+  claim every n in 0..@node_count() {
+    every f: Frame { @is_idle(n, f) == ((old self).is_idle(n, f) and f != frame) }
+  }
+
   claim every f: Frame { f == frame or @page_in(f) == (old self).page_in(f) }
 
   @replicas.remove(frame)
@@ -241,12 +257,20 @@ fn Frames.unmark_replica(edit self, frame: Frame) {
 // Records that a frame's replica is idle. If it already was, it keeps its place in the queue.
 pub fn Frames.mark_idle(edit self, node: Size, frame: Frame) {
   proved require @is_queued(node, frame)
+  claim every n in 0..@node_count() {
+    every f: Frame {
+      @is_idle(n, f) == ((old self).is_idle(n, f) or (n == node and f == frame))
+    }
+  }
 
   if not @idle.is_queued(frame) { @idle.push(node, frame) }
 }
 
 pub fn Frames.mark_busy(edit self, frame: Frame) {
   proved require any n in 0..@node_count() { @owns(n, frame) }
+  claim every n in 0..@node_count() {
+    every f: Frame { @is_idle(n, f) == ((old self).is_idle(n, f) and f != frame) }
+  }
 
   @idle.remove(frame)
 }
@@ -259,6 +283,7 @@ pub fn Frames.is_full(self, node: Size) -> Bool {
 
 pub fn Frames.has_idle(self, node: Size) -> Bool {
   proved require node < @node_count()
+  claim result == any f: Frame { @is_idle(node, f) }
 
   @idle.oldest(node) is not none
 }
@@ -280,6 +305,13 @@ pub fn Frames.oldest_replica(self, node: Size) -> u32? {
 // Returns the page of the node's replica that has been idle longest.
 pub fn Frames.longest_idle(self, node: Size) -> u32? {
   proved require node < @node_count()
+  claim if result is some(page) {
+    any f: Frame { @is_idle(node, f) and @page_in(f) == page }
+  }
+
+  claim if result is none {
+    every f: Frame { not @is_idle(node, f) }
+  }
 
   @pages[try @idle.oldest(node)]
 }

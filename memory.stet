@@ -77,7 +77,17 @@ pub type Memory { pub readonly tables: Tables, pub readonly frames: Frames }
     }
   }
 
+  // An idle replica can't be read without a fault.
+  claim every p in 0..@tables.page_count {
+    every n in 0..@tables.node_count {
+      if @is_idle(n, p) { not @tables.at(n, p).is_visible() }
+    }
+  }
+
   claim every method { @has_layout_of(old self) }
+
+  // Nothing else makes a replica older or younger, and a new one has just been read.
+  claim every method except [age_replicas, mark_read] { @keeps_ages_of(old self) }
 
   // Wherever a page goes, it keeps its word.
   claim every method except [store, release] {
@@ -96,6 +106,30 @@ spec fn has_its_frames(tables: Tables, frames: Frames) -> Bool {
 pub spec fn Memory.word(self, node: Int, page: Int) -> u64 {
   entry = @tables.at(node, page)
   if entry.kind() == :unmapped { 0 } else { @frames.word(entry.frame()) }
+}
+
+pub spec fn Memory.is_idle(self, node: Int, page: Int) -> Bool {
+  entry = @tables.at(node, page)
+  entry.kind() == :replica and @frames.is_idle(node, entry.frame())
+}
+
+pub spec fn Memory.has_idle_replica(self, node: Int) -> Bool {
+  any p in 0..@tables.page_count { @is_idle(node, p) }
+}
+
+// A replica's age is how often the scanner has reached it since its node last read it, up to 2. Any
+// other entry's is 0.
+pub spec fn Memory.age(self, node: Int, page: Int) -> Int {
+  entry = @tables.at(node, page)
+  if @is_idle(node, page) { 2 } else { Int(entry.kind() == :replica and not entry.is_visible()) }
+}
+
+pub spec fn Memory.keeps_ages_of(self, other: Memory) -> Bool {
+  every p in 0..@tables.page_count {
+    every n in 0..@tables.node_count {
+      if @tables.at(n, p).kind() == :replica { @age(n, p) == other.age(n, p) }
+    }
+  }
 }
 
 pub spec fn Memory.has_layout_of(self, other: Memory) -> Bool {
@@ -141,8 +175,12 @@ pub fn Memory.hide_where_it_fits(edit self, page: Page) {
   claim @tables.differs_only_at(page, old @tables)
   claim every n in 0..@tables.node_count {
     was = (old @tables).at(n, page)
-    hides = was.kind() == :remote and @frames.free_count(n) > 0
+    hides = was.kind() == :remote and (@frames.free_count(n) > 0 or (old self).has_idle_replica(n))
     @tables.at(n, page) == if hides { was.hidden() } else { was }
+  }
+
+  prove every n in 0..@tables.node_count { @frames.has_idle(n) == @has_idle_replica(n) } by {
+    idle_frames_hold_idle_replicas(self, n)
   }
 
   @tables.hide(page, (node, kind) => {
@@ -166,8 +204,30 @@ pub fn Memory.show(edit self, page: Page) {
 // Marks each of a page's replicas as unread. One that was still unread from last time becomes idle.
 pub fn Memory.age_replicas(edit self, page: Page) {
   proved require page < @tables.page_count
+  claim never panics
+  claim @tables.differs_only_at(page, old @tables)
+  claim every n in 0..@tables.node_count {
+    was = (old @tables).at(n, page)
+    @tables.at(n, page) == if was.kind() == :replica { was.hidden() } else { was }
+  }
+
+  claim every p in 0..@tables.page_count {
+    every n in 0..@tables.node_count {
+      is_reached = p == page and @tables.at(n, p).kind() == :replica
+      @age(n, p) == min((old self).age(n, p) + Int(is_reached), 2)
+    }
+  }
 
   for node in 0..@tables.node_count {
+    invariant identical(@tables, old @tables) and @frames.differs_only_in_idle(old @frames)
+    invariant every n in 0..@tables.node_count {
+      was = @tables.at(n, page)
+      is_marked = n < node and was.kind() == :replica and not was.is_visible()
+      every f: Frame {
+        @frames.is_idle(n, f) == ((old @frames).is_idle(n, f) or (is_marked and f == was.frame()))
+      }
+    }
+
     entry = @tables.entry(node, page)
     if entry.kind() == :replica and not entry.is_visible() {
       @frames.mark_idle(node, entry.frame())
@@ -175,16 +235,30 @@ pub fn Memory.age_replicas(edit self, page: Page) {
   }
 
   @tables.hide(page, (_, kind) => kind == :replica)
+  proof page_table.count_one_page(old @tables, @tables, page)
 }
 
 // Records that the node has read its replica of a page.
 pub fn Memory.mark_read(edit self, node: Node, page: Page) {
   proved require node < @tables.node_count and page < @tables.page_count
   proved require @tables.at(node, page).kind() == :replica
+  claim never panics
+  claim @tables.differs_only_at(page, old @tables)
+  claim every n in 0..@tables.node_count {
+    was = (old @tables).at(n, page)
+    @tables.at(n, page) == if n == node { was.shown() } else { was }
+  }
+
+  claim every p in 0..@tables.page_count {
+    every n in 0..@tables.node_count {
+      @age(n, p) == if n == node and p == page { 0 } else { (old self).age(n, p) }
+    }
+  }
 
   entry = @tables.entry(node, page)
   @frames.mark_busy(entry.frame())
   @tables.set(node, page, entry.shown())
+  proof page_table.count_one_page(old @tables, @tables, page)
 }
 
 pub fn Memory.allow_writes(edit self, page: Page) {
@@ -248,6 +322,17 @@ pub fn Memory.move(edit self, node: Node, page: Page) -> Bool {
   free_copies(@tables, edit @frames, page, keeper: none)
   @tables.map_only_copy(node, page, frame)
   proof page_table.count_one_page(old @tables, @tables, page)
+  prove every p in 0..@tables.page_count {
+    every n in 0..@tables.node_count {
+      entry = (old @tables).at(n, p)
+      entry.kind() == :unmapped or entry.frame() != frame
+    }
+  }
+
+  prove every p in 0..@tables.page_count {
+    every n in 0..@tables.node_count { @word(n, p) == (old self).word(n, p) }
+  }
+
   true
 }
 
@@ -296,6 +381,13 @@ pub fn Memory.evict_if_full(edit self, node: Node) -> Bool {
       (was, now) = ((old @tables).at(n, p), @tables.at(n, p))
       now == was
         or (n == node and was.kind() == :replica and now == Entry.new(:remote, now.frame()))
+    }
+  }
+
+  // A busy replica only goes if none is idle.
+  claim if (old self).has_idle_replica(node) {
+    every p in 0..@tables.page_count {
+      @tables.at(node, p) == (old @tables).at(node, p) or (old self).is_idle(node, p)
     }
   }
 
@@ -379,8 +471,19 @@ spec fn has_freed(
       } else {
         after.is_taken(n, f) == before.is_taken(n, f)
           and after.is_queued(n, f) == before.is_queued(n, f)
+          and after.is_idle(n, f) == before.is_idle(n, f)
           and (not after.is_queued(n, f) or after.page_in(f) == before.page_in(f))
       }
     }
+  }
+}
+
+// The frames and the page tables agree on whether a node has an idle replica.
+pub proof fn idle_frames_hold_idle_replicas(memory: Memory, node: Int) {
+  require 0 <= node < memory.tables.node_count
+  claim (any f: Frame { memory.frames.is_idle(node, f) }) == memory.has_idle_replica(node)
+
+  prove every f: Frame {
+    if memory.frames.is_idle(node, f) { memory.is_idle(node, memory.frames.page_in(f)) }
   }
 }

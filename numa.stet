@@ -134,6 +134,11 @@ pub type Machine {
     every p in 0..@page_count { @word(p) == (old self).word(p) }
   }
 
+  // Only the scanner and a read of a replica change its age.
+  claim every method except [read, write, replay, access, scan, read_fault] {
+    @memory.keeps_ages_of(old @memory)
+  }
+
   // Only an access can move a page, add to the report or advance the scanner.
   claim every pub method except [read, write, replay] {
     @report == old @report
@@ -264,7 +269,7 @@ pub fn Machine.release(edit self, page: Int) fails AccessError {
   claim fails == not 0 <= page < @page_count
   claim if fails { identical(self, old self) }
   claim if succeeds { not @is_in_memory(page) }
-  claim others_stay(old self, self, page)
+  claim others_stay(old self, self, page) and evicts_rightly(old self, self, page)
   claim every p in 0..@page_count {
     @word(p) == if p == page { 0 } else { (old self).word(p) }
   }
@@ -340,19 +345,37 @@ inline fn Machine.access(edit self, node: Node, page: Page, is_write: Bool) -> F
   }
 
   spec faulted = Step { before: old self, after: self, node, page, is_write }
-  prove faulted.places_rightly() and faulted.counts_its_fault()
+  prove faulted.places_rightly() and faulted.counts_its_fault() and faulted.ages_replicas(false)
 
   entry = @entry(node, page)
   @report.accesses += 1
   @report.remote_accesses += Int(not entry.is_local())
   if @report.accesses == @next_scan { @scan() }
   proof scanning_breaks_no_rule(faulted, self)
+  spec scans = @report.accesses == old @next_scan
+  prove every p in 0..@page_count {
+    every n in 0..@node_count {
+      if @has_replica(n, p) {
+        faulted.after.has_replica(n, p)
+          and @age(n, p) == min(faulted.after.age(n, p) + Int(scans and p == old @scan_page), 2)
+      }
+    }
+  }
+
+  prove Step { ..faulted, after: self }.ages_replicas(scans)
   entry.frame()
 }
 
 fn Machine.scan(edit self) {
   claim has_same_mappings(old self, self)
   claim has_scanned(old self, self)
+  claim every p in 0..@page_count {
+    every n in 0..@node_count {
+      if @has_replica(n, p) {
+        @age(n, p) == min((old self).age(n, p) + Int(p == old @scan_page), 2)
+      }
+    }
+  }
 
   // There's nothing more to learn from the nodes that hold a read-only page, and their samples
   // would crowd out those of its other readers. Their writes fault already. But if one more sample
@@ -383,7 +406,7 @@ fn Machine.read_fault(edit self, node: Node, page: Page) {
   claim if succeeds { @is_in_memory(page) }
   claim if succeeds {
     step = Step { before: old self, after: self, node, page, is_write: false }
-    step.places_rightly() and step.counts_its_fault()
+    step.places_rightly() and step.counts_its_fault() and step.ages_replicas(false)
   }
 
   match @entry(node, page).kind() {
@@ -402,7 +425,7 @@ fn Machine.write_fault(edit self, node: Node, page: Page) {
   claim if succeeds { @is_in_memory(page) and not @is_replicated(page) }
   claim if succeeds {
     step = Step { before: old self, after: self, node, page, is_write: true }
-    step.places_rightly() and step.counts_its_fault()
+    step.places_rightly() and step.counts_its_fault() and step.ages_replicas(false)
   }
 
   entry = @entry(node, page)
@@ -410,10 +433,16 @@ fn Machine.write_fault(edit self, node: Node, page: Page) {
     @place(node, page)
   } else {
     if @memory.tables.has_replicas(page) { @remove_replicas(page) }
+    prove every n in 0..@node_count {
+      every p in 0..@page_count { p == page or @age(n, p) == (old self).age(n, p) }
+    }
+
     if entry.is_hidden() { @sample(node, page, is_write: true) }
   }
 
+  prove @memory.keeps_ages_of(old @memory)
   @note_write(page)
+  prove @memory.keeps_ages_of(old @memory)
 
   // The rules are too much for the prover to take all at once here.
   spec step = Step { before: old self, after: self, node, page, is_write: true }
@@ -421,6 +450,7 @@ fn Machine.write_fault(edit self, node: Node, page: Page) {
   prove step.moves_only_when_due()
   prove step.copies_only_on_a_sample()
   prove step.copies_when_due()
+  prove evicts_rightly(old self, self, page)
   prove step.remembers_its_sample()
   prove step.starts_cooling_off()
   prove others_stay(old self, self, page)
@@ -441,7 +471,7 @@ fn Machine.place(edit self, toucher: Node, page: Page) {
   claim fails == (old self).is_full()
   claim if fails { identical(self, old self) }
   claim if succeeds { @is_in_memory(page) and not @is_replicated(page) }
-  claim others_stay(old self, self, page)
+  claim others_stay(old self, self, page) and evicts_rightly(old self, self, page)
 
   for step in 0..@node_count {
     invariant identical(self, old self)
@@ -468,7 +498,14 @@ fn Machine.sample(edit self, node: Node, page: Page, is_write: Bool) {
   proved require every n in 0..@node_count { not @at(n, page).is_writable() }
   proved require not (is_write and @is_replicated(page))
   claim @is_in_memory(page) and not (is_write and @is_replicated(page))
-  claim others_stay(old self, self, page)
+  claim others_stay(old self, self, page) and evicts_rightly(old self, self, page)
+  claim if not is_write
+      and is_due_a_replica(old self, node, page)
+      and (old self).fits_a_replica(node) {
+    @has_replica(node, page)
+  }
+
+  claim Step { before: old self, after: self, node, page, is_write }.keeps_its_replicas()
   claim took_sample(old self, self, node, page) and @report.samples == old @report.samples + 1
   claim Step { before: old self, after: self, node, page, is_write }.counts_its_copy()
   claim Step { before: old self, after: self, node, page, is_write }.crowds_nobody_out()
@@ -479,6 +516,12 @@ fn Machine.sample(edit self, node: Node, page: Page, is_write: Bool) {
   sample = Sample { node, is_remote: not @entry(node, page).is_local(), is_write, time: @now() }
   earlier = @histories[page]
   @histories[page] = earlier.after_sample(sample)
+  prove every n in 0..@node_count {
+    every p in 0..@page_count { @is_idle(n, p) == (old self).is_idle(n, p) }
+  }
+
+  prove every n in 0..@node_count { @has_idle_replica(n) == (old self).has_idle_replica(n) }
+  prove every n in 0..@node_count { @fits_a_replica(n) == (old self).fits_a_replica(n) }
   match earlier.decide(sample, @rules) {
     :leave => {}
     :move => @move(node, page)
@@ -489,17 +532,17 @@ fn Machine.sample(edit self, node: Node, page: Page, is_write: Bool) {
 fn Machine.move(edit self, node: Node, page: Page) {
   proved require @has(node, page) and @was_last_remote_sample(node, page)
   proved require @at(node, page).kind() == :remote and not @is_replicated(page)
-  claim others_stay(old self, self, page)
+  claim others_stay(old self, self, page) and evicts_rightly(old self, self, page)
   claim @is_in_memory(page) and not @is_replicated(page)
   claim if @is_home(node, page) {
     @has_begun_cooling(page)
   } else {
-    stays(old self, self, page) and not (old self).has_free_frame(node)
+    stays(old self, self, page) and not (old self).fits_a_replica(node)
   }
 
   claim @report.moves == old @report.moves + Int(@is_home(node, page))
   claim if @past(page).is_read_only(@rules) and not @holds(node, page) {
-    @is_hidden_where_it_fits(page)
+    is_hidden_where_it_fits(old self, self, page)
   }
 
   @make_room(node)
@@ -518,17 +561,18 @@ fn Machine.replicate(edit self, node: Node, page: Page) {
   proved require @at(node, page).kind() == :remote
   proved require @histories[page].is_read_only(@rules) and @histories[page].is_shared()
   proved require not @is_cooling_at(page, @report.accesses + 1)
-  claim others_stay(old self, self, page)
+  claim others_stay(old self, self, page) and evicts_rightly(old self, self, page)
   claim every n in 0..@node_count {
-    is_new = n == node and (old self).has_free_frame(node)
+    is_new = n == node and (old self).fits_a_replica(node)
     @at(n, page).kind() == if is_new { :replica } else { (old self).at(n, page).kind() }
   }
 
   claim @report.replications == old @report.replications + Int(@holds(node, page))
   claim if @past(page).is_read_only(@rules) and not @holds(node, page) {
-    @is_hidden_where_it_fits(page)
+    is_hidden_where_it_fits(old self, self, page)
   }
 
+  proof memory.idle_frames_hold_idle_replicas(@memory, node)
   if @memory.frames.has_idle(node) { @make_room(node) }
   if @memory.replicate(node, page) { @report.replications += 1 } else { @note_no_room(page) }
 }
@@ -537,10 +581,10 @@ fn Machine.replicate(edit self, node: Node, page: Page) {
 // always gets to it first would take every sample, and they'd never get their replicas.
 fn Machine.note_no_room(edit self, page: Page) {
   proved require page < @page_count
-  proved require not @has_free_frame(@past(page).last_node())
+  proved require not @fits_a_replica(@past(page).last_node())
   claim has_same_mappings(old self, self)
   claim if @is_in_memory(page) and @past(page).is_read_only(@rules) {
-    @is_hidden_where_it_fits(page)
+    is_hidden_where_it_fits(old self, self, page)
   }
 
   @report.no_room += 1
@@ -560,6 +604,7 @@ fn Machine.make_room(edit self, node: Node) {
 fn Machine.remove_replicas(edit self, page: Page) {
   proved require page < @page_count and @is_replicated(page)
   claim others_stay(old self, self, page)
+    and @memory.tables.differs_only_at(page, old @memory.tables)
   claim @has_begun_cooling(page)
   claim @is_in_memory(page) and not @is_replicated(page)
   claim every n in 0..@node_count {

@@ -91,6 +91,47 @@ pub proof fn a_moved_page_stays(run: Run, moved_at: Int, at: Int) {
   if at > moved_at { a_moved_page_stays(run, moved_at, at - 1) }
 }
 
+// A replica that's in use isn't copied in and out. From its node's read until the scanner has
+// reached its page twice, only a write or a page's original can take it away.
+pub proof fn a_replica_in_use_stays(run: Run, read_at: Int, at: Int) {
+  require run.keeps_the_rules(), 0 <= read_at < at < run.steps.size
+  require times_reached(run, read_at, at, run.steps[read_at].page) < 2
+
+  spec used = run.steps[read_at]
+  spec step = run.steps[at]
+  claim if step.before.has_replica(used.node, used.page) {
+    step.after.has_replica(used.node, used.page)
+      or (step.is_write and step.page == used.page)
+      or (step.after.is_home(used.node, step.page) and not step.before.holds(used.node, step.page))
+  }
+
+  is_no_older_than_its_last_read(run, read_at, at - 1)
+  prove step.keeps_the_rules()
+  unfold step.keeps_the_rules()
+}
+
+// How often the scanner reached the page in the steps from start up to end.
+spec fn times_reached(run: Run, start: Int, end: Int, page: Int) -> Int {
+  claim result >= 0
+
+  if not 0 <= start < end <= run.steps.size { return 0 }
+  times_reached(run, start, end - 1, page) + Int(run.steps[end - 1].reaches(page))
+}
+
+proof fn is_no_older_than_its_last_read(run: Run, read_at: Int, at: Int) {
+  require run.keeps_the_rules(), 0 <= read_at <= at < run.steps.size
+  decreases at
+
+  spec used = run.steps[read_at]
+  claim run.steps[at].after.has(used.node, used.page)
+  claim run.steps[at].after.age(used.node, used.page)
+    <= times_reached(run, read_at, at + 1, used.page)
+
+  prove run.steps[at].keeps_the_rules()
+  unfold run.steps[at].keeps_the_rules()
+  if at > read_at { is_no_older_than_its_last_read(run, read_at, at - 1) }
+}
+
 // Whatever came before, a move takes two consecutive samples from the same remote node. Two such
 // samples always get that node a copy, once the page has cooled.
 pub fn decide_second(earlier: History, first: Sample, second: Sample, rules: Rules) -> Decision {

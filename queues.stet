@@ -83,8 +83,10 @@ fn Queues.end(self, node: Size) -> u32 { u32(@frame_count + node) }
 
 pub fn Queues.is_queued(self, frame: u32) -> Bool {
   proved require frame < @frame_count and @node_count > 0
+  claim never panics
   claim result == any n in 0..@node_count { @has(n, frame) }
 
+  prove @links[frame].older == frame or @has(@ledger.places.nodes[frame], frame)
   @links[frame].older != frame
 }
 
@@ -92,6 +94,7 @@ pub fn Queues.is_queued(self, frame: u32) -> Bool {
 pub fn Queues.push(edit self, node: Size, frame: u32) {
   proved require node < @node_count and frame < @frame_count
   proved require every n in 0..@node_count { not @has(n, frame) }
+  claim never panics
   claim every n in 0..@node_count {
     every f: Int {
       @has(n, f) == ((old self).has(n, f) or (n == node and f == frame))
@@ -114,10 +117,12 @@ pub fn Queues.push(edit self, node: Size, frame: u32) {
 // Takes a frame out of its queue, if it's in one.
 pub fn Queues.remove(edit self, frame: u32) {
   proved require frame < @frame_count and @node_count > 0
+  claim never panics
   claim every n in 0..@node_count {
     every f: Int { @has(n, f) == ((old self).has(n, f) and f != frame) }
   }
 
+  prove @links[frame].older == frame or @is_in_ring(@ledger.places.nodes[frame], frame)
   link = replace(edit @links[frame], unlinked(frame))
   if link.older == frame { return }
   @links[link.older].newer = link.newer
@@ -127,6 +132,7 @@ pub fn Queues.remove(edit self, frame: u32) {
 // Returns the frame that has been in the node's queue longest.
 pub fn Queues.oldest(self, node: Size) -> u32? {
   proved require node < @node_count
+  claim never panics
   claim if result is some(frame) { @has(node, frame) }
   claim if result is none {
     every f: Int { not @has(node, f) }

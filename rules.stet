@@ -61,9 +61,28 @@ pub spec fn Machine.is_hidden(self, node: Int, page: Int) -> Bool {
   @is_in_memory(page) and not @at(node, page).is_visible() and @at(node, page).kind() != :replica
 }
 
-spec fn Machine.is_hidden_where_it_fits(self, page: Int) -> Bool {
-  every n in 0..@node_count {
-    if @has_free_frame(n) and not @holds(n, page) { @is_hidden(n, page) }
+pub spec fn Machine.has_replica(self, node: Int, page: Int) -> Bool {
+  @at(node, page).kind() == :replica
+}
+
+// How often the scanner has reached a replica's page since its node last read it, up to 2.
+// Step.ages_replicas says that it's just that.
+pub spec fn Machine.age(self, node: Int, page: Int) -> Int { @memory.age(node, page) }
+
+pub spec fn Machine.is_idle(self, node: Int, page: Int) -> Bool { @age(node, page) == 2 }
+
+pub spec fn Machine.has_idle_replica(self, node: Int) -> Bool {
+  any p in 0..@page_count { @is_idle(node, p) }
+}
+
+pub spec fn Machine.fits_a_replica(self, node: Int) -> Bool {
+  @has_free_frame(node) or @has_idle_replica(node)
+}
+
+// Whether the page is now hidden from each node that lacks it, and had room for it before.
+spec fn is_hidden_where_it_fits(before: Machine, after: Machine, page: Int) -> Bool {
+  every n in 0..before.node_count {
+    if before.fits_a_replica(n) and not after.holds(n, page) { after.is_hidden(n, page) }
   }
 }
 
@@ -104,12 +123,16 @@ pub spec fn Step.keeps_the_rules(self) -> Bool {
     and @counts_the_access()
     and @counts_its_fault()
     and scans_on_time(@before, @after)
+    and @ages_replicas(@scans())
 }
 
 spec fn Step.places_rightly(self) -> Bool {
   @moves_only_when_due()
     and @copies_only_on_a_sample()
     and @copies_when_due()
+    and @replicates_when_due()
+    and evicts_rightly(@before, @after, @page)
+    and @keeps_its_replicas()
     and @crowds_nobody_out()
     and @remembers_its_sample()
     and @starts_cooling_off()
@@ -144,22 +167,73 @@ spec fn Step.copies_only_on_a_sample(self) -> Bool {
   }
 }
 
-// A second sample always gets a node a copy if the page has cooled and the node has a free frame,
-// unless it's a write that removes replicas.
+// A second sample always gets a node a copy if the page has cooled and the node has a free frame or
+// an idle replica, unless it's a write that removes replicas.
 spec fn Step.copies_when_due(self) -> Bool {
-  has_room = @before.has_free_frame(@node)
+  has_room = @before.fits_a_replica(@node)
   if @is_second_sample() and has_room and not @is_cooling() and not @invalidates() {
     @after.holds(@node, @page)
   }
 }
 
+// A node that's due a replica gets it, if it has a free frame or an idle replica.
+spec fn Step.replicates_when_due(self) -> Bool {
+  is_due = @is_sample() and not @is_write and is_due_a_replica(@before, @node, @page)
+  if is_due and @before.fits_a_replica(@node) { @after.has_replica(@node, @page) }
+}
+
+// Whether a read sample from this node would make enough of them, from more than one node.
+spec fn is_due_a_replica(machine: Machine, node: Int, page: Int) -> Bool {
+  past = machine.past(page)
+  not machine.holds(node, page)
+    and not machine.is_cooling_at(page, machine.report.accesses + 1)
+    and machine.rules.reads_to_replicate is some(needed)
+    and past.reads() + 1 >= needed
+    and (past.is_shared() or past.last_node() != node)
+}
+
+// Another page only loses a replica on a full node that gains this page. A replica that isn't idle
+// never gives way to another replica, and only gives way to an original if none there is idle.
+spec fn evicts_rightly(before: Machine, after: Machine, page: Int) -> Bool {
+  every p in 0..before.page_count {
+    every n in 0..before.node_count {
+      if p != page and before.has_replica(n, p) and not after.has_replica(n, p) {
+        not before.has_free_frame(n)
+          and not before.holds(n, page)
+          and after.holds(n, page)
+          and (before.is_idle(n, p) or (after.is_home(n, page) and not before.has_idle_replica(n)))
+      }
+    }
+  }
+}
+
+// A read costs its own page no replica.
+spec fn Step.keeps_its_replicas(self) -> Bool {
+  every n in 0..@before.node_count {
+    if @before.has_replica(n, @page) and not @is_write { @after.has_replica(n, @page) }
+  }
+}
+
+// An access starts the count afresh for its own node's replica, and for no other. Then the scanner,
+// if it runs, adds one for each replica of its page.
+spec fn Step.ages_replicas(self, scans: Bool) -> Bool {
+  every p in 0..@before.page_count {
+    every n in 0..@before.node_count {
+      age = if n == @node and p == @page { 0 } else { @before.age(n, p) }
+      if @after.has_replica(n, p) {
+        @after.age(n, p) == min(age + Int(scans and p == @before.scan_page), 2)
+      }
+    }
+  }
+}
+
 // If a node is due a copy of a read-only page and doesn't get one, each other node that lacks one
-// and has a free frame can still be sampled.
+// and has a free frame or an idle replica can still be sampled.
 spec fn Step.crowds_nobody_out(self) -> Bool {
   past = @after.past(@page)
   is_due = not @is_cooling() and (@is_second_sample() or (@is_sample() and past.is_shared()))
   if is_due and past.is_read_only(@before.rules) and not @after.holds(@node, @page) {
-    @after.is_hidden_where_it_fits(@page)
+    is_hidden_where_it_fits(@before, @after, @page)
   }
 }
 
@@ -261,6 +335,10 @@ spec fn has_scanned(before: Machine, after: Machine) -> Bool {
 
 spec fn Step.time(self) -> Int { @before.report.accesses + 1 }
 
+spec fn Step.scans(self) -> Bool { @after.report.accesses == @before.next_scan }
+
+pub spec fn Step.reaches(self, page: Int) -> Bool { @scans() and @before.scan_page == page }
+
 spec fn Step.is_cooling(self) -> Bool { @before.is_cooling_at(@page, @time()) }
 
 pub spec fn Step.is_sample(self) -> Bool { @before.is_hidden(@node, @page) }
@@ -314,7 +392,7 @@ spec fn took_sample(before: Machine, after: Machine, node: Int, page: Int) -> Bo
   is_due = may_copy and before.was_last_remote_sample(node, page)
   moves = not before.holds(node, page) and after.is_home(node, page)
   (is_due or not moves)
-    and (after.holds(node, page) or not is_due or not before.has_free_frame(node))
+    and (after.holds(node, page) or not is_due or not before.fits_a_replica(node))
     and after.cooling_since(page) == (if moves { time } else { before.cooling_since(page) })
     and every n in 0..before.node_count {
       (moves or after.is_home(n, page) == before.is_home(n, page))
@@ -330,8 +408,7 @@ proof fn scanning_breaks_no_rule(step: Step, scanned: Machine) {
   require step.before.page_count == step.after.page_count == scanned.page_count
   require has_same_mappings(step.after, scanned), scanned.histories == step.after.histories
   require every n in 0..scanned.node_count {
-    scanned.has_free_frame(n) == step.after.has_free_frame(n)
-      and (scanned.is_hidden(n, step.page) or not step.after.is_hidden(n, step.page))
+    scanned.is_hidden(n, step.page) or not step.after.is_hidden(n, step.page)
   }
 
   require step.places_rightly()
