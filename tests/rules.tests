@@ -1,5 +1,5 @@
-// Watches a machine from outside while all its nodes use it, and checks each rule in NOTES.md after
-// every step. It knows nothing of how the machine decides.
+// Watches a machine from outside while all its nodes use it, and checks the rules in NOTES.md after
+// every step. It knows nothing of how the machine decides. The last rule is in roomy.tests.
 import numa { Machine, Report }
 import ./workloads { Setup, Sketch, Step }
 
@@ -12,6 +12,9 @@ data Seen {
   // Each sample's node, or none if it was local.
   samples: List<Int?> = [],
   cool_until: Int = 0,
+
+  // The number of each node's latest access.
+  last_used: Map<Int, Int> = Map(),
 }
 
 fn watch(setup: Setup, steps: [Step]) -> Report {
@@ -37,6 +40,7 @@ fn watch(setup: Setup, steps: [Step]) -> Report {
         }
 
         expect outcome == seen[page].value
+        watch_replicas(seen, setup, before.report, machine, node, page)
         watch_access(edit seen[page], setup, before.report, machine, node, page)
       }
     }
@@ -81,6 +85,30 @@ fn watch_access(
   expect report.invalidations == before.invalidations + if has_moved { 0 } else { lost }
   seen.home = after.home(page)
   seen.holders = holders
+  seen.last_used[node] = report.accesses
+}
+
+// The watcher can't see the scanner. But that takes at least a sweep to reach a page twice, and at
+// most two sweeps and their pauses.
+fn watch_replicas(
+  seen: [Seen],
+  setup: Setup,
+  before: Report,
+  after: Machine,
+  node: Int,
+  page: Int,
+) {
+  sweep = setup.pages * (setup.policy.scan_interval else return)
+  for other, was in seen {
+    if other == page or was.home == node or not was.holders.has(node) { continue }
+    unread_for = after.report.accesses - (was.last_used.get(node) else panic("a read made it"))
+    if after.report.no_room > before.no_room { expect unread_for <= 2 * (sweep + sweep / 4) }
+    if after.report.replications > before.replications and not after.holders(other).has(node) {
+      expect unread_for > sweep
+    }
+  }
+
+  if after.report.no_room > before.no_room { expect after.frames_used(node) == setup.frames[node] }
 }
 
 // Reads a copy of the machine, so that the run isn't disturbed.
