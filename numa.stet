@@ -383,7 +383,9 @@ fn Machine.scan(edit self) {
   past = @histories[@scan_page]
   may_move = past.was_remote() and not @entry(past.last_node(), @scan_page).is_local()
   @memory.hide(@scan_page, from_home: may_move or not past.is_read_only(@rules))
-  @memory.age_replicas(@scan_page)
+
+  // Only a read-only page can have replicas.
+  if past.is_read_only(@rules) { @memory.age_replicas(@scan_page) }
 
   @next_scan += @scan_interval
   if @scan_page + 1 < @page_count {
