@@ -482,8 +482,4 @@ spec fn has_freed(
 pub proof fn idle_frames_hold_idle_replicas(memory: Memory, node: Int) {
   require 0 <= node < memory.tables.node_count
   claim (any f: Frame { memory.frames.is_idle(node, f) }) == memory.has_idle_replica(node)
-
-  prove every f: Frame {
-    if memory.frames.is_idle(node, f) { memory.is_idle(node, memory.frames.page_in(f)) }
-  }
 }

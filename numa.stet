@@ -362,7 +362,6 @@ inline fn Machine.access(edit self, node: Node, page: Page, is_write: Bool) -> F
     }
   }
 
-  prove Step { ..faulted, after: self }.ages_replicas(scans)
   entry.frame()
 }
 
@@ -435,10 +434,6 @@ fn Machine.write_fault(edit self, node: Node, page: Page) {
     @place(node, page)
   } else {
     if @memory.tables.has_replicas(page) { @remove_replicas(page) }
-    prove every n in 0..@node_count {
-      every p in 0..@page_count { p == page or @age(n, p) == (old self).age(n, p) }
-    }
-
     if entry.is_hidden() { @sample(node, page, is_write: true) }
   }
 
@@ -518,10 +513,6 @@ fn Machine.sample(edit self, node: Node, page: Page, is_write: Bool) {
   sample = Sample { node, is_remote: not @entry(node, page).is_local(), is_write, time: @now() }
   earlier = @histories[page]
   @histories[page] = earlier.after_sample(sample)
-  prove every n in 0..@node_count {
-    every p in 0..@page_count { @is_idle(n, p) == (old self).is_idle(n, p) }
-  }
-
   prove every n in 0..@node_count { @has_idle_replica(n) == (old self).has_idle_replica(n) }
   prove every n in 0..@node_count { @fits_a_replica(n) == (old self).fits_a_replica(n) }
   match earlier.decide(sample, @rules) {

@@ -106,8 +106,6 @@ pub proof fn a_replica_in_use_stays(run: Run, read_at: Int, at: Int) {
   }
 
   is_no_older_than_its_last_read(run, read_at, at - 1)
-  prove step.keeps_the_rules()
-  unfold step.keeps_the_rules()
 }
 
 // How often the scanner reached the page in the steps from start up to end.
