@@ -58,6 +58,12 @@ and the page isn't cooling off:
   than one node. The next write removes the replicas, and goes to the original.
 - Or else it's **moved** there, if the sample before came from the same remote node.
 
+A replica is **idle** once the scanner has reached its page twice since the replica's own node last
+read it. That node's next read makes it busy again, and is local and not a sample. When a full node
+needs a frame, it evicts the replica that has been idle longest. If none is idle, a page that's new or
+moving evicts the oldest replica, but a new replica isn't made, and its sample counts in `no_room`.
+So yesterday's fares give way to today's, and replicas that are read in every sweep aren't swapped.
+
 | `Policy` field | Default | Meaning |
 |-|-|-|
 | `scan_interval` | 200 | Accesses between hiding one page and the next. `none` turns placement off. |
@@ -65,12 +71,12 @@ and the page isn't cooling off:
 | `reads_to_replicate` | 3 | How many samples are enough, from 2 to 7. `none` turns replication off. |
 | `seed` | 0 | Seeds the scanner's pauses between sweeps. |
 
-A page gets at most one sample a sweep, not counting those that find their node full. So run for
+A page gets at most one sample a sweep, not counting those that find no room. So run for
 several sweeps, or lower `scan_interval` for a short trace. All that's remembered of a page's past is
 one 64-bit word (history.stet). NOTES.md has the finer rules.
 
 ## Size and speed
-A machine has up to 64 nodes, 2^28 frames and 2^32 pages, and runs for 2^53 accesses. It takes 24
+A machine has up to 64 nodes, 2^28 frames and 2^32 pages, and runs for 2^53 accesses. It takes 32
 bytes a frame, and for each page 8 bytes and 4 more a node. `Machine.new` ends the program if the host
 can't give it that much.
 
@@ -81,6 +87,10 @@ can't give it that much.
 | 4 | 1,024 | 4 ns | 3 ns |
 | 4 | 65,536 | 10 ns | 4 ns |
 | 8 | 16,777,216 | 75 ns | 10 ns |
+
+That's with the default policy. The scanner ages each replica of the page that it reaches, so on
+replicated pages a `scan_interval` of 1 costs about 40 ns an access on 4 nodes, and 120 ns on 64.
+Finding an idle replica takes the same few steps however many frames a node has.
 
 ## What's proved, and what's tested
 These are **proved** of the machine's own calls, for every size of machine. The claims are in
@@ -96,9 +106,16 @@ numa.stet, their terms in rules.stet, and the rules about whole runs in proved.s
 - A move starts a cooling-off period of the policy's length, and so does a write that removes
   replicas. Until that ends or the page is released, its home stays put and it gets no replicas.
 - The second such sample always gets the node a copy, if the page has cooled, the node has a free
-  frame, and that access isn't a write that removes replicas.
-- If a node is due a copy of a read-only page and has no room, each other node that has a free frame
-  and no copy can be sampled at once, without waiting for the next sweep.
+  frame or an idle replica, and that access isn't a write that removes replicas.
+- A replica is idle just when the scanner has reached its page twice since its own node last read it.
+  No access to a replica is a sample.
+- A node that's due a replica, by the page's word of history, gets it if it has a free frame or an
+  idle replica.
+- A replica is only lost when its page is written or released, or its node is full and gains another
+  page. One that isn't idle never gives way to another replica, and only gives way to a new or moving
+  page if none on its node is idle. An eviction leaves its page's history alone.
+- If a node is due a copy of a read-only page and has no room, each other node that has no copy, and
+  has a free frame or an idle replica, can be sampled at once, without waiting for the next sweep.
 - The scanner hides the next page after every `scan_interval` accesses, and pauses for at most a quarter
   of a sweep between sweeps. It only ever leaves a page visible to the holders of a read-only one.
 - An access fails only for the reasons under Calls, and then changes nothing. A replay stops there.
@@ -117,9 +134,11 @@ time**. A sample is any access that finds its mapping hidden.
 These are **only tested**:
 - That a page is only hidden by the scanner or a sample that finds no room, and that it stays hidden
   until it's sampled, written or released.
-- That the history is told of every write, and that the machine replicates just when it says to.
-- Which node a new page goes to, and that a move evicts a replica, the oldest first.
-- That a replica is only lost to a write, a release or a page that needs its frame.
+- That the history is told of every write, and that the machine only replicates when it says to.
+- Which node a new page goes to, and that a move evicts a busy replica if it has to.
+- That a page evicts just one replica, and that it's the one that has been idle longest, or else the
+  oldest.
+- That idle replicas change nothing in a run in which no node fills up.
 - The report's `evictions` and `no_room`, `since`, and the amounts in `costs`.
 - That a replay ends in exactly the state that the same calls would.
 
