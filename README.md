@@ -146,5 +146,5 @@ tests/rules.tests checks the rules after every step of generated runs, and tests
 such runs with a plain version, both on up to ten pages. tests/large.tests checks words, replicas and
 frames on 70,000 pages.
 
-A program that imports this package proves some of its claims again, which adds about half a minute to
+A program that imports this package proves some of its claims again, which adds about a minute to
 its first `stet prove`.
