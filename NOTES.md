@@ -11,10 +11,13 @@ None.
 5. No node holds more pages than it has frames.
 6. Replicas never cost me a page: a new one is refused only when every frame holds a different page.
 7. The report counts every access and every copy once.
-8. A replica that isn't idle never gives way to another replica.
+8. A replica that isn't idle gives way to another replica only if it's its node's slowest, none there
+   is idle, and its wait is at least `displace_ratio` times the newcomer's.
 9. A node that's due a replica gets it, if it has a free frame or an idle replica.
 10. In a run in which no node ever fills up, idle replicas make no difference to any answer or to the
     report.
+11. With `displace_ratio` off, waits make no difference to any answer or count, and no replica is
+    displaced.
 
 ## Other rules
 - A write keeps the original, even where the writer has a replica.
@@ -23,8 +26,17 @@ None.
   read it. The read that made it counts, and an access comes before the scan that it runs. That node's
   next read makes it busy again, and starts the count afresh. An original is never idle.
 - A full node evicts the replica that has been idle longest, for another replica or for a page that's
-  new or moving. If none is idle, it evicts its oldest replica for such a page, and a sample that
-  calls for a replica counts in `no_room`.
+  new or moving. If none is idle, such a page evicts its slowest replica, or with `displace_ratio` off
+  its oldest. A sample that calls for a replica then displaces the slowest if rule 8 allows, and
+  otherwise counts in `no_room`.
+- An access's wait is the number of accesses since the scanner last reached its page, counting this
+  one and those in the scanner's pauses, rounded down to a power of two.
+- A replica starts with the wait of the sample that made it. It takes the wait of its own node's first
+  read after the scanner has reached its page, even if it was idle. Nothing else sets it.
+- A node's slowest replica has the longest wait. In a tie it's the one whose wait was set longest ago,
+  and setting a wait to what it already was counts.
+- A displacement is also one eviction and one replication, and costs nothing more. It starts no
+  cooling-off period, and leaves the evicted page's history alone.
 - An idle replica stays until its frame is needed, or its page is written or released. Reading it is
   local, isn't a sample and costs nothing. Evicting it starts no cooling-off period, and leaves its
   page's history alone.
@@ -44,4 +56,6 @@ None.
 - Once a page counts as read-only, it's hidden only from the nodes that have no copy of it. If
   one of those gave its last sample, it's hidden from its home too, since another could move it.
 - If a sample finds no room for a read-only page, the page is hidden again at once from the nodes
-  that have no copy of it, and have either a free frame or an idle replica.
+  that have no copy of it, and have a free frame, an idle replica, or a replica that would have given
+  way to that sample's wait. That's so even if the sample called for a move. If one of those nodes is
+  then sampled, its own access's wait decides.
