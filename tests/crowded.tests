@@ -1,0 +1,36 @@
+// Checks that waits make no difference while displace_ratio is off. The numbers here were taken
+// from the machine as it was before it had that option.
+import numa { Report }
+import ./workloads
+
+fn mixed(hash: u64, number: u64) -> u64 { (hash *% 1_000_003) +% number }
+
+test "crowded runs give the answers and reports that they always have" {
+  set_time_limit(120s)
+  var reports = List<Report>(), answers: u64 = 0
+  for seed in 0..300 {
+    (setup, steps) = workloads.long_run(seed)
+    var machine = setup.machine()
+    for at, step in steps {
+      outcome = workloads.perform(edit machine, step, u64(at + 1))
+      answers = mixed(answers, if outcome is some(word) { word + 1 } else { 0 })
+      for page in 0..setup.pages {
+        for node in machine.holders(page) {
+          answers = mixed(answers, u64(page * numa.max_nodes + node))
+        }
+      }
+    }
+
+    reports.push(machine.report)
+  }
+
+  expect answers == 11_057_775_160_540_006_372
+  expect reports.sum(report => report.accesses) == 278_345
+  expect reports.sum(report => report.remote_accesses) == 124_006
+  expect reports.sum(report => report.samples) == 102_361
+  expect reports.sum(report => report.moves) == 2_671
+  expect reports.sum(report => report.replications) == 7_532
+  expect reports.sum(report => report.invalidations) == 2_803
+  expect reports.sum(report => report.evictions) == 2_548
+  expect reports.sum(report => report.no_room) == 33_186
+}
