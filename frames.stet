@@ -34,7 +34,7 @@ pub type Frames {
   claim @contents.size <= max_frames
 
   // A node only queues its own frames.
-  claim @replicas.frame_count == @contents.size and @replicas.node_count == @pools.size
+  claim @replicas.frame_count == @contents.size and @replicas.queue_count == @pools.size
   claim @pages.size == @contents.size
   claim every n in 0..@pools.size {
     every f: Int {
@@ -43,7 +43,7 @@ pub type Frames {
   }
 
   // Only a replica is ever idle.
-  claim @idle.frame_count == @contents.size and @idle.node_count == @pools.size
+  claim @idle.frame_count == @contents.size and @idle.queue_count == @pools.size
   claim every n in 0..@pools.size {
     every f: Int {
       if @is_idle(n, f) { @is_queued(n, f) }

@@ -1,4 +1,4 @@
-test "each node's frames come out oldest first, whichever ones leave or come back" {
+test "each queue's frames come out oldest first, whichever ones leave or come back" {
   var queues = Queues.new(4, 2)
   for frame in 0..3 { queues.push(0, u32(frame)) }
   queues.push(1, 3)
