@@ -1,6 +1,7 @@
 // The machine's physical memory. Frames are numbered across the whole machine, and each node owns a
 // run of them.
 import ./queues { Queues }
+import ./waits { Ranking, Wait }
 
 // A page table entry has 28 bits for a frame. With 4 KiB pages, that's 1 TiB.
 pub const max_frames = 1 << 28
@@ -19,8 +20,8 @@ pub type Frames {
   contents: List<u64>,
   pools: List<Pool>,
 
-  // The frames that hold replicas, in the order that those were made, and the page in each.
-  replicas: Queues,
+  // The frames that hold replicas, ranked by their waits, and the page in each.
+  replicas: Ranking,
   pages: List<u32>,
 
   // Those whose replicas are idle, in the order that they became so.
@@ -34,7 +35,7 @@ pub type Frames {
   claim @contents.size <= max_frames
 
   // A node only queues its own frames.
-  claim @replicas.frame_count == @contents.size and @replicas.queue_count == @pools.size
+  claim @replicas.frame_count == @contents.size and @replicas.node_count == @pools.size
   claim @pages.size == @contents.size
   claim every n in 0..@pools.size {
     every f: Int {
@@ -92,7 +93,7 @@ pub spec fn Frames.word(self, frame: Frame) -> u64 {
   if frame < @contents.size { @contents[frame] } else { 0 }
 }
 
-// Whether this is one of the node's frames, and is in its queue of replicas.
+// Whether this is one of the node's frames, and is in one of its queues of replicas.
 pub spec fn Frames.is_queued(self, node: Int, frame: Int) -> Bool { @replicas.has(node, frame) }
 
 // Whether this is one of the node's frames, and is in its queue of idle replicas.
@@ -136,7 +137,7 @@ pub fn Frames.new(capacities: [Size]) -> Frames {
   Frames {
     contents: List.filled(total, u64(0)),
     pools,
-    replicas: Queues.new(total, pools.size),
+    replicas: Ranking.new(total, pools.size),
     pages: List.filled(total, u32(0)),
     idle: Queues.new(total, pools.size),
   }
@@ -215,11 +216,11 @@ pub fn Frames.free(edit self, node: Size, frame: Frame) {
   if not pool.first <= frame < pool.first + pool.capacity { panic("the frame is another node's") }
   proof pigeonhole_in_range(pool.free + [frame], f => f, pool.first, pool.first + pool.capacity)
   pool.free.push(frame)
-  @unmark_replica(frame)
+  @unmark_replica(node, frame)
 }
 
 // Records that a frame holds its node's newest replica.
-pub fn Frames.mark_replica(edit self, node: Size, frame: Frame, page: u32) {
+pub fn Frames.mark_replica(edit self, node: Size, frame: Frame, page: u32, wait: Wait) {
   proved require @owns(node, frame) and not @is_queued(node, frame)
   claim every n in 0..@node_count() {
     every f: Frame {
@@ -231,13 +232,13 @@ pub fn Frames.mark_replica(edit self, node: Size, frame: Frame, page: u32) {
     @page_in(f) == if f == frame { page } else { (old self).page_in(f) }
   }
 
-  @replicas.push(node, frame)
+  @replicas.push(node, frame, wait)
   @pages[frame] = page
 }
 
 // Takes a frame out of its node's queues, if it's there.
-fn Frames.unmark_replica(edit self, frame: Frame) {
-  proved require any n in 0..@node_count() { @owns(n, frame) }
+fn Frames.unmark_replica(edit self, node: Size, frame: Frame) {
+  proved require @owns(node, frame)
   claim every n in 0..@node_count() {
     every f: Frame {
       @is_queued(n, f) == ((old self).is_queued(n, f) and f != frame)
@@ -250,7 +251,7 @@ fn Frames.unmark_replica(edit self, frame: Frame) {
 
   claim every f: Frame { f == frame or @page_in(f) == (old self).page_in(f) }
 
-  @replicas.remove(frame)
+  @replicas.remove(node, frame)
   @idle.remove(frame)
 }
 
@@ -288,8 +289,8 @@ pub fn Frames.has_idle(self, node: Size) -> Bool {
   @idle.oldest(node) is not none
 }
 
-// Returns the page of the replica that the node has held longest.
-pub fn Frames.oldest_replica(self, node: Size) -> u32? {
+// Returns the page of the node's slowest replica.
+pub fn Frames.slowest_replica(self, node: Size) -> u32? {
   proved require node < @node_count()
   claim if result is some(page) {
     any f: Frame { @is_queued(node, f) and @page_in(f) == page }
@@ -299,7 +300,7 @@ pub fn Frames.oldest_replica(self, node: Size) -> u32? {
     every f: Frame { not @is_queued(node, f) }
   }
 
-  @pages[try @replicas.oldest(node)]
+  @pages[try @replicas.slowest(node)]
 }
 
 // Returns the page of the node's replica that has been idle longest.

@@ -16,18 +16,18 @@ test "a frame that's used again keeps nothing of its last page" {
   expect frames.allocate(0, 0) == 0 and frames.load(0) == 0
 }
 
-test "each node's replicas are offered oldest first, whichever ones leave" {
+test "each node's replicas of equal waits are offered oldest first, whichever ones leave" {
   var frames = Frames.new([3, 1])
   for node in [0, 0, 0, 1] {
     frame = frames.allocate(Size(node), 0) else panic("there's room")
-    frames.mark_replica(Size(node), frame, page: 10 + frame)
+    frames.mark_replica(Size(node), frame, page: 10 + frame, wait: waits.shortest)
   }
 
-  expect frames.oldest_replica(0) == 10
-  frames.unmark_replica(1)
+  expect frames.slowest_replica(0) == 10
+  frames.unmark_replica(0, 1)
   frames.free(0, 1)
   frames.free(0, 0)
-  expect frames.oldest_replica(0) == 12
-  frames.unmark_replica(2)
-  expect frames.oldest_replica(0) is none and frames.oldest_replica(1) == 13
+  expect frames.slowest_replica(0) == 12
+  frames.unmark_replica(0, 2)
+  expect frames.slowest_replica(0) is none and frames.slowest_replica(1) == 13
 }

@@ -3,6 +3,7 @@
 import ./frames { Frame, Frames }
 import ./history { Node }
 import ./page_table { Entry, Page, PageCount, Tables }
+import ./waits
 
 pub type Memory { pub readonly tables: Tables, pub readonly frames: Frames }
   claim @tables.node_count == @frames.node_count()
@@ -356,13 +357,13 @@ pub fn Memory.replicate(edit self, node: Node, page: Page) -> Bool {
 
   frame = @frames.allocate(node, @load(node, page)) else return false
   @tables.set(node, page, Entry.new(:replica, frame))
-  @frames.mark_replica(node, frame, u32(page))
+  @frames.mark_replica(node, frame, u32(page), waits.shortest)
   proof page_table.count_one_page(old @tables, @tables, page)
   true
 }
 
-// If the node is full, evicts the replica that has been idle longest, or else its oldest, if it has
-// any. Returns whether it did.
+// If the node is full, evicts the replica that has been idle longest, or else its slowest, if it
+// has any. Returns whether it did.
 pub fn Memory.evict_if_full(edit self, node: Node) -> Bool {
   proved require node < @tables.node_count
   claim never panics
@@ -392,7 +393,7 @@ pub fn Memory.evict_if_full(edit self, node: Node) -> Bool {
   }
 
   if not @frames.is_full(node) { return false }
-  page = @frames.longest_idle(node) else @frames.oldest_replica(node) else return false
+  page = @frames.longest_idle(node) else @frames.slowest_replica(node) else return false
   original = @tables.entry(@home_of_replicated(page), page)
   @frames.free(node, @tables.entry(node, page).frame())
   @tables.set(node, page, Entry.new(:remote, original.frame()))
