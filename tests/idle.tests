@@ -1,33 +1,6 @@
 // When a replica becomes idle, and who may then take its frame.
-import numa { Access, Machine, Policy, Report }
-
-// "1r0" means that node 1 reads page 0, and "0w2" that node 0 writes page 2.
-fn parse(word: Str) -> Access {
-  Access { node: word[0] - '0', page: word[2] - '0', is_write: word[1] == 'w' }
-}
-
-// Runs a script on three pages, by calls and by a replay. The scanner reaches page 0 after accesses
-// 1, 4, 7 and so on.
-fn run(frames: [Int], script: Str) -> Machine {
-  policy = Policy { scan_interval: 1, cooling_sweeps: 0, reads_to_replicate: 2 }
-  var called = Machine.new(frames, 3, policy), replayed = Machine.new(frames, 3, policy)
-  trace = script.words().map(word => parse(word))
-  for access in trace {
-    if access.is_write {
-      called.write(access.node, access.page, 0)
-    } else {
-      _ = called.read(access.node, access.page)
-    }
-  }
-
-  replayed.replay(trace)
-  expect replayed == called
-  called
-}
-
-fn all_holders(machine: Machine) -> List<List<Int>> {
-  [machine.holders(0), machine.holders(1), machine.holders(2)]
-}
+import numa { Machine, Report }
+import ./scripts { all_holders, run }
 
 // On frames [3, 1], node 1 gets page 0 at the fifth access, and that's idle after the tenth.
 const until_idle = "0w0 0w1 0w2 0r0 1r0 0r1 0r2 0r2 1r1 0r2"

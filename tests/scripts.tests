@@ -1,0 +1,34 @@
+// Runs short scripts of accesses, for the other tests here.
+import numa { Access, Machine, Policy }
+
+// "1r0" means that node 1 reads page 0, and "0w2" that node 0 writes page 2.
+fn parse(word: Str) -> Access {
+  Access { node: word[0] - '0', page: word[2] - '0', is_write: word[1] == 'w' }
+}
+
+// Runs a script on three pages. The scanner reaches page 0 after accesses 1, 4, 7 and so on.
+pub fn run(frames: [Int], script: Str) -> Machine {
+  policy = Policy { scan_interval: 1, cooling_sweeps: 0, reads_to_replicate: 2 }
+  run_on(Machine.new(frames, 3, policy), script)
+}
+
+// Runs a script by calls and by a replay, which have to agree.
+pub fn run_on(start: Machine, script: Str) -> Machine {
+  var called = copy start, replayed = copy start
+  trace = script.words().map(word => parse(word))
+  for access in trace {
+    if access.is_write {
+      called.write(access.node, access.page, 0)
+    } else {
+      _ = called.read(access.node, access.page)
+    }
+  }
+
+  replayed.replay(trace)
+  expect replayed == called
+  called
+}
+
+pub fn all_holders(machine: Machine) -> List<List<Int>> {
+  [machine.holders(0), machine.holders(1), machine.holders(2)]
+}
