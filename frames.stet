@@ -236,6 +236,14 @@ pub fn Frames.mark_replica(edit self, node: Size, frame: Frame, page: u32, wait:
   @pages[frame] = page
 }
 
+// Gives a replica a new wait, and makes it the last to go of those that have that wait.
+pub fn Frames.set_wait(edit self, node: Size, frame: Frame, wait: Wait) {
+  @replicas.remove(node, frame)
+  @replicas.push(node, frame, wait)
+}
+
+pub fn Frames.wait(self, frame: Frame) -> Wait { @replicas.wait(frame) }
+
 // Takes a frame out of its node's queues, if it's there.
 fn Frames.unmark_replica(edit self, node: Size, frame: Frame) {
   proved require @owns(node, frame)

@@ -3,7 +3,7 @@
 import ./frames { Frame, Frames }
 import ./history { Node }
 import ./page_table { Entry, Page, PageCount, Tables }
-import ./waits
+import ./waits { Wait }
 
 pub type Memory { pub readonly tables: Tables, pub readonly frames: Frames }
   claim @tables.node_count == @frames.node_count()
@@ -262,6 +262,10 @@ pub fn Memory.mark_read(edit self, node: Node, page: Page) {
   proof page_table.count_one_page(old @tables, @tables, page)
 }
 
+pub fn Memory.set_wait(edit self, node: Node, page: Page, wait: Wait) {
+  @frames.set_wait(node, @tables.entry(node, page).frame(), wait)
+}
+
 pub fn Memory.allow_writes(edit self, page: Page) {
   proved require page < @tables.page_count and @tables.at(0, page).kind() != :unmapped
   proved require not @tables.is_replicated(page)
@@ -338,7 +342,7 @@ pub fn Memory.move(edit self, node: Node, page: Page) -> Bool {
 }
 
 // Copies a page to a node that has no copy of it, or returns false if that's full.
-pub fn Memory.replicate(edit self, node: Node, page: Page) -> Bool {
+pub fn Memory.replicate(edit self, node: Node, page: Page, wait: Wait) -> Bool {
   proved require node < @tables.node_count and page < @tables.page_count
   proved require @tables.at(node, page).kind() == :remote
   proved require every n in 0..@tables.node_count { not @tables.at(n, page).is_writable() }
@@ -357,7 +361,7 @@ pub fn Memory.replicate(edit self, node: Node, page: Page) -> Bool {
 
   frame = @frames.allocate(node, @load(node, page)) else return false
   @tables.set(node, page, Entry.new(:replica, frame))
-  @frames.mark_replica(node, frame, u32(page), waits.shortest)
+  @frames.mark_replica(node, frame, u32(page), wait)
   proof page_table.count_one_page(old @tables, @tables, page)
   true
 }

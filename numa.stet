@@ -10,6 +10,7 @@ import ./history { History, Node, Rules, Sample, Time }
 import ./memory { Memory }
 import ./page_table { Entry, Page }
 import ./report
+import ./waits { Wait }
 
 pub type Report = report.Report
 pub type Prices = report.Prices
@@ -26,6 +27,7 @@ pub const max_frames = frames.max_frames
 pub const max_pages = page_table.max_pages
 
 pub type Interval = Int where it >= 1
+pub type Ratio = Int where it >= 2
 
 pub data Policy {
   // The scanner hides the next page after this many accesses. It goes through all the page numbers
@@ -41,6 +43,10 @@ pub data Policy {
 
   // Seeds the scanner's pauses between sweeps. The same seed and accesses give the same run.
   seed: Int = 0,
+
+  // Gives a crowded node's frames to the pages that it reads soonest after the scanner reaches
+  // them. With none, waits aren't measured.
+  displace_ratio: Ratio? = none,
 }
 
 pub type SetupError = node_count(Int) | frame_count | page_count(Int)
@@ -84,12 +90,16 @@ pub type Machine {
   memory: Memory,
   histories: List<History>,
   rules: Rules,
+  displace_ratio: Ratio?,
 
   // Once there have been next_scan accesses, the scanner hides scan_page.
   scan_interval: Interval,
   next_scan: Int,
   scan_page: Page = 0,
   seed: Int,
+
+  // When the scanner last reached the last page.
+  last_sweep_end: Int = 0,
 
   // Its count of accesses is also the machine's clock.
   pub readonly report: Report = Report {},
@@ -184,6 +194,7 @@ pub fn Machine.new(frames: [Int], pages: Int, policy: Policy = Policy {}) -> Mac
     memory: Memory.new(frames.map(count => Size(count)), page_count),
     histories: List.filled(page_count, history.blank),
     rules: Rules { cooling_off, reads_to_replicate: policy.reads_to_replicate },
+    displace_ratio: policy.displace_ratio,
     scan_interval,
     next_scan: scan_interval,
     seed: policy.seed,
@@ -314,6 +325,14 @@ pub fn Machine.frames_used(self, node: Int) -> Int fails AccessError {
   @memory.frames.used(@checked_node(node))
 }
 
+// Returns the wait of the node's replica of a page, in accesses. It's none if the node has no
+// replica of it, or the policy has no displace_ratio.
+pub fn Machine.wait(self, node: Int, page: Int) -> Int? fails AccessError {
+  entry = @entry(@checked_node(node), @checked_page(page))
+  if entry.kind() != :replica or @displace_ratio is none { return none }
+  @memory.frames.wait(entry.frame()).length()
+}
+
 fn Machine.checked_node(self, node: Int) -> Node {
   if not 0 <= node < @node_count { fail AccessError.no_such_node(node) }
   node
@@ -328,6 +347,22 @@ fn Machine.entry(self, node: Node, page: Page) -> Entry { @memory.tables.entry(n
 
 // The time of the access that's under way.
 fn Machine.now(self) -> Time { @report.accesses + 1 }
+
+// When the scanner last reached a page, which it must have done. It keeps an even pace within a
+// sweep, so this needn't be stored for each page.
+fn Machine.last_reached(self, page: Page) -> Int {
+  if page < @scan_page {
+    @next_scan - (@scan_page - page) * @scan_interval
+  } else {
+    @last_sweep_end - (@page_count - 1 - page) * @scan_interval
+  }
+}
+
+// The wait of the access that's under way. With no displace_ratio they're all the same, so that a
+// node's slowest replica is its oldest.
+fn Machine.current_wait(self, page: Page) -> Wait {
+  if @displace_ratio is none { waits.shortest } else { Wait.new(@now() - @last_reached(page)) }
+}
 
 // Makes an access, and returns the frame that it reaches.
 inline fn Machine.access(edit self, node: Node, page: Page, is_write: Bool) -> Frame {
@@ -395,6 +430,7 @@ fn Machine.scan(edit self) {
   // Pause for up to a quarter of a sweep. Otherwise a program that loops in step with the scanner
   // would have each page sampled from the same node every time.
   @scan_page = 0
+  @last_sweep_end = @report.accesses
   var rng = random.stream(@seed, @report.accesses)
   @next_scan += rng.below(@scan_interval * @page_count / 4 + 1)
 }
@@ -413,7 +449,10 @@ fn Machine.read_fault(edit self, node: Node, page: Page) {
   match @entry(node, page).kind() {
     :unmapped => @place(node, page)
     :remote | :original => @sample(node, page, is_write: false)
-    :replica => @memory.mark_read(node, page)
+    :replica => {
+      @memory.mark_read(node, page)
+      if @displace_ratio is not none { @memory.set_wait(node, page, @current_wait(page)) }
+    }
   }
 }
 
@@ -567,7 +606,11 @@ fn Machine.replicate(edit self, node: Node, page: Page) {
 
   proof memory.idle_frames_hold_idle_replicas(@memory, node)
   if @memory.frames.has_idle(node) { @make_room(node) }
-  if @memory.replicate(node, page) { @report.replications += 1 } else { @note_no_room(page) }
+  if @memory.replicate(node, page, @current_wait(page)) {
+    @report.replications += 1
+  } else {
+    @note_no_room(page)
+  }
 }
 
 // A read-only page is hidden again from the nodes that do have room. Otherwise a full node that

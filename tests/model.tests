@@ -21,6 +21,9 @@ data Replica {
 
   // The times at which the scanner has reached the page since this node last read it.
   scans: List<Int> = [],
+
+  wait: Int,
+  wait_set_at: Int,
 }
 
 fn Replica.idle_since(self) -> Int? { try @scans.get(1) }
@@ -31,6 +34,7 @@ data Model {
   replicas: List<Replica> = [],  // Oldest first.
   report: Report = Report {},
   sweep_start: Int = 0,
+  last_reached: Map<Int, Int> = Map(),
 }
 
 fn Model.holds(self, node: Int, page: Int) -> Bool {
@@ -60,6 +64,25 @@ fn Model.longest_idle(self, node: Int) -> Int? {
   @replicas.find_where(replica => replica.node == node and replica.idle_since() == earliest)
 }
 
+fn Model.current_wait(self, page: Int) -> Int {
+  reached = @last_reached.get(page) else panic("only the scanner leads to a wait")
+  var wait = 1
+  while 2 * wait <= @report.accesses + 1 - reached { wait *= 2 }
+  wait
+}
+
+fn Model.wait(self, node: Int, page: Int) -> Int? {
+  if @setup.policy.displace_ratio is none { return none }
+  @replicas.first_where(replica => replica.node == node and replica.page == page)?.wait
+}
+
+// Returns a position in replicas, or none if the option is off.
+fn Model.slowest(self, node: Int) -> Int? {
+  if @setup.policy.displace_ratio is none { return none }
+  own = @replicas.filter(replica => replica.node == node)
+  @replicas.find(try own.min_by(replica => (-replica.wait, replica.wait_set_at)))
+}
+
 fn Model.fits_a_replica(self, node: Int) -> Bool {
   @has_free_frame(node) or @longest_idle(node) is not none
 }
@@ -67,7 +90,7 @@ fn Model.fits_a_replica(self, node: Int) -> Bool {
 fn Model.make_room(edit self, node: Int) -> Bool {
   if @has_free_frame(node) { return true }
   oldest = @replicas.find_where(replica => replica.node == node) else return false
-  _ = @replicas.remove(@longest_idle(node) else oldest)
+  _ = @replicas.remove(@longest_idle(node) else @slowest(node) else oldest)
   @report.evictions += 1
   true
 }
@@ -101,7 +124,8 @@ fn Model.sample(edit self, node: Int, page: Int, is_write: Bool) {
   if @is_read_only(page) and Set.of(@pages[page].readers_since_write).size > 1 {
     if @fits_a_replica(node) {
       expect @make_room(node)
-      @replicas.push(Replica { node, page })
+      wait = @current_wait(page)
+      @replicas.push(Replica { node, page, wait, wait_set_at: @report.accesses })
       @report.replications += 1
     } else {
       @find_no_room(page)
@@ -144,6 +168,7 @@ fn Model.scan(edit self) {
   if elapsed <= 0 or elapsed % interval != 0 { return }
 
   page = elapsed / interval - 1
+  @last_reached[page] = @report.accesses
   may_move = @pages[page].samples.last() is some(some(sampled)) and not @holds(sampled, page)
   @pages[page].hidden_from = @nodes().filter(node => {
     not (@is_read_only(page) and @holds(node, page)) or (may_move and @pages[page].home == node)
@@ -164,8 +189,9 @@ fn Model.access(edit self, node: Int, page: Int, written: u64?) -> u64? {
   is_hidden = @pages[page].hidden_from.has(node)
   if written is some(value) { @write(node, page, value) }
   if is_hidden { @sample(node, page, is_write: written is not none) }
-  for edit replica in @replicas {
-    if replica.node == node and replica.page == page { replica.scans = [] }
+  own = @replicas.find_where(replica => replica.node == node and replica.page == page)
+  if own is some(at) and not @replicas[at].scans.is_empty() {
+    @replicas[at] = Replica { node, page, wait: @current_wait(page), wait_set_at: @report.accesses }
   }
 
   @report.accesses += 1
@@ -195,27 +221,33 @@ fn compare(setup: Setup, steps: [Step]) {
     for page in 0..setup.pages {
       expect machine.home(page) == model.pages[page].home
       expect machine.holders(page) == model.holders(page)
+      for node in machine.holders(page) {
+        expect machine.wait(node, page) == model.wait(node, page)
+      }
     }
   }
 }
 
 test "any small machine agrees with the plain version" (sketch: Sketch) {
   (setup, steps) = sketch.expand()
-  compare(setup, steps)
+  for ratio in workloads.ratios { compare(setup.with_ratio(ratio), steps) }
 }
 
 test "long runs agree with the plain version" {
   set_time_limit(120s)
+  ratio = each(workloads.ratios)
   for seed in 0..300 {
     (setup, steps) = workloads.long_run(seed)
-    compare(setup, steps)
+    compare(setup.with_ratio(ratio), steps)
   }
 }
 
 test "a replay does what the same calls would" {
+  ratio = each(workloads.ratios)
   for seed in 0..60 {
     (setup, steps) = workloads.long_run(seed)
-    var called = setup.machine(), trace = List<Access>(), words = List.filled(setup.pages, u64(0))
+    var called = setup.with_ratio(ratio).machine()
+    var trace = List<Access>(), words = List.filled(setup.pages, u64(0))
 
     // Every other page starts with a word of its own, if there's room. The rest are new.
     for page in 0..setup.pages by 2 {

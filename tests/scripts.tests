@@ -1,5 +1,5 @@
 // Runs short scripts of accesses, for the other tests here.
-import numa { Access, Machine, Policy }
+import numa { Access, Machine, Policy, Ratio }
 
 // "1r0" means that node 1 reads page 0, and "0w2" that node 0 writes page 2.
 fn parse(word: Str) -> Access {
@@ -7,8 +7,8 @@ fn parse(word: Str) -> Access {
 }
 
 // Runs a script on three pages. The scanner reaches page 0 after accesses 1, 4, 7 and so on.
-pub fn run(frames: [Int], script: Str) -> Machine {
-  policy = Policy { scan_interval: 1, cooling_sweeps: 0, reads_to_replicate: 2 }
+pub fn run(frames: [Int], script: Str, displace_ratio: Ratio? = none) -> Machine {
+  policy = Policy { scan_interval: 1, cooling_sweeps: 0, reads_to_replicate: 2, displace_ratio }
   run_on(Machine.new(frames, 3, policy), script)
 }
 

@@ -1,11 +1,17 @@
 // Machines and runs of steps for the other tests here. They're small and crowded, so that nodes
 // often meet on a page and often run out of frames.
-import numa { Machine, Policy }
+import numa { Machine, Policy, Ratio }
 import random
 
 pub data Setup { frames: List<Int>, pages: Int, policy: Policy }
 
 pub fn Setup.machine(self) -> Machine { Machine.new(@frames, @pages, @policy) }
+
+pub fn Setup.with_ratio(self, displace_ratio: Ratio?) -> Setup {
+  Setup { ..self, policy: Policy { ..@policy, displace_ratio } }
+}
+
+pub const ratios: List<Ratio?> = [none, 2, 3, 8]
 
 // A node and a page.
 pub type Step = load(Int, Int) | store(Int, Int) | release(Int)

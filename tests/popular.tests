@@ -1,0 +1,60 @@
+// How long a replica waited, and who may take its frame for that.
+import numa { AccessError }
+import ./scripts { all_holders, run }
+
+// On frames [3, 1], node 1 gets page 0 at the fifth access, just after the scanner has reached it.
+const one_replica = "0w0 0w1 0w2 0r0 1r0 0r1 0r2"
+
+test "a replica has its sample's wait, and then that of its first read after each scan" {
+  expect run([3, 1], one_replica, 2).wait(1, 0) == 1
+  expect run([3, 1], "{one_replica} 0r2 1r0", 2).wait(1, 0) == 2
+  expect run([3, 1], "{one_replica} 0r2 1r0 0r2 1r0", 2).wait(1, 0) == 1
+}
+
+test "an idle replica's wait counts from the scanner's latest visit" {
+  expect run([3, 1], "{one_replica} 0r2 0r2 0r2 0r2 1r0", 2).wait(1, 0) == 2
+}
+
+test "only a replica has a wait, and only with the option on" {
+  machine = run([3, 1], one_replica, 2)
+  expect machine.wait(0, 0) is none and machine.wait(1, 1) is none
+  expect run([3, 1], "", 2).wait(1, 0) is none
+  expect run([3, 1], one_replica).wait(1, 0) is none
+}
+
+test "asking for the wait of a node or a page that doesn't exist fails" {
+  machine = run([3, 1], one_replica, numa.Ratio.of(each(0, 2)))
+  for node in [-1, 2] {
+    expect machine.wait(node, 0) fails AccessError.no_such_node(_)
+  }
+
+  for page in [-1, 3] {
+    expect machine.wait(0, page) fails AccessError.no_such_page(_)
+  }
+}
+
+// On frames [2, 2], node 1 gets page 0 and then page 1.
+const two_replicas = "0w0 0w1 0r0 0r1 1r0 1r1"
+
+test "a new page takes the slowest replica's frame, though another is older" {
+  script = "{two_replicas} 0r0 1r0 0r0 1r1"
+  before = run([2, 2], script, 2)
+  expect before.wait(1, 0) == 1 and before.wait(1, 1) == 2
+
+  machine = run([2, 2], "{script} 1w2", 2)
+  expect all_holders(machine) == [[0, 1], [0], [1]]
+  expect machine.report.evictions == 1
+  expect all_holders(run([2, 2], "{script} 1w2")) == [[0], [0, 1], [1]]
+}
+
+test "of two equal waits, the one that was set longer ago goes" {
+  script = "{two_replicas} 0r0 1r0"
+  before = run([2, 2], script, 2)
+  expect before.wait(1, 0) == 1 and before.wait(1, 1) == 1
+  expect all_holders(run([2, 2], "{script} 1w2", 2)) == [[0, 1], [0], [1]]
+}
+
+test "an idle replica goes before the slowest" {
+  machine = run([2, 2], "{two_replicas} 0r0 0r0 1r0 0r0 0r0 1w2", 2)
+  expect all_holders(machine) == [[0, 1], [0], [1]] and machine.wait(1, 0) == 2
+}
