@@ -297,6 +297,11 @@ pub fn Frames.has_idle(self, node: Size) -> Bool {
   @idle.oldest(node) is not none
 }
 
+// Whether the node has a replica whose wait is at least this long.
+pub fn Frames.has_as_slow_as(self, node: Size, length: Int) -> Bool {
+  @replicas.slowest(node) is some(frame) and @replicas.wait(frame).length() >= length
+}
+
 // Returns the page of the node's slowest replica.
 pub fn Frames.slowest_replica(self, node: Size) -> u32? {
   proved require node < @node_count()

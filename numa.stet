@@ -45,7 +45,9 @@ pub data Policy {
   seed: Int = 0,
 
   // Gives a crowded node's frames to the pages that it reads soonest after the scanner reaches
-  // them. With none, waits aren't measured.
+  // them. A busy replica gives way to a new one if its wait is at least this many times as long.
+  // Try
+  // 32. With none, waits aren't measured.
   displace_ratio: Ratio? = none,
 }
 
@@ -364,6 +366,13 @@ fn Machine.current_wait(self, page: Page) -> Wait {
   if @displace_ratio is none { waits.shortest } else { Wait.new(@now() - @last_reached(page)) }
 }
 
+// A replica whose wait is at least this long is slow enough to give way to the sample that's under
+// way. It's none if no wait is.
+fn Machine.too_slow(self, page: Page) -> Int? {
+  ratio = try @displace_ratio
+  ratio.checked_mul(@current_wait(page).length())
+}
+
 // Makes an access, and returns the frame that it reaches.
 inline fn Machine.access(edit self, node: Node, page: Page, is_write: Bool) -> Frame {
   proved require @has(node, page)
@@ -586,8 +595,9 @@ fn Machine.move(edit self, node: Node, page: Page) {
   }
 }
 
-// A replica only takes a frame that's free or idle. If it could evict a busy one, a node that reads
-// more read-only pages than it has frames would copy them in and out forever.
+// A replica only takes a frame that's free, or whose replica is idle or much slower. If it could
+// evict any other, a node that reads more read-only pages than it has frames would copy at every
+// sample.
 fn Machine.replicate(edit self, node: Node, page: Page) {
   proved require @has(node, page) and @was_last_remote_sample(node, page)
   proved require @at(node, page).kind() == :remote
@@ -605,7 +615,15 @@ fn Machine.replicate(edit self, node: Node, page: Page) {
   }
 
   proof memory.idle_frames_hold_idle_replicas(@memory, node)
-  if @memory.frames.has_idle(node) { @make_room(node) }
+  if @memory.frames.has_idle(node) {
+    @make_room(node)
+  } else if @memory.frames.is_full(node)
+      and @too_slow(page) is some(length)
+      and @memory.frames.has_as_slow_as(node, length) {
+    @make_room(node)
+    @report.displacements += 1
+  }
+
   if @memory.replicate(node, page, @current_wait(page)) {
     @report.replications += 1
   } else {

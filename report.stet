@@ -15,9 +15,12 @@ pub data Report {
   // Replicas that a write removed.
   invalidations: Int = 0,
 
-  // Replicas that gave up their frames to another page's only copy, or when idle to another
-  // replica.
+  // Replicas that gave up their frames to another page's only copy, or to another replica.
   evictions: Int = 0,
+
+  // Replicas that gave way to another replica without being idle. Each is also an eviction and a
+  // replication, and costs nothing more.
+  displacements: Int = 0,
 
   // Samples that called for a copy on a node that had no room for it.
   no_room: Int = 0,
@@ -74,6 +77,7 @@ pub fn Report.since(self, earlier: Report) -> Report {
     replications: @replications - earlier.replications,
     invalidations: @invalidations - earlier.invalidations,
     evictions: @evictions - earlier.evictions,
+    displacements: @displacements - earlier.displacements,
     no_room: @no_room - earlier.no_room,
   }
 }

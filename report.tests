@@ -7,6 +7,7 @@ fn times(n: Int) -> Report {
     replications: 13 * n,
     invalidations: 5 * n,
     evictions: 3 * n,
+    displacements: 2 * n,
     no_room: 7 * n,
   }
 }

@@ -87,6 +87,12 @@ fn Model.fits_a_replica(self, node: Int) -> Bool {
   @has_free_frame(node) or @longest_idle(node) is not none
 }
 
+// Whether the node's slowest replica would give way to the access that's under way.
+fn Model.would_displace(self, node: Int, page: Int) -> Bool {
+  ratio = @setup.policy.displace_ratio else return false
+  @slowest(node) is some(at) and @replicas[at].wait >= ratio * @current_wait(page)
+}
+
 fn Model.make_room(edit self, node: Int) -> Bool {
   if @has_free_frame(node) { return true }
   oldest = @replicas.find_where(replica => replica.node == node) else return false
@@ -122,7 +128,8 @@ fn Model.sample(edit self, node: Int, page: Int, is_write: Bool) {
   if is_local or @report.accesses + 1 <= @pages[page].cool_until { return }
 
   if @is_read_only(page) and Set.of(@pages[page].readers_since_write).size > 1 {
-    if @fits_a_replica(node) {
+    if @fits_a_replica(node) or @would_displace(node, page) {
+      if not @fits_a_replica(node) { @report.displacements += 1 }
       expect @make_room(node)
       wait = @current_wait(page)
       @replicas.push(Replica { node, page, wait, wait_set_at: @report.accesses })

@@ -1,5 +1,5 @@
 // How long a replica waited, and who may take its frame for that.
-import numa { AccessError }
+import numa { AccessError, Report }
 import ./scripts { all_holders, run }
 
 // On frames [3, 1], node 1 gets page 0 at the fifth access, just after the scanner has reached it.
@@ -33,6 +33,45 @@ test "asking for the wait of a node or a page that doesn't exist fails" {
   }
 }
 
+// Then page 0's wait becomes 2, and node 1 is sampled on page 1 with a wait of 1.
+const sooner_sample = "0r2 1r0 0r2 0r2 1r1"
+
+test "a replica gives way to a page that's read enough sooner" {
+  machine = run([3, 1], "{one_replica} {sooner_sample}", 2)
+  expect all_holders(machine) == [[0], [0, 1], [0]]
+  expect machine.report
+    == Report { accesses: 12, samples: 6, replications: 2, evictions: 1, displacements: 1 }
+  expect machine.report.costs().copying == 5000
+  expect machine.wait(1, 1) == 1 and machine.wait(1, 0) is none and machine.wait(0, 1) is none
+}
+
+test "it stays with the option off, and with the largest ratio" {
+  script = "{one_replica} {sooner_sample}"
+  (off, largest) = (run([3, 1], script), run([3, 1], script, Int.max_value()))
+  expect off.wait(1, 0) is none and largest.wait(1, 0) == 2
+  for machine in [off, largest] {
+    expect all_holders(machine) == [[0, 1], [0], [0]]
+    expect machine.report
+      == Report { accesses: 12, remote_accesses: 1, samples: 6, replications: 1, no_room: 1 }
+  }
+}
+
+test "a ratio times a wait doesn't wrap around" {
+  ratio: numa.Ratio = each(1 << 62, Int.max_value())
+  machine = run([3, 1], "{one_replica} 0r2 1r0 1r1", ratio)
+  expect machine.report.no_room == 1 and machine.report.displacements == 0
+}
+
+test "only the first read after a scan sets a wait" {
+  machine = run([3, 1], "{one_replica} 1r0 1r0 1r0 0r2 1r1", 2)
+  expect machine.wait(1, 0) == 1 and machine.report.no_room == 1
+}
+
+test "waits are rounded down before they're compared" {
+  machine = run([3, 1], "{one_replica} 0r2 0r2 1r0 0r2 1r1", 3)
+  expect machine.wait(1, 0) == 2 and machine.report.no_room == 1
+}
+
 // On frames [2, 2], node 1 gets page 0 and then page 1.
 const two_replicas = "0w0 0w1 0r0 0r1 1r0 1r1"
 
@@ -43,7 +82,7 @@ test "a new page takes the slowest replica's frame, though another is older" {
 
   machine = run([2, 2], "{script} 1w2", 2)
   expect all_holders(machine) == [[0, 1], [0], [1]]
-  expect machine.report.evictions == 1
+  expect machine.report.evictions == 1 and machine.report.displacements == 0
   expect all_holders(run([2, 2], "{script} 1w2")) == [[0], [0, 1], [1]]
 }
 
