@@ -168,8 +168,9 @@ pub fn Memory.hide(edit self, page: Page, from_home: Bool) {
   @tables.hide(page, (_, kind) => kind == :remote or (from_home and kind == :original))
 }
 
-// Hides a page from each node that has no copy of it, and has a free frame or an idle replica.
-pub fn Memory.hide_where_it_fits(edit self, page: Page) {
+// Hides a page from each node that has no copy of it, and has a free frame, an idle replica or one
+// whose wait is at least too_slow.
+pub fn Memory.hide_where_it_fits(edit self, page: Page, too_slow: Int?) {
   proved require page < @tables.page_count
   proved require every n in 0..@tables.node_count { not @tables.at(n, page).is_writable() }
   claim never panics
@@ -185,7 +186,10 @@ pub fn Memory.hide_where_it_fits(edit self, page: Page) {
   }
 
   @tables.hide(page, (node, kind) => {
-    kind == :remote and (not @frames.is_full(node) or @frames.has_idle(node))
+    kind == :remote
+      and (not @frames.is_full(node)
+        or @frames.has_idle(node)
+        or (too_slow is some(length) and @frames.has_as_slow_as(node, length)))
   })
 }
 

@@ -642,7 +642,7 @@ fn Machine.note_no_room(edit self, page: Page) {
   }
 
   @report.no_room += 1
-  if @histories[page].is_read_only(@rules) { @memory.hide_where_it_fits(page) }
+  if @histories[page].is_read_only(@rules) { @memory.hide_where_it_fits(page, @too_slow(page)) }
 }
 
 fn Machine.make_room(edit self, node: Node) {

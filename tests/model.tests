@@ -151,8 +151,9 @@ fn Model.sample(edit self, node: Int, page: Int, is_write: Bool) {
 fn Model.find_no_room(edit self, page: Int) {
   @report.no_room += 1
   if @is_read_only(page) {
-    @pages[page].hidden_from =
-      @nodes().filter(node => @fits_a_replica(node) and not @holds(node, page))
+    @pages[page].hidden_from = @nodes().filter(node => {
+      not @holds(node, page) and (@fits_a_replica(node) or @would_displace(node, page))
+    })
   }
 }
 

@@ -1,6 +1,6 @@
 // How long a replica waited, and who may take its frame for that.
-import numa { AccessError, Report }
-import ./scripts { all_holders, run }
+import numa { AccessError, Machine, Policy, Ratio, Report }
+import ./scripts { all_holders, run, run_on }
 
 // On frames [3, 1], node 1 gets page 0 at the fifth access, just after the scanner has reached it.
 const one_replica = "0w0 0w1 0w2 0r0 1r0 0r1 0r2"
@@ -23,7 +23,7 @@ test "only a replica has a wait, and only with the option on" {
 }
 
 test "asking for the wait of a node or a page that doesn't exist fails" {
-  machine = run([3, 1], one_replica, numa.Ratio.of(each(0, 2)))
+  machine = run([3, 1], one_replica, Ratio.of(each(0, 2)))
   for node in [-1, 2] {
     expect machine.wait(node, 0) fails AccessError.no_such_node(_)
   }
@@ -57,7 +57,7 @@ test "it stays with the option off, and with the largest ratio" {
 }
 
 test "a ratio times a wait doesn't wrap around" {
-  ratio: numa.Ratio = each(1 << 62, Int.max_value())
+  ratio: Ratio = each(1 << 62, Int.max_value())
   machine = run([3, 1], "{one_replica} 0r2 1r0 1r1", ratio)
   expect machine.report.no_room == 1 and machine.report.displacements == 0
 }
@@ -96,4 +96,74 @@ test "of two equal waits, the one that was set longer ago goes" {
 test "an idle replica goes before the slowest" {
   machine = run([2, 2], "{two_replicas} 0r0 0r0 1r0 0r0 0r0 1w2", 2)
   expect all_holders(machine) == [[0, 1], [0], [1]] and machine.wait(1, 0) == 2
+}
+
+// Runs the first accesses of a script in which the scanner pauses. It reaches page 0 after accesses
+// 8, 27, 43, 59 and 76, and page 1 after 16, 35, 51 and 67.
+fn run_with_pauses(accesses: Size, displace_ratio: Ratio) -> Machine {
+  policy = Policy { scan_interval: 8, cooling_sweeps: 0, reads_to_replicate: 2, displace_ratio }
+  words = List.filled_by(accesses, at => access_numbered(at + 1))
+  run_on(Machine.new([2, 0, 1], 2, policy), words.join(" "))
+}
+
+table access_numbered(number: Int) -> Str {
+  1        => "0w0"
+  2        => "0w1"
+  17       => "0r1"
+  28 or 59 => "2r0"
+  68       => "1r1"
+  69       => "2r1"
+  else     => "0r0"
+}
+
+test "a wait counts the accesses in the scanner's pauses" {
+  expect run_with_pauses(28, 8).wait(2, 0) == 1 and run_with_pauses(59, 8).wait(2, 0) == 16
+}
+
+test "after a sample that finds no room, a node whose replica would have given way is sampled" {
+  expect run_with_pauses(67, 8).report.no_room == 0 and run_with_pauses(68, 8).report.no_room == 1
+  machine = run_with_pauses(69, 8)
+  report = machine.report
+  expect machine.holders(1) == [0, 2] and machine.wait(2, 1) == 2
+  expect report.samples == 5 and report.no_room == 1 and report.displacements == 1
+}
+
+test "that node's own wait then decides" {
+  report = run_with_pauses(69, 16).report
+  expect report.samples == 5 and report.no_room == 2 and report.displacements == 0
+}
+
+test "a node whose replica wouldn't have given way isn't sampled" {
+  report = run_with_pauses(69, 32).report
+  expect report.samples == 4 and report.no_room == 1 and report.displacements == 0
+}
+
+// Nine reads in ten are of the last 32 pages. Returns the whole report, and the last million
+// reads'.
+fn search_popular_fares(displace_ratio: Ratio?) -> (Report, Report) {
+  var machine = Machine.new([160, 160, 160, 160], 512, Policy { displace_ratio })
+  for page in 0..512 { machine.write(page % 4, page, 199) }
+
+  var x = 1, before_last_million = Report {}
+  for i in 0..3_000_000 {
+    if i == 2_000_000 { before_last_million = machine.report }
+    x = 48_271 * x % 2_147_483_647
+    page = if x % 10 == 0 { x / 10 % 512 } else { 480 + x / 10 % 32 }
+    if i < 4 { expect page == [507, 483, 480, 511][i] }
+    _ = machine.read(i % 4, page)
+  }
+
+  (machine.report, machine.report.since(before_last_million))
+}
+
+test "crowded nodes give their frames to the popular fares" {
+  (report, last_million) = search_popular_fares(32)
+  expect last_million.remote_accesses == 85_070
+  expect report.samples == 13_235 and report.moves == 97 and report.replications == 764
+  expect report.evictions == 636 and report.displacements == 631 and report.no_room == 8924
+}
+
+test "with the option off, they keep the fares that were sampled first" {
+  (report, last_million) = search_popular_fares(none)
+  expect last_million.remote_accesses == 742_998 and report.displacements == 0
 }
