@@ -2,6 +2,7 @@
 // of replicas. The other tests look at every page after every step, so theirs have to be small.
 import numa { Machine, Policy }
 import random
+import ./workloads
 
 const pages = 70_000
 
@@ -21,7 +22,9 @@ test "a large, crowded machine keeps every page's word, and stays within its fra
   set_time_limit(120s)
   nodes = each(3, numa.max_nodes)
   frames = List.filled(nodes, pages * 9 / 8 / nodes)
-  var machine = Machine.new(frames, pages, Policy { scan_interval: 1, cooling_sweeps: 1 })
+  displace_ratio = each(workloads.off_and_on)
+  policy = Policy { scan_interval: 1, cooling_sweeps: 1, displace_ratio }
+  var machine = Machine.new(frames, pages, policy)
   var rng = random.new(nodes), words = List.filled(pages, u64(0))
   for round in 0..3 {
     for _ in 0..5 * pages {
@@ -47,4 +50,5 @@ test "a large, crowded machine keeps every page's word, and stays within its fra
   report = machine.report
   expect report.moves > 1000 and report.replications > 1000 and report.invalidations > 1000
   expect report.evictions > 1000 and report.no_room > 1000
+  if displace_ratio is not none { expect report.displacements > 1000 }
 }

@@ -1,6 +1,7 @@
 // How long a replica waited, and who may take its frame for that.
 import numa { AccessError, Machine, Policy, Ratio, Report }
 import ./scripts { all_holders, run, run_on }
+import ./workloads
 
 // On frames [3, 1], node 1 gets page 0 at the fifth access, just after the scanner has reached it.
 const one_replica = "0w0 0w1 0w2 0r0 1r0 0r1 0r2"
@@ -23,7 +24,7 @@ test "only a replica has a wait, and only with the option on" {
 }
 
 test "asking for the wait of a node or a page that doesn't exist fails" {
-  machine = run([3, 1], one_replica, Ratio.of(each(0, 2)))
+  machine = run([3, 1], one_replica, each(workloads.off_and_on))
   for node in [-1, 2] {
     expect machine.wait(node, 0) fails AccessError.no_such_node(_)
   }

@@ -1,13 +1,15 @@
-// Checks that idle replicas make no difference while every node has room. The counts here were
-// taken from the machine as it was before replicas could go idle.
+// Checks that idle replicas and waits make no difference while every node has room. The counts here
+// were taken from the machine as it was before replicas could go idle.
 import numa { Report }
 import ./workloads { Setup }
 
 test "runs in which no node fills up give the reports that they always have" {
+  ratio = each(workloads.off_and_on)
   var reports = List<Report>()
   for seed in 0..300 {
     (setup, steps) = workloads.long_run(seed)
-    var machine = Setup { ..setup, frames: setup.frames.map(_ => setup.pages + 1) }.machine()
+    roomy = Setup { ..setup, frames: setup.frames.map(_ => setup.pages + 1) }
+    var machine = roomy.with_ratio(ratio).machine()
     for step in steps { _ = workloads.perform(edit machine, step, 1) }
     reports.push(machine.report)
   }

@@ -1,5 +1,6 @@
 // Watches a machine from outside while all its nodes use it, and checks the rules in NOTES.md after
-// every step. It knows nothing of how the machine decides. The last rule is in roomy.tests.
+// every step. It knows nothing of how the machine decides. The last two rules are in roomy.tests
+// and crowded.tests.
 import numa { Machine, Report }
 import ./workloads { Setup, Sketch, Step }
 
@@ -41,6 +42,7 @@ fn watch(setup: Setup, steps: [Step]) -> Report {
 
         expect outcome == seen[page].value
         watch_replicas(seen, setup, before.report, machine, node, page)
+        watch_displacement(setup, before, machine, node, page)
         watch_access(edit seen[page], setup, before.report, machine, node, page)
       }
     }
@@ -99,16 +101,38 @@ fn watch_replicas(
   page: Int,
 ) {
   sweep = setup.pages * (setup.policy.scan_interval else return)
+  change = after.report.since(before)
   for other, was in seen {
     if other == page or was.home == node or not was.holders.has(node) { continue }
     unread_for = after.report.accesses - (was.last_used.get(node) else panic("a read made it"))
-    if after.report.no_room > before.no_room { expect unread_for <= 2 * (sweep + sweep / 4) }
-    if after.report.replications > before.replications and not after.holders(other).has(node) {
+    if change.no_room + change.displacements > 0 { expect unread_for <= 2 * (sweep + sweep / 4) }
+    if change.replications > change.displacements and not after.holders(other).has(node) {
       expect unread_for > sweep
     }
   }
 
-  if after.report.no_room > before.no_room { expect after.frames_used(node) == setup.frames[node] }
+  if change.no_room > 0 { expect after.frames_used(node) == setup.frames[node] }
+}
+
+// A displacement costs a full node just one replica, which has its longest wait and is slow enough.
+fn watch_displacement(setup: Setup, before: Machine, after: Machine, node: Int, page: Int) {
+  change = after.report.since(before.report)
+  if change.displacements == 0 { return }
+  expect change
+    == Report { accesses: 1, samples: 1, replications: 1, evictions: 1, displacements: 1 }
+  expect before.frames_used(node) == setup.frames[node]
+
+  var longest = 0, lost = List<Int>()
+  for other in 0..setup.pages {
+    wait = before.wait(node, other) else continue
+    longest = max(longest, wait)
+    if not after.holders(other).has(node) { lost.push(wait) }
+  }
+
+  expect lost == [longest]
+  expect setup.policy.displace_ratio is some(ratio)
+    and after.wait(node, page) is some(newcomer)
+    and longest >= ratio * newcomer
 }
 
 // Reads a copy of the machine, so that the run isn't disturbed.
@@ -135,15 +159,16 @@ fn watch_frames(edit seen: [Seen], setup: Setup, machine: Machine) {
 
 test "the rules hold on any small machine" (sketch: Sketch) {
   (setup, steps) = sketch.expand()
-  _ = watch(setup, steps)
+  for ratio in workloads.ratios { _ = watch(setup.with_ratio(ratio), steps) }
 }
 
 test "the rules hold through long runs, in which everything happens often" {
   set_time_limit(120s)
+  ratio = each(workloads.off_and_on)
   var reports = List<Report>()
   for seed in 0..120 {
     (setup, steps) = workloads.long_run(seed)
-    reports.push(watch(setup, steps))
+    reports.push(watch(setup.with_ratio(ratio), steps))
   }
 
   expect reports.sum(report => report.moves) > 100
@@ -151,4 +176,5 @@ test "the rules hold through long runs, in which everything happens often" {
   expect reports.sum(report => report.invalidations) > 100
   expect reports.sum(report => report.evictions) > 100
   expect reports.sum(report => report.no_room) > 100
+  if ratio is not none { expect reports.sum(report => report.displacements) > 100 }
 }

@@ -12,6 +12,7 @@ pub fn Setup.with_ratio(self, displace_ratio: Ratio?) -> Setup {
 }
 
 pub const ratios: List<Ratio?> = [none, 2, 3, 8]
+pub const off_and_on: List<Ratio?> = [none, 2]
 
 // A node and a page.
 pub type Step = load(Int, Int) | store(Int, Int) | release(Int)
