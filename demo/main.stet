@@ -1,4 +1,5 @@
-// An airline's fare search on four sockets, run under three policies.
+// An airline's fare search on four sockets, run under three policies, and then on a crowded
+// machine.
 //
 // Node 0 loads everything, as a program's main thread does. Then a search thread on each node reads
 // the fare tables, works in its own scratch pages, and now and then updates the seat counts.
@@ -64,18 +65,43 @@ fn run(policy: Policy) -> List<Report> {
   reports
 }
 
+// A crowded node has room for its share of the fares, and for replicas of just the popular ones.
+const crowded_fare_pages = 512
+const popular_pages = 32
+const crowded_frames = crowded_fare_pages / nodes + popular_pages
+
+const stretches: List<Text> = ["first million reads", "second million", "third million"]
+
+// Nine reads in ten are of the popular fares. Returns a report for each stretch.
+fn run_crowded(policy: Policy) -> List<Report> {
+  var machine = Machine.new(List.filled(nodes, crowded_frames), crowded_fare_pages, policy)
+  for page in 0..crowded_fare_pages { machine.write(page % nodes, page, 199) }
+
+  var rng = random.new(1), reports = List<Report>()
+  for _ in stretches {
+    start = machine.report
+    for turn in 0..1_000_000 {
+      choices = if rng.chance(0.9) { popular_pages } else { crowded_fare_pages }
+      _ = machine.read(turn % nodes, crowded_fare_pages - 1 - rng.below(choices))
+    }
+
+    reports.push(machine.report.since(start))
+  }
+
+  reports
+}
+
 fn ms(nanoseconds: i128) -> Text { "{(F64(nanoseconds) / 1e6).to_fixed(1)} ms" }
 
-fn print_run(title: Str, reports: [Report]) {
+fn print_run(title: Str, labels: [Text], reports: [Report]) {
   var rows: List<List<Text>> = [
     [title, "remote", "moves", "replicas", "remote cost", "copying", "sampling"],
   ]
 
-  for phase in Phase.all {
-    report = reports[Int(phase)]
+  for at, report in reports {
     costs = report.costs()
     rows.push([
-      "  {phase.title}",
+      "  {labels[at]}",
       "{(100.0 * F64(report.remote_accesses) / F64(report.accesses)).to_fixed(1)}%",
       "{report.moves}",
       "{report.replications}",
@@ -92,7 +118,10 @@ fn print_run(title: Str, reports: [Report]) {
 }
 
 fn main() {
-  print_run("First touch only", run(Policy { scan_interval: none }))
-  print_run("Moving", run(Policy { reads_to_replicate: none }))
-  print_run("Moving and replicating", run(Policy {}))
+  phases = Phase.all.map(phase => "{phase.title}")
+  print_run("First touch only", phases, run(Policy { scan_interval: none }))
+  print_run("Moving", phases, run(Policy { reads_to_replicate: none }))
+  print_run("Moving and replicating", phases, run(Policy {}))
+  print_run("Crowded, no displacing", stretches, run_crowded(Policy {}))
+  print_run("Crowded, a ratio of 32", stretches, run_crowded(Policy { displace_ratio: 32 }))
 }

@@ -13,3 +13,12 @@ test "moving pays for itself, and replicating pays again" {
     expect report.remote_accesses < report.accesses / 25
   }
 }
+
+test "displacing pays for itself on a crowded machine" {
+  set_time_limit(120s)
+  (off, on) = (run_crowded(Policy {}), run_crowded(Policy { displace_ratio: 32 }))
+  expect lost(on) < lost(off) / 2
+
+  // Only the reads of the other fares, a tenth of them all, can't be local.
+  expect on[2].remote_accesses < on[2].accesses / 10
+}
