@@ -54,6 +54,10 @@ pub type Frames {
   // A node never gains or loses a frame.
   claim every method { @has_layout_of(old self) }
 
+  claim every method except [mark_replica, set_wait] {
+    every f: Frame { @wait_in(f) == (old self).wait_in(f) }
+  }
+
 pub spec fn Frames.node_count(self) -> Int { @pools.size }
 
 pub spec fn Frames.capacity(self, node: Int) -> Int {
@@ -99,9 +103,32 @@ pub spec fn Frames.is_queued(self, node: Int, frame: Int) -> Bool { @replicas.ha
 // Whether this is one of the node's frames, and is in its queue of idle replicas.
 pub spec fn Frames.is_idle(self, node: Int, frame: Int) -> Bool { @idle.has(node, frame) }
 
+pub spec fn Frames.is_slowest(self, node: Int, frame: Int) -> Bool {
+  opaque
+
+  @is_queued(node, frame) and every f: Frame {
+    if @is_queued(node, f) { @wait_in(f) <= @wait_in(frame) }
+  }
+}
+
+pub spec fn Frames.holds_as_slow_as(self, node: Int, length: Int) -> Bool {
+  opaque
+
+  any f: Frame { @is_queued(node, f) and @wait_in(f) >= length }
+}
+
 // The page that a queued frame holds.
 pub spec fn Frames.page_in(self, frame: Int) -> u32 {
   if 0 <= frame < @pages.size { @pages[frame] } else { 0 }
+}
+
+// The length of a queued frame's wait.
+pub spec fn Frames.wait_in(self, frame: Int) -> Int {
+  opaque
+
+  claim result >= 1
+
+  @replicas.wait_in(frame).length()
 }
 
 // Takes the number of frames on each node.
@@ -232,17 +259,34 @@ pub fn Frames.mark_replica(edit self, node: Size, frame: Frame, page: u32, wait:
     @page_in(f) == if f == frame { page } else { (old self).page_in(f) }
   }
 
+  claim every f: Frame {
+    @wait_in(f) == if f == frame { wait.length() } else { (old self).wait_in(f) }
+  }
+
   @replicas.push(node, frame, wait)
   @pages[frame] = page
 }
 
 // Gives a replica a new wait, and makes it the last to go of those that have that wait.
 pub fn Frames.set_wait(edit self, node: Size, frame: Frame, wait: Wait) {
+  proved require @is_queued(node, frame)
+  claim every n in 0..@node_count() {
+    every f: Frame { @is_queued(n, f) == (old self).is_queued(n, f) }
+  }
+
+  claim every f: Frame {
+    @wait_in(f) == if f == frame { wait.length() } else { (old self).wait_in(f) }
+  }
+
   @replicas.remove(node, frame)
   @replicas.push(node, frame, wait)
 }
 
-pub fn Frames.wait(self, frame: Frame) -> Wait { @replicas.wait(frame) }
+pub fn Frames.wait(self, frame: Frame) -> Wait {
+  claim result.length() == @wait_in(frame)
+
+  @replicas.wait(frame)
+}
 
 // Takes a frame out of its node's queues, if it's there.
 fn Frames.unmark_replica(edit self, node: Size, frame: Frame) {
@@ -299,6 +343,9 @@ pub fn Frames.has_idle(self, node: Size) -> Bool {
 
 // Whether the node has a replica whose wait is at least this long.
 pub fn Frames.has_as_slow_as(self, node: Size, length: Int) -> Bool {
+  proved require node < @node_count()
+  claim result == @holds_as_slow_as(node, length)
+
   @replicas.slowest(node) is some(frame) and @replicas.wait(frame).length() >= length
 }
 
@@ -306,7 +353,7 @@ pub fn Frames.has_as_slow_as(self, node: Size, length: Int) -> Bool {
 pub fn Frames.slowest_replica(self, node: Size) -> u32? {
   proved require node < @node_count()
   claim if result is some(page) {
-    any f: Frame { @is_queued(node, f) and @page_in(f) == page }
+    any f: Frame { @is_slowest(node, f) and @page_in(f) == page }
   }
 
   claim if result is none {

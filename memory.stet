@@ -90,6 +90,8 @@ pub type Memory { pub readonly tables: Tables, pub readonly frames: Frames }
   // Nothing else makes a replica older or younger, and a new one has just been read.
   claim every method except [age_replicas, mark_read] { @keeps_ages_of(old self) }
 
+  claim every method except [replicate, set_wait] { @keeps_waits_of(old self) }
+
   // Wherever a page goes, it keeps its word.
   claim every method except [store, release] {
     every p in 0..@tables.page_count { @word(0, p) == (old self).word(0, p) }
@@ -129,6 +131,36 @@ pub spec fn Memory.keeps_ages_of(self, other: Memory) -> Bool {
   every p in 0..@tables.page_count {
     every n in 0..@tables.node_count {
       if @tables.at(n, p).kind() == :replica { @age(n, p) == other.age(n, p) }
+    }
+  }
+}
+
+// The length of a replica's wait. Any other entry's is 0.
+pub spec fn Memory.wait(self, node: Int, page: Int) -> Int {
+  entry = @tables.at(node, page)
+  if entry.kind() == :replica { @frames.wait_in(entry.frame()) } else { 0 }
+}
+
+pub spec fn Memory.has_longest_wait(self, node: Int, page: Int) -> Bool {
+  entry = @tables.at(node, page)
+  entry.kind() == :replica and @frames.is_slowest(node, entry.frame())
+}
+
+pub spec fn Memory.keeps_waits_of(self, other: Memory) -> Bool {
+  every p in 0..@tables.page_count {
+    every n in 0..@tables.node_count {
+      if @tables.at(n, p).kind() == :replica { @wait(n, p) == other.wait(n, p) }
+    }
+  }
+}
+
+// Whether one replica has been given this wait, and the rest have kept theirs.
+pub spec fn Memory.has_set_wait(self, before: Memory, node: Int, page: Int, length: Int) -> Bool {
+  every p in 0..@tables.page_count {
+    every n in 0..@tables.node_count {
+      if @tables.at(n, p).kind() == :replica {
+        @wait(n, p) == if n == node and p == page { length } else { before.wait(n, p) }
+      }
     }
   }
 }
@@ -177,7 +209,9 @@ pub fn Memory.hide_where_it_fits(edit self, page: Page, too_slow: Int?) {
   claim @tables.differs_only_at(page, old @tables)
   claim every n in 0..@tables.node_count {
     was = (old @tables).at(n, page)
-    hides = was.kind() == :remote and (@frames.free_count(n) > 0 or (old self).has_idle_replica(n))
+    fits = @frames.free_count(n) > 0 or (old self).has_idle_replica(n)
+    displaces = too_slow is some(length) and @frames.holds_as_slow_as(n, length)
+    hides = was.kind() == :remote and (fits or displaces)
     @tables.at(n, page) == if hides { was.hidden() } else { was }
   }
 
@@ -267,6 +301,11 @@ pub fn Memory.mark_read(edit self, node: Node, page: Page) {
 }
 
 pub fn Memory.set_wait(edit self, node: Node, page: Page, wait: Wait) {
+  proved require node < @tables.node_count and page < @tables.page_count
+  proved require @tables.at(node, page).kind() == :replica
+  claim never panics
+  claim @has_set_wait(old self, node, page, wait.length())
+
   @frames.set_wait(node, @tables.entry(node, page).frame(), wait)
 }
 
@@ -362,6 +401,7 @@ pub fn Memory.replicate(edit self, node: Node, page: Page, wait: Wait) -> Bool {
   }
 
   claim @tables.differs_only_at(page, old @tables)
+  claim @has_set_wait(old self, node, page, wait.length())
 
   frame = @frames.allocate(node, @load(node, page)) else return false
   @tables.set(node, page, Entry.new(:replica, frame))
@@ -393,11 +433,17 @@ pub fn Memory.evict_if_full(edit self, node: Node) -> Bool {
     }
   }
 
-  // A busy replica only goes if none is idle.
+  // A busy replica only goes if none is idle, and none has a longer wait.
   claim if (old self).has_idle_replica(node) {
     every p in 0..@tables.page_count {
       @tables.at(node, p) == (old @tables).at(node, p) or (old self).is_idle(node, p)
     }
+  }
+
+  claim every p in 0..@tables.page_count {
+    @tables.at(node, p) == (old @tables).at(node, p)
+      or (old self).is_idle(node, p)
+      or (old self).has_longest_wait(node, p)
   }
 
   if not @frames.is_full(node) { return false }
@@ -491,4 +537,18 @@ spec fn has_freed(
 pub proof fn idle_frames_hold_idle_replicas(memory: Memory, node: Int) {
   require 0 <= node < memory.tables.node_count
   claim (any f: Frame { memory.frames.is_idle(node, f) }) == memory.has_idle_replica(node)
+}
+
+// They also agree on which replicas have the longest wait, and on whether any is this slow.
+pub proof fn slow_frames_hold_slow_replicas(memory: Memory, node: Int, page: Int, length: Int) {
+  require 0 <= node < memory.tables.node_count, 0 <= page < memory.tables.page_count
+  claim if memory.has_longest_wait(node, page) {
+    every p in 0..memory.tables.page_count { memory.wait(node, p) <= memory.wait(node, page) }
+  }
+
+  claim if memory.has_longest_wait(node, page) and memory.frames.holds_as_slow_as(node, length) {
+    memory.wait(node, page) >= length
+  }
+
+  claim if memory.wait(node, page) >= length >= 1 { memory.frames.holds_as_slow_as(node, length) }
 }

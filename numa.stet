@@ -46,8 +46,7 @@ pub data Policy {
 
   // Gives a crowded node's frames to the pages that it reads soonest after the scanner reaches
   // them. A busy replica gives way to a new one if its wait is at least this many times as long.
-  // Try
-  // 32. With none, waits aren't measured.
+  // A good choice is 32. With none, waits aren't measured.
   displace_ratio: Ratio? = none,
 }
 
@@ -149,6 +148,11 @@ pub type Machine {
   // Only the scanner and a read of a replica change its age.
   claim every method except [read, write, replay, access, scan, read_fault] {
     @memory.keeps_ages_of(old @memory)
+  }
+
+  // Only a read of a replica, or the sample that makes it, sets its wait.
+  claim every method except [read, write, replay, access, read_fault, sample, replicate] {
+    @memory.keeps_waits_of(old @memory)
   }
 
   // Only an access can move a page, add to the report or advance the scanner.
@@ -330,6 +334,13 @@ pub fn Machine.frames_used(self, node: Int) -> Int fails AccessError {
 // Returns the wait of the node's replica of a page, in accesses. It's none if the node has no
 // replica of it, or the policy has no displace_ratio.
 pub fn Machine.wait(self, node: Int, page: Int) -> Int? fails AccessError {
+  claim fails == not @has(node, page)
+  claim if succeeds {
+    (result is not none) == (@has_replica(node, page) and @displace_ratio is not none)
+  }
+
+  claim if succeeds and result is some(length) { length == @replica_wait(node, page) }
+
   entry = @entry(@checked_node(node), @checked_page(page))
   if entry.kind() != :replica or @displace_ratio is none { return none }
   @memory.frames.wait(entry.frame()).length()
@@ -353,6 +364,8 @@ fn Machine.now(self) -> Time { @report.accesses + 1 }
 // When the scanner last reached a page, which it must have done. It keeps an even pace within a
 // sweep, so this needn't be stored for each page.
 fn Machine.last_reached(self, page: Page) -> Int {
+  claim result == @reached_at(page)
+
   if page < @scan_page {
     @next_scan - (@scan_page - page) * @scan_interval
   } else {
@@ -363,12 +376,19 @@ fn Machine.last_reached(self, page: Page) -> Int {
 // The wait of the access that's under way. With no displace_ratio they're all the same, so that a
 // node's slowest replica is its oldest.
 fn Machine.current_wait(self, page: Page) -> Wait {
+  claim if @displace_ratio is not none { result.length() == @next_wait(page) }
+
   if @displace_ratio is none { waits.shortest } else { Wait.new(@now() - @last_reached(page)) }
 }
 
 // A replica whose wait is at least this long is slow enough to give way to the sample that's under
 // way. It's none if no wait is.
 fn Machine.too_slow(self, page: Page) -> Int? {
+  claim every n in 0..@node_count {
+    @has_slow_replica(n, page)
+      == (result is some(length) and @memory.frames.holds_as_slow_as(n, length))
+  }
+
   ratio = try @displace_ratio
   ratio.checked_mul(@current_wait(page).length())
 }
@@ -390,6 +410,7 @@ inline fn Machine.access(edit self, node: Node, page: Page, is_write: Bool) -> F
 
   spec faulted = Step { before: old self, after: self, node, page, is_write }
   prove faulted.places_rightly() and faulted.counts_its_fault() and faulted.ages_replicas(false)
+  prove faulted.sets_waits()
 
   entry = @entry(node, page)
   @report.accesses += 1
@@ -453,6 +474,10 @@ fn Machine.read_fault(edit self, node: Node, page: Page) {
   claim if succeeds {
     step = Step { before: old self, after: self, node, page, is_write: false }
     step.places_rightly() and step.counts_its_fault() and step.ages_replicas(false)
+  }
+
+  claim if succeeds {
+    Step { before: old self, after: self, node, page, is_write: false }.sets_waits()
   }
 
   match @entry(node, page).kind() {
@@ -546,7 +571,7 @@ fn Machine.sample(edit self, node: Node, page: Page, is_write: Bool) {
   claim others_stay(old self, self, page) and evicts_rightly(old self, self, page)
   claim if not is_write
       and is_due_a_replica(old self, node, page)
-      and (old self).fits_a_replica(node) {
+      and (old self).has_room_for(node, page) {
     @has_replica(node, page)
   }
 
@@ -554,6 +579,10 @@ fn Machine.sample(edit self, node: Node, page: Page, is_write: Bool) {
   claim took_sample(old self, self, node, page) and @report.samples == old @report.samples + 1
   claim Step { before: old self, after: self, node, page, is_write }.counts_its_copy()
   claim Step { before: old self, after: self, node, page, is_write }.crowds_nobody_out()
+  claim if is_write { @memory.keeps_waits_of(old @memory) }
+  claim if not (old self).has_replica(node, page) {
+    Step { before: old self, after: self, node, page, is_write }.sets_waits()
+  }
 
   @memory.show(page)
   @report.samples += 1
@@ -561,8 +590,21 @@ fn Machine.sample(edit self, node: Node, page: Page, is_write: Bool) {
   sample = Sample { node, is_remote: not @entry(node, page).is_local(), is_write, time: @now() }
   earlier = @histories[page]
   @histories[page] = earlier.after_sample(sample)
+  prove @next_wait(page) == (old self).next_wait(page)
+  prove every p in 0..@page_count {
+    every n in 0..@node_count { @memory.wait(n, p) == (old @memory).wait(n, p) }
+  }
+
   prove every n in 0..@node_count { @has_idle_replica(n) == (old self).has_idle_replica(n) }
   prove every n in 0..@node_count { @fits_a_replica(n) == (old self).fits_a_replica(n) }
+  prove every n in 0..@node_count {
+    @has_slow_replica(n, page) == (old self).has_slow_replica(n, page)
+  }
+
+  prove every p in 0..@page_count {
+    every n in 0..@node_count { @may_evict(n, p) == (old self).may_evict(n, p) }
+  }
+
   match earlier.decide(sample, @rules) {
     :leave => {}
     :move => @move(node, page)
@@ -591,13 +633,13 @@ fn Machine.move(edit self, node: Node, page: Page) {
     @histories[page] = history.cooling_from(@now())
     @report.moves += 1
   } else {
+    // The node has no replica at all, or one would have made room.
+    prove every f: Frame { not @memory.frames.is_queued(node, f) }
+    prove not @has_slow_replica(node, page)
     @note_no_room(page)
   }
 }
 
-// A replica only takes a frame that's free, or whose replica is idle or much slower. If it could
-// evict any other, a node that reads more read-only pages than it has frames would copy at every
-// sample.
 fn Machine.replicate(edit self, node: Node, page: Page) {
   proved require @has(node, page) and @was_last_remote_sample(node, page)
   proved require @at(node, page).kind() == :remote
@@ -605,25 +647,22 @@ fn Machine.replicate(edit self, node: Node, page: Page) {
   proved require not @is_cooling_at(page, @report.accesses + 1)
   claim others_stay(old self, self, page) and evicts_rightly(old self, self, page)
   claim every n in 0..@node_count {
-    is_new = n == node and (old self).fits_a_replica(node)
+    is_new = n == node and (old self).has_room_for(node, page)
     @at(n, page).kind() == if is_new { :replica } else { (old self).at(n, page).kind() }
   }
 
   claim @report.replications == old @report.replications + Int(@holds(node, page))
+  claim @report.displacements
+    == old @report.displacements + Int(@holds(node, page) and not (old self).fits_a_replica(node))
+  claim if @displace_ratio is not none {
+    @memory.has_set_wait(old @memory, node, page, (old self).next_wait(page))
+  }
+
   claim if @past(page).is_read_only(@rules) and not @holds(node, page) {
     is_hidden_where_it_fits(old self, self, page)
   }
 
-  proof memory.idle_frames_hold_idle_replicas(@memory, node)
-  if @memory.frames.has_idle(node) {
-    @make_room(node)
-  } else if @memory.frames.is_full(node)
-      and @too_slow(page) is some(length)
-      and @memory.frames.has_as_slow_as(node, length) {
-    @make_room(node)
-    @report.displacements += 1
-  }
-
+  @make_room_for_replica(node, page)
   if @memory.replicate(node, page, @current_wait(page)) {
     @report.replications += 1
   } else {
@@ -631,11 +670,52 @@ fn Machine.replicate(edit self, node: Node, page: Page) {
   }
 }
 
+// A replica only takes a frame that's free, or whose replica is idle or much slower. If it could
+// evict any other, a node that reads more read-only pages than it has frames would copy at every
+// sample.
+fn Machine.make_room_for_replica(edit self, node: Node, page: Page) {
+  proved require node < @node_count
+  claim @has_free_frame(node) == (old self).has_room_for(node, page)
+  claim if (old self).has_free_frame(node) or not @has_free_frame(node) {
+    identical(self, old self)
+  }
+
+  claim every p in 0..@page_count { stays(old self, self, p) }
+  claim every p in 0..@page_count {
+    every n in 0..@node_count {
+      @at(n, p) == (old self).at(n, p)
+        or (n == node
+          and (old self).may_evict(n, p)
+          and @at(n, p) == Entry.new(:remote, @at(n, p).frame()))
+    }
+  }
+
+  claim @report.displacements
+    == old @report.displacements
+      + Int(@has_free_frame(node) and not (old self).fits_a_replica(node))
+
+  proof memory.idle_frames_hold_idle_replicas(@memory, node)
+  if @memory.frames.has_idle(node) {
+    @make_room(node)
+  } else if @memory.frames.is_full(node) and @can_displace(node, page) {
+    @make_room(node)
+    @report.displacements += 1
+  }
+}
+
+fn Machine.can_displace(self, node: Node, page: Page) -> Bool {
+  proved require node < @node_count
+  claim result == @has_slow_replica(node, page)
+
+  length = @too_slow(page) else return false
+  @memory.frames.has_as_slow_as(node, length)
+}
+
 // A read-only page is hidden again from the nodes that do have room. Otherwise a full node that
 // always gets to it first would take every sample, and they'd never get their replicas.
 fn Machine.note_no_room(edit self, page: Page) {
   proved require page < @page_count
-  proved require not @fits_a_replica(@past(page).last_node())
+  proved require not @has_room_for(@past(page).last_node(), page)
   claim has_same_mappings(old self, self)
   claim if @is_in_memory(page) and @past(page).is_read_only(@rules) {
     is_hidden_where_it_fits(old self, self, page)
@@ -649,6 +729,9 @@ fn Machine.make_room(edit self, node: Node) {
   proved require node < @node_count
   claim every p in 0..@page_count { stays(old self, self, p) }
   claim if (old self).has_free_frame(node) { identical(self, old self) }
+  claim every p in 0..@page_count {
+    @at(node, p) == (old self).at(node, p) or (old self).may_evict(node, p)
+  }
 
   if @memory.evict_if_full(node) { @report.evictions += 1 }
 }

@@ -3,6 +3,7 @@
 // This file is only here for its proofs, and the package's users can't import it.
 import ./history { Decision, History, Rules, Sample, Time }
 import ./numa { Access, Machine, Run, Step }
+import ./waits
 
 // Any node reads what was written, whatever the machine has done with the page in between.
 pub fn read_back(
@@ -92,7 +93,8 @@ pub proof fn a_moved_page_stays(run: Run, moved_at: Int, at: Int) {
 }
 
 // A replica that's in use isn't copied in and out. From its node's read until the scanner has
-// reached its page twice, only a write or a page's original can take it away.
+// reached its page twice, only a write, a page's original or a page that's read displace_ratio
+// times sooner can take it away.
 pub proof fn a_replica_in_use_stays(run: Run, read_at: Int, at: Int) {
   require run.keeps_the_rules(), 0 <= read_at < at < run.steps.size
   require times_reached(run, read_at, at, run.steps[read_at].page) < 2
@@ -103,9 +105,64 @@ pub proof fn a_replica_in_use_stays(run: Run, read_at: Int, at: Int) {
     step.after.has_replica(used.node, used.page)
       or (step.is_write and step.page == used.page)
       or (step.after.is_home(used.node, step.page) and not step.before.holds(used.node, step.page))
+      or step.before.gives_way(used.node, used.page, step.after.replica_wait(used.node, step.page))
   }
 
   is_no_older_than_its_last_read(run, read_at, at - 1)
+  only_a_slow_replica_is_displaced(step, used.node, used.page)
+}
+
+// A replica that isn't idle gives way to another replica only if it has its node's longest wait,
+// none there is idle, and its wait is at least displace_ratio times the newcomer's.
+pub proof fn only_a_slow_replica_is_displaced(step: Step, node: Int, page: Int) {
+  require step.keeps_the_rules(), step.before.has(node, page)
+
+  spec is_lost = step.before.has_replica(node, page) and not step.after.has_replica(node, page)
+  claim if is_lost
+      and not step.before.is_idle(node, page)
+      and step.after.has_replica(node, step.page) {
+    step.before.gives_way(node, page, step.after.replica_wait(node, step.page))
+  }
+
+  unfold step.keeps_the_rules()
+  numa.the_slowest_gives_way(step.before, node, page, step.page)
+}
+
+// Nothing is displaced with the option off, and a node never trades a replica that's in use for one
+// that it was no quicker to read.
+pub proof fn displacing_does_no_harm(step: Step, page: Int) {
+  require step.keeps_the_rules(), step.before.has(step.node, page)
+  claim if not step.before.measures_waits() {
+    step.after.report.displacements == step.before.report.displacements
+  }
+
+  spec is_busy =
+    step.before.has_replica(step.node, page) and not step.before.is_idle(step.node, page)
+  claim if is_busy
+      and step.before.replica_wait(step.node, page)
+        <= step.after.replica_wait(step.node, step.page) {
+    step.after.has_replica(step.node, page)
+  }
+
+  only_a_slow_replica_is_displaced(step, step.node, page)
+}
+
+// An access's wait is the number of accesses since the scanner last reached its page, counting this
+// one, rounded down to a power of two.
+pub proof fn a_wait_counts_from_the_last_scan(run: Run, scan_at: Int, at: Int, page: Int) {
+  require run.keeps_the_rules(), 0 <= scan_at <= at < run.steps.size
+  require run.steps[scan_at].reaches(page)
+  require every i in scan_at + 1..at + 1 { not run.steps[i].reaches(page) }
+  decreases at
+
+  spec later = run.steps[at].after
+  claim page < later.page_count and later.report.accesses - later.reached_at(page) == at - scan_at
+  claim later.next_wait(page) == waits.rounded_down(at + 1 - scan_at)
+
+  prove run.steps[at].keeps_the_rules()
+  unfold run.steps[at].keeps_the_rules()
+  if at > scan_at { a_wait_counts_from_the_last_scan(run, scan_at, at - 1, page) }
+  numa.dates_each_scan(run.steps[at], page)
 }
 
 // How often the scanner reached the page in the steps from start up to end.

@@ -10,12 +10,14 @@ pub spec fn Machine.has_setup_of(self, other: Machine) -> Bool {
   @node_count == other.node_count
     and @page_count == other.page_count
     and @rules == other.rules
+    and @displace_ratio == other.displace_ratio
     and @scan_interval == other.scan_interval
     and every n in 0..@node_count { @frame_count(n) == other.frame_count(n) }
 }
 
 pub spec fn Machine.starts_with(self, policy: Policy) -> Bool {
   @rules.reads_to_replicate == policy.reads_to_replicate
+    and @displace_ratio == policy.displace_ratio
     and @next_scan == @scan_interval == (policy.scan_interval else Int.max_value())
 }
 
@@ -79,10 +81,67 @@ pub spec fn Machine.fits_a_replica(self, node: Int) -> Bool {
   @has_free_frame(node) or @has_idle_replica(node)
 }
 
+// When the scanner last reached the page, if it has. proved.stet shows that it's just that.
+pub spec fn Machine.reached_at(self, page: Int) -> Int {
+  if page < @scan_page {
+    counted_back(@next_scan, @scan_page - page, @scan_interval)
+  } else {
+    counted_back(@last_sweep_end, @page_count - 1 - page, @scan_interval)
+  }
+}
+
+spec fn counted_back(time: Int, scans: Int, interval: Int) -> Int {
+  opaque
+
+  time - scans * interval
+}
+
+// The wait of the next access, if that's to this page.
+pub spec fn Machine.next_wait(self, page: Int) -> Int {
+  waits.rounded_down(@report.accesses + 1 - @reached_at(page))
+}
+
+// It's 0 if the node has no replica of the page. Step.sets_waits says what it is otherwise.
+pub spec fn Machine.replica_wait(self, node: Int, page: Int) -> Int { @memory.wait(node, page) }
+
+// Whether this is an idle replica, or has the longest wait on a node where none is idle.
+spec fn Machine.may_evict(self, node: Int, page: Int) -> Bool {
+  @is_idle(node, page) or (not @has_idle_replica(node) and @memory.has_longest_wait(node, page))
+}
+
+pub spec fn Machine.measures_waits(self) -> Bool { @displace_ratio is not none }
+
+// Whether a busy replica may give way to a new one that has this wait.
+pub spec fn Machine.gives_way(self, node: Int, page: Int, newcomer: Int) -> Bool {
+  not @has_idle_replica(node)
+    and (every p in 0..@page_count { @replica_wait(node, p) <= @replica_wait(node, page) })
+    and newcomer >= 1
+    and @displace_ratio is some(ratio)
+    and @replica_wait(node, page) >= ratio * newcomer
+}
+
+// Whether one of the node's replicas has a wait of at least displace_ratio times the next access's.
+pub spec fn Machine.has_slow_replica(self, node: Int, page: Int) -> Bool {
+  @displace_ratio is some(ratio)
+    and @memory.frames.holds_as_slow_as(node, times(ratio, @next_wait(page)))
+}
+
+// Most proofs only need to know that this product hasn't changed.
+spec fn times(ratio: Int, wait: Int) -> Int {
+  opaque
+
+  ratio * wait
+}
+
+// Whether the next access could get the node a frame for a replica of this page.
+pub spec fn Machine.has_room_for(self, node: Int, page: Int) -> Bool {
+  @fits_a_replica(node) or @has_slow_replica(node, page)
+}
+
 // Whether the page is now hidden from each node that lacks it, and had room for it before.
 spec fn is_hidden_where_it_fits(before: Machine, after: Machine, page: Int) -> Bool {
   every n in 0..before.node_count {
-    if before.fits_a_replica(n) and not after.holds(n, page) { after.is_hidden(n, page) }
+    if before.has_room_for(n, page) and not after.holds(n, page) { after.is_hidden(n, page) }
   }
 }
 
@@ -124,6 +183,7 @@ pub spec fn Step.keeps_the_rules(self) -> Bool {
     and @counts_its_fault()
     and scans_on_time(@before, @after)
     and @ages_replicas(@scans())
+    and @sets_waits()
 }
 
 spec fn Step.places_rightly(self) -> Bool {
@@ -176,10 +236,10 @@ spec fn Step.copies_when_due(self) -> Bool {
   }
 }
 
-// A node that's due a replica gets it, if it has a free frame or an idle replica.
+// A node that's due a replica gets it, if it has a free frame, or an idle or slow enough replica.
 spec fn Step.replicates_when_due(self) -> Bool {
   is_due = @is_sample() and not @is_write and is_due_a_replica(@before, @node, @page)
-  if is_due and @before.fits_a_replica(@node) { @after.has_replica(@node, @page) }
+  if is_due and @before.has_room_for(@node, @page) { @after.has_replica(@node, @page) }
 }
 
 // Whether a read sample from this node would make enough of them, from more than one node.
@@ -193,7 +253,8 @@ spec fn is_due_a_replica(machine: Machine, node: Int, page: Int) -> Bool {
 }
 
 // Another page only loses a replica on a full node that gains this page. A replica that isn't idle
-// never gives way to another replica, and only gives way to an original if none there is idle.
+// only gives way if none there is idle, and none has a longer wait. For another replica, that wait
+// also has to be at least displace_ratio times the sample's.
 spec fn evicts_rightly(before: Machine, after: Machine, page: Int) -> Bool {
   every p in 0..before.page_count {
     every n in 0..before.node_count {
@@ -201,7 +262,8 @@ spec fn evicts_rightly(before: Machine, after: Machine, page: Int) -> Bool {
         not before.has_free_frame(n)
           and not before.holds(n, page)
           and after.holds(n, page)
-          and (before.is_idle(n, p) or (after.is_home(n, page) and not before.has_idle_replica(n)))
+          and before.may_evict(n, p)
+          and (before.is_idle(n, p) or after.is_home(n, page) or before.has_slow_replica(n, page))
       }
     }
   }
@@ -227,8 +289,16 @@ spec fn Step.ages_replicas(self, scans: Bool) -> Bool {
   }
 }
 
+// A replica takes the wait of the access that makes it, and of its own node's first read since the
+// scanner reached its page. Nothing else sets it.
+spec fn Step.sets_waits(self) -> Bool {
+  is_set = not @before.has_replica(@node, @page) or @before.age(@node, @page) > 0
+  length = if is_set { @before.next_wait(@page) } else { @before.replica_wait(@node, @page) }
+  @before.displace_ratio is none or @after.memory.has_set_wait(@before.memory, @node, @page, length)
+}
+
 // If a node is due a copy of a read-only page and doesn't get one, each other node that lacks one
-// and has a free frame or an idle replica can still be sampled.
+// and would have had room for it can still be sampled.
 spec fn Step.crowds_nobody_out(self) -> Bool {
   past = @after.past(@page)
   is_due = not @is_cooling() and (@is_second_sample() or (@is_sample() and past.is_shared()))
@@ -275,6 +345,8 @@ spec fn Step.counts_its_copy(self) -> Bool {
   (was, now) = (@before.report, @after.report)
   now.moves == was.moves + Int(@moves())
     and now.replications == was.replications + Int(@copies() and not @moves())
+    and now.displacements == was.displacements + Int(@displaces())
+    and (not @displaces() or @before.has_slow_replica(@node, @page))
 }
 
 // The most that can happen to any other page is that it loses a replica.
@@ -311,7 +383,9 @@ spec fn scans_on_time(before: Machine, after: Machine) -> Bool {
 }
 
 spec fn scanner_waits(before: Machine, after: Machine) -> Bool {
-  after.next_scan == before.next_scan and after.scan_page == before.scan_page
+  after.next_scan == before.next_scan
+    and after.scan_page == before.scan_page
+    and after.last_sweep_end == before.last_sweep_end
 }
 
 // The scanner's page is hidden from every node, except perhaps the holders of a read-only one. The
@@ -327,6 +401,8 @@ spec fn has_scanned(before: Machine, after: Machine) -> Bool {
 
   after.scan_page == (page + 1) % before.page_count
     and 0 <= pause <= longest_pause
+    and after.last_sweep_end
+      == (if after.scan_page == 0 { after.report.accesses } else { before.last_sweep_end })
     and every n in 0..before.node_count {
       not after.at(n, page).is_visible()
         or (after.holds(n, page) and after.past(page).is_read_only(before.rules))
@@ -352,6 +428,11 @@ spec fn Step.copies(self) -> Bool {
 }
 
 pub spec fn Step.moves(self) -> Bool { @copies() and @after.is_home(@node, @page) }
+
+// Whether the node gains a replica, though it had no free frame and no idle replica.
+spec fn Step.displaces(self) -> Bool {
+  @copies() and not @moves() and not @before.fits_a_replica(@node)
+}
 
 pub spec fn Step.changes_home(self) -> Bool {
   any n in 0..@before.node_count { @before.is_home(n, @page) and not @after.is_home(n, @page) }
@@ -413,4 +494,26 @@ proof fn scanning_breaks_no_rule(step: Step, scanned: Machine) {
 
   require step.places_rightly()
   claim Step { ..step, after: scanned }.places_rightly()
+}
+
+// An access changes reached_at just for the page that the scanner reaches, to the present time.
+pub proof fn dates_each_scan(step: Step, page: Int) {
+  require step.keeps_the_rules(), 0 <= page < step.before.page_count
+  claim step.after.reached_at(page)
+    == if step.reaches(page) { step.after.report.accesses } else { step.before.reached_at(page) }
+}
+
+// A busy replica that may be evicted is slow enough itself, if any on its node is.
+pub proof fn the_slowest_gives_way(machine: Machine, node: Int, page: Int, newcomer: Int) {
+  require machine.has(node, page)
+  claim if machine.may_evict(node, page)
+      and not machine.is_idle(node, page)
+      and machine.has_slow_replica(node, newcomer) {
+    machine.gives_way(node, page, machine.next_wait(newcomer))
+  }
+
+  if machine.displace_ratio is some(ratio) {
+    length = times(ratio, machine.next_wait(newcomer))
+    memory.slow_frames_hold_slow_replicas(machine.memory, node, page, length)
+  }
 }
