@@ -421,6 +421,10 @@ pub fn Memory.evict_if_full(edit self, node: Node) -> Bool {
     identical(self, old self)
   }
 
+  claim if result {
+    any p in 0..@tables.page_count { (old @tables).is_replicated(p) }
+  }
+
   claim if @frames.free_count(node) == 0 {
     every p in 0..@tables.page_count { @tables.at(node, p).kind() != :replica }
   }

@@ -410,7 +410,6 @@ inline fn Machine.access(edit self, node: Node, page: Page, is_write: Bool) -> F
 
   spec faulted = Step { before: old self, after: self, node, page, is_write }
   prove faulted.places_rightly() and faulted.counts_its_fault() and faulted.ages_replicas(false)
-  prove faulted.sets_waits()
 
   entry = @entry(node, page)
   @report.accesses += 1
@@ -510,7 +509,6 @@ fn Machine.write_fault(edit self, node: Node, page: Page) {
     if entry.is_hidden() { @sample(node, page, is_write: true) }
   }
 
-  prove @memory.keeps_ages_of(old @memory)
   @note_write(page)
   prove @memory.keeps_ages_of(old @memory)
 

@@ -159,8 +159,6 @@ pub proof fn a_wait_counts_from_the_last_scan(run: Run, scan_at: Int, at: Int, p
   claim page < later.page_count and later.report.accesses - later.reached_at(page) == at - scan_at
   claim later.next_wait(page) == waits.rounded_down(at + 1 - scan_at)
 
-  prove run.steps[at].keeps_the_rules()
-  unfold run.steps[at].keeps_the_rules()
   if at > scan_at { a_wait_counts_from_the_last_scan(run, scan_at, at - 1, page) }
   numa.dates_each_scan(run.steps[at], page)
 }

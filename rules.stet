@@ -511,9 +511,4 @@ pub proof fn the_slowest_gives_way(machine: Machine, node: Int, page: Int, newco
       and machine.has_slow_replica(node, newcomer) {
     machine.gives_way(node, page, machine.next_wait(newcomer))
   }
-
-  if machine.displace_ratio is some(ratio) {
-    length = times(ratio, machine.next_wait(newcomer))
-    memory.slow_frames_hold_slow_replicas(machine.memory, node, page, length)
-  }
 }

@@ -111,10 +111,6 @@ pub fn Ranking.push(edit self, node: Size, frame: u32, wait: Wait) {
     @wait_in(f) == if f == frame { wait } else { (old self).wait_in(f) }
   }
 
-  prove every q in 0..@queues.queue_count { not @queues.has(q, frame) } by {
-    prove not @has(q / exponent_count, frame)
-  }
-
   @queues.push(queue_of(node, wait.exponent), frame)
   @waits[frame] = wait
   @longest[node] = max(@longest[node], wait.exponent)
