@@ -33,7 +33,8 @@ fares on [0, 1], scratch on [1]
 
 For a larger example, `stet build demo/main.stet -o tmp/demo && tmp/demo` runs an airline's fare
 search on four nodes under three policies. Remote accesses settle at 75% if pages stay where they
-were loaded, 51% if they move, and 3% if they're also replicated.
+were loaded, 51% if they move, and 3% if they're also replicated. It then runs a crowded machine with
+a few popular fares, where they settle at 74% with `displace_ratio` off, and 7% with it at 32.
 
 ## Calls
 | Call | What it does |
@@ -43,7 +44,8 @@ were loaded, 51% if they move, and 3% if they're also replicated.
 | `replay(trace)` | Makes a list of `Access { node, page, is_write }`, with no values. |
 | `release(page)` | Frees a page, which then reads as 0. |
 | `home(page)`, `holders(page)`, `frames_used(node)` | Say where the original is, where all the copies are, and how full a node is. |
-| `report` | Counts accesses, remote ones, samples, moves, replications, invalidations and evictions. |
+| `wait(node, page)` | Gives the wait of that node's replica, or `none` if it has none or `displace_ratio` is off. It fails if the node or page doesn't exist. |
+| `report` | Counts accesses, remote ones, samples, moves, replications, invalidations, evictions, displacements and `no_room`. |
 | `report.since(earlier)`, `report.costs(prices)` | Give the counts for one stretch, and their cost in nanoseconds. `Prices` has defaults. |
 
 An access fails, and changes nothing, if its node or page doesn't exist, or if the page is new and
@@ -63,6 +65,7 @@ read it. That node's next read makes it busy again, and is local and not a sampl
 needs a frame, it evicts the replica that has been idle longest. If none is idle, a page that's new or
 moving evicts the oldest replica, but a new replica isn't made, and its sample counts in `no_room`.
 So yesterday's fares give way to today's, and replicas that are read in every sweep aren't swapped.
+`displace_ratio` changes what happens when none is idle, as the next section says.
 
 | `Policy` field | Default | Meaning |
 |-|-|-|
@@ -70,15 +73,40 @@ So yesterday's fares give way to today's, and replicas that are read in every sw
 | `cooling_sweeps` | 4 | How long a page is left alone after it moves or a write removes its replicas. A sweep counts as `scan_interval * pages` accesses. |
 | `reads_to_replicate` | 3 | How many samples are enough, from 2 to 7. `none` turns replication off. |
 | `seed` | 0 | Seeds the scanner's pauses between sweeps. |
+| `displace_ratio` | `none` | How many times a newcomer's wait a busy replica's has to be, to give way to it. It's 2 or more, and `none` turns that off. |
 
 A page gets at most one sample a sweep, not counting those that find no room. So run for
 several sweeps, or lower `scan_interval` for a short trace. All that's remembered of a page's past is
 one 64-bit word (history.stet). NOTES.md has the finer rules.
 
+## Popular pages on a crowded node
+By default a node's spare frames go to whichever pages were sampled first, and an occasional read keeps
+them there. If a few pages get most of the reads, use `Policy { displace_ratio: 32 }`. A popular page is
+read soon after the scanner reaches it, and that then decides.
+
+An access's **wait** is the number of accesses since the scanner last reached its page, rounded down
+to a power of two. That counts the access itself, and those in the scanner's pauses. A replica starts
+with the wait of the sample that made it. After each visit from the scanner, its own node's first read
+sets it again, and is still local and free. A node's **slowest** replica has the longest wait, and in
+a tie it's the one whose wait was set longest ago. On a full node with no idle replica:
+
+- A sample that calls for a replica evicts the slowest, if that one's wait is at least `displace_ratio`
+  times the sample's. That's a **displacement**, which is also one eviction and one replication, and
+  costs nothing more. Otherwise the sample counts in `no_room`.
+- A page that's new or moving evicts the slowest instead of the oldest, whatever its wait.
+
+After a sample finds no room, a read-only page is hidden again from each node that has no copy and
+would have had room, which includes those whose slowest replica would have given way to that sample.
+
+There are two limits:
+- Among equally popular pages, the option makes copies that gain nothing.
+- Even without it, replicas that are read less than once in two sweeps can be swapped endlessly.
+
 ## Size and speed
-A machine has up to 64 nodes, 2^28 frames and 2^32 pages, and runs for 2^53 accesses. It takes 32
-bytes a frame, and for each page 8 bytes and 4 more a node. `Machine.new` ends the program if the host
-can't give it that much.
+A machine has up to 64 nodes, 2^28 frames and 2^32 pages, and runs for 2^53 accesses. It takes 33
+bytes a frame, about 500 a node, and for each page 8 bytes and 4 more a node. Of that, waits take 1
+byte a frame and about 420 a node, with `displace_ratio` on or off. `Machine.new` ends the program if
+the host can't give it that much.
 
 `stet build bench/main.stet -o tmp/bench && tmp/bench` times accesses to random pages. On one core:
 
@@ -90,7 +118,8 @@ can't give it that much.
 
 That's with the default policy. The scanner ages each replica of the page that it reaches, so on
 replicated pages a `scan_interval` of 1 costs about 40 ns an access on 4 nodes, and 120 ns on 64.
-Finding an idle replica takes the same few steps however many frames a node has.
+`displace_ratio` makes little difference. Finding an idle replica or the slowest takes the same few
+steps however many frames a node has.
 
 ## What's proved, and what's tested
 These are **proved** of the machine's own calls, for every size of machine. The claims are in
@@ -109,36 +138,41 @@ numa.stet, their terms in rules.stet, and the rules about whole runs in proved.s
   frame or an idle replica, and that access isn't a write that removes replicas.
 - A replica is idle just when the scanner has reached its page twice since its own node last read it.
   No access to a replica is a sample.
-- A node that's due a replica, by the page's word of history, gets it if it has a free frame or an
-  idle replica.
+- A node that's due a replica, by the page's word of history, gets it if it has a free frame, an idle
+  replica, or one whose wait is at least `displace_ratio` times the sample's.
+- With `displace_ratio` on, a replica's wait is that of the sample that made it, or of its own node's
+  first read after a visit from the scanner, whichever was last. Waits are counted as described above.
 - A replica is only lost when its page is written or released, or its node is full and gains another
-  page. One that isn't idle never gives way to another replica, and only gives way to a new or moving
-  page if none on its node is idle. An eviction leaves its page's history alone.
+  page. One that isn't idle only gives way if none on its node is idle or has a longer wait. An
+  eviction leaves its page's history alone.
+- A replica that isn't idle only gives way to another replica if `displace_ratio` is on, and its wait
+  is at least that many times the newcomer's.
 - If a node is due a copy of a read-only page and has no room, each other node that has no copy, and
-  has a free frame or an idle replica, can be sampled at once, without waiting for the next sweep.
+  would have had room for that sample, can be sampled at once, without waiting for the next sweep.
 - The scanner hides the next page after every `scan_interval` accesses, and pauses for at most a quarter
   of a sweep between sweeps. It only ever leaves a page visible to the holders of a read-only one.
 - An access fails only for the reasons under Calls, and then changes nothing. A replay stops there.
   Each access that it makes keeps all of these rules.
-- `home`, `holders` and `frames_used` agree with the page tables. The report counts each access,
-  remote access, sample, move, replication and invalidation once.
+- `home`, `holders`, `frames_used` and `wait` agree with the page tables and frames. The report counts
+  each access, remote access, sample, move, replication, invalidation and displacement once.
 
 It's also proved that the word of history only says to replicate after enough read samples since the
 last write that it was told of, from more than one node.
 
 **Where the proofs stop.** They're about calls that don't panic. `Machine.new`, `release` and each
 change to the tables and frames (memory.stet) are proved not to, unless the host runs out of memory.
-The rest of an access isn't: its clock, its counters and the scanner's sums are **checked at run
-time**. A sample is any access that finds its mapping hidden.
+The rest of an access isn't: its clock, its counters, and the sums for the scanner and for waits are
+**checked at run time**. A sample is any access that finds its mapping hidden.
 
 These are **only tested**:
 - That a page is only hidden by the scanner or a sample that finds no room, and that it stays hidden
   until it's sampled, written or released.
 - That the history is told of every write, and that the machine only replicates when it says to.
 - Which node a new page goes to, and that a move evicts a busy replica if it has to.
-- That a page evicts just one replica, and that it's the one that has been idle longest, or else the
-  oldest.
-- That idle replicas change nothing in a run in which no node fills up.
+- That a page evicts just one replica, and that it's the one that has been idle longest, or with
+  `displace_ratio` off the oldest. Which of two replicas with the same wait is the slowest.
+- That idle replicas and waits change nothing in a run in which no node fills up.
+- That with `displace_ratio` off, runs give the answers and counts that they did before it existed.
 - The report's `evictions` and `no_room`, `since`, and the amounts in `costs`.
 - That a replay ends in exactly the state that the same calls would.
 
