@@ -1,14 +1,19 @@
 # Notes
 
 ## Open questions
-None.
+**What should `set_frames` do when the node holds more originals than the new count?** The ticket
+allows any count from 0, at once, but only says how free frames and replicas are given up. Keeping the
+extra originals there would break rule 5, sending them to another node rule 3, and dropping them rule 1.
+So that call fails, says how many originals the node holds, and changes nothing. That's so even if they
+have replicas elsewhere, since making one of those the original would change the page's home. If the
+batch has to get its frames regardless, rule 3 needs an exception, and so does rule 4.
 
 ## Rules that must always hold
 1. A read returns what was last written to the page, from any node, wherever the page has been.
 2. A write removes all other replicas before it completes.
 3. A page moves only after two consecutive samples come from the same remote node.
 4. A page never moves during its cooling-off period.
-5. No node holds more pages than it has frames.
+5. No node holds more pages than it has frames. Here and below, frames that are lent don't count.
 6. Replicas never cost me a page: a new one is refused only when every frame holds a different page.
 7. The report counts every access and every copy once.
 8. A replica that isn't idle gives way to another replica only if it's its node's slowest, none there
@@ -18,6 +23,10 @@ None.
     report.
 11. With `displace_ratio` off, waits make no difference to any answer or count, and no replica is
     displaced.
+12. Lending frames evicts no more replicas than it has to, and none on another node.
+13. A node that gets all its frames back can use every one of them again.
+14. A run that never calls `set_frames` gives the answers and counts that it did before that call
+    existed, about as fast.
 
 ## Other rules
 - A write keeps the original, even where the writer has a replica.
@@ -40,6 +49,12 @@ None.
 - An idle replica stays until its frame is needed, or its page is written or released. Reading it is
   local, isn't a sample and costs nothing. Evicting it starts no cooling-off period, and leaves its
   page's history alone.
+- A node that lends frames gives up its free ones first, and then evicts replicas in the order that it
+  would for new pages. Each is one eviction and no displacement, starts no cooling-off period, and
+  leaves its page's history alone.
+- Frames that come back are free. No page is hidden or copied for that, so they fill at later samples
+  and first touches.
+- `set_frames` checks the node first, then the count's range, and then the node's originals.
 - A new page whose node has no room, even so, goes to the next node that has, counting up and around.
 - Samples that are taken during a cooling-off period count, so a page can move on the first sample
   after it. A first touch isn't a sample, and starts no cooling-off period.
