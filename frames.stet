@@ -8,8 +8,9 @@ pub const max_frames = 1 << 28
 
 pub type Frame = u32 where it < max_frames
 
-// The frames of one node.
-type Pool { first: Size, capacity: Size, free: List<Frame> } where free.size <= capacity
+// The frames of one node. The first few in the free list may be lent, and aren't handed out.
+type Pool { first: Size, capacity: Size, free: List<Frame>, lent: Size = 0 }
+  where lent <= free.size <= capacity
   claim every frame in @free { @first <= frame < @first + @capacity }
   claim every j in 0..@free.size {
     every i in 0..j { @free[i] != @free[j] }
@@ -51,8 +52,9 @@ pub type Frames {
     }
   }
 
-  // A node never gains or loses a frame.
+  // A frame always belongs to the same node, even while it's lent.
   claim every method { @has_layout_of(old self) }
+  claim every method except [set_count] { @has_counts_of(old self) }
 
   claim every method except [mark_replica, set_wait] {
     every f: Frame { @wait_in(f) == (old self).wait_in(f) }
@@ -60,8 +62,14 @@ pub type Frames {
 
 pub spec fn Frames.node_count(self) -> Int { @pools.size }
 
+// How many frames the node was made with.
 pub spec fn Frames.capacity(self, node: Int) -> Int {
   if 0 <= node < @pools.size { @pools[node].capacity } else { 0 }
+}
+
+// How many of those aren't lent.
+pub spec fn Frames.frame_count(self, node: Int) -> Int {
+  if 0 <= node < @pools.size { @pools[node].capacity - @pools[node].lent } else { 0 }
 }
 
 pub spec fn Frames.owns(self, node: Int, frame: Int) -> Bool {
@@ -77,6 +85,10 @@ pub spec fn Frames.has_layout_of(self, other: Frames) -> Bool {
     }
 }
 
+pub spec fn Frames.has_counts_of(self, other: Frames) -> Bool {
+  every n in 0..@pools.size { @frame_count(n) == other.frame_count(n) }
+}
+
 pub spec fn Frames.differs_only_in_idle(self, other: Frames) -> Bool {
   identical(@contents, other.contents)
     and identical(@pools, other.pools)
@@ -90,7 +102,7 @@ pub spec fn Frames.is_taken(self, node: Int, frame: Frame) -> Bool {
 }
 
 pub spec fn Frames.free_count(self, node: Int) -> Int {
-  if 0 <= node < @pools.size { @pools[node].free.size } else { 0 }
+  if 0 <= node < @pools.size { @pools[node].free.size - @pools[node].lent } else { 0 }
 }
 
 pub spec fn Frames.word(self, frame: Frame) -> u64 {
@@ -140,7 +152,7 @@ pub fn Frames.new(capacities: [Size]) -> Frames {
   }
 
   claim every n, capacity in capacities {
-    result.capacity(n) == capacity and result.free_count(n) == capacity
+    result.capacity(n) == result.frame_count(n) == result.free_count(n) == capacity
   }
 
   var pools = List<Pool>(), total = 0
@@ -149,6 +161,7 @@ pub fn Frames.new(capacities: [Size]) -> Frames {
     invariant every n, pool in pools {
       pool.capacity == capacities[n]
         and pool.free.size == pool.capacity
+        and pool.lent == 0
         and pool.first + pool.capacity <= total
     }
 
@@ -185,9 +198,32 @@ pub fn Frames.store(edit self, frame: Frame, value: u64) {
 }
 
 pub fn Frames.used(self, node: Size) -> Size {
-  claim result == @capacity(node) - @free_count(node)
+  claim result == @frame_count(node) - @free_count(node)
 
   @pools[node].capacity - @pools[node].free.size
+}
+
+pub fn Frames.count(self, node: Size) -> Size {
+  claim result == @frame_count(node)
+
+  @pools[node].capacity - @pools[node].lent
+}
+
+// How many frames the node has when none is lent.
+pub fn Frames.max_count(self, node: Size) -> Size {
+  claim result == @capacity(node)
+
+  @pools[node].capacity
+}
+
+// Lends free frames, or takes lent ones back, so that the node has this many.
+pub fn Frames.set_count(edit self, node: Size, count: Size) {
+  proved require node < @node_count() and @used(node) <= count <= @capacity(node)
+  claim every n in 0..@node_count() {
+    @frame_count(n) == if n == node { count } else { (old self).frame_count(n) }
+  }
+
+  @pools[node].lent = @pools[node].capacity - count
 }
 
 // Takes one of a node's free frames and fills it, or returns none if the node is full.
@@ -213,7 +249,8 @@ pub fn Frames.allocate(edit self, node: Size, value: u64) -> Frame? {
     }
   }
 
-  frame = try @pools[node].free.pop()
+  if @is_full(node) { return none }
+  frame = @pools[node].free.pop() else panic("a node that isn't full has a free frame")
   @contents[frame] = value
   frame
 }
@@ -331,7 +368,7 @@ pub fn Frames.mark_busy(edit self, frame: Frame) {
 pub fn Frames.is_full(self, node: Size) -> Bool {
   claim result == (@free_count(node) == 0)
 
-  @pools[node].free.is_empty()
+  @pools[node].free.size == @pools[node].lent
 }
 
 pub fn Frames.has_idle(self, node: Size) -> Bool {

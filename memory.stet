@@ -10,7 +10,7 @@ pub type Memory { pub readonly tables: Tables, pub readonly frames: Frames }
 
   // No node holds more pages than it has frames, and no frame is ever lost.
   claim every n in 0..@tables.node_count {
-    @tables.pages_held(n) + @frames.free_count(n) == @frames.capacity(n)
+    @tables.pages_held(n) + @frames.free_count(n) == @frames.frame_count(n)
   }
 
   // No copy is ever stale: a page has the same word from every node.
@@ -86,6 +86,7 @@ pub type Memory { pub readonly tables: Tables, pub readonly frames: Frames }
   }
 
   claim every method { @has_layout_of(old self) }
+  claim every method { @frames.has_counts_of(old @frames) }
 
   // Nothing else makes a replica older or younger, and a new one has just been read.
   claim every method except [age_replicas, mark_read] { @keeps_ages_of(old self) }
@@ -174,7 +175,10 @@ pub spec fn Memory.has_layout_of(self, other: Memory) -> Bool {
 // Takes the number of frames on each node.
 pub fn Memory.new(capacities: [Size], page_count: PageCount) -> Memory {
   claim result.tables.node_count == capacities.size and result.tables.page_count == page_count
-  claim every n, capacity in capacities { result.frames.capacity(n) == capacity }
+  claim every n, capacity in capacities {
+    result.frames.capacity(n) == result.frames.frame_count(n) == capacity
+  }
+
   claim every p in 0..page_count {
     every n in 0..capacities.size { result.tables.at(n, p) == page_table.unmapped }
   }
@@ -521,7 +525,7 @@ spec fn has_freed(
   keeper: Node?,
   nodes_done: Int,
 ) -> Bool {
-  after.has_layout_of(before) and every n in 0..tables.node_count {
+  after.has_layout_of(before) and after.has_counts_of(before) and every n in 0..tables.node_count {
     entry = tables.at(n, page)
     is_freed = n < nodes_done and entry.is_local() and keeper != n
     after.free_count(n) == before.free_count(n) + Int(is_freed) and every f: Frame {

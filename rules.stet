@@ -41,7 +41,7 @@ pub spec fn Machine.copy_count(self, page: Int) -> Int {
 
 pub spec fn Machine.pages_held(self, node: Int) -> Int { @memory.tables.pages_held(node) }
 
-pub spec fn Machine.frame_count(self, node: Int) -> Int { @memory.frames.capacity(node) }
+pub spec fn Machine.frame_count(self, node: Int) -> Int { @memory.frames.frame_count(node) }
 
 pub spec fn Machine.has_free_frame(self, node: Int) -> Bool {
   @pages_held(node) < @frame_count(node)
