@@ -5,7 +5,13 @@ import ./history { Node }
 import ./page_table { Entry, Page, PageCount, Tables }
 import ./waits { Wait }
 
-pub type Memory { pub readonly tables: Tables, pub readonly frames: Frames }
+pub type Memory {
+  pub readonly tables: Tables,
+  pub readonly frames: Frames,
+
+  // How many originals each node holds.
+  originals: List<Int>,
+}
   claim @tables.node_count == @frames.node_count()
 
   // No node holds more pages than it has frames, and no frame is ever lost.
@@ -86,7 +92,7 @@ pub type Memory { pub readonly tables: Tables, pub readonly frames: Frames }
   }
 
   claim every method { @has_layout_of(old self) }
-  claim every method { @frames.has_counts_of(old @frames) }
+  claim every method except [set_frames] { @frames.has_counts_of(old @frames) }
 
   // Nothing else makes a replica older or younger, and a new one has just been read.
   claim every method except [age_replicas, mark_read] { @keeps_ages_of(old self) }
@@ -183,7 +189,21 @@ pub fn Memory.new(capacities: [Size], page_count: PageCount) -> Memory {
     every n in 0..capacities.size { result.tables.at(n, p) == page_table.unmapped }
   }
 
-  Memory { tables: Tables.new(capacities.size, page_count), frames: Frames.new(capacities) }
+  Memory {
+    tables: Tables.new(capacities.size, page_count),
+    frames: Frames.new(capacities),
+    originals: List.filled(capacities.size, 0),
+  }
+}
+
+pub fn Memory.original_count(self, node: Node) -> Int { @originals[node] }
+
+// Lends free frames, or takes lent ones back, so that the node has this many.
+pub fn Memory.set_frames(edit self, node: Node, count: Size) {
+  proved require node < @tables.node_count
+  proved require @tables.pages_held(node) <= count <= @frames.capacity(node)
+
+  @frames.set_count(node, count)
 }
 
 // Hides a page from each node that has no copy of it, and perhaps from its home.
@@ -352,6 +372,7 @@ pub fn Memory.place(edit self, node: Node, page: Page) -> Bool {
   claim @tables.differs_only_at(page, old @tables)
 
   frame = @frames.allocate(node, 0) else return false
+  @originals[node] += 1
   @tables.map_only_copy(node, page, frame)
   proof page_table.count_one_page(old @tables, @tables, page)
   true
@@ -370,7 +391,10 @@ pub fn Memory.move(edit self, node: Node, page: Page) -> Bool {
 
   claim @tables.differs_only_at(page, old @tables)
 
+  home = @home_of(page)
   frame = @frames.allocate(node, @load(node, page)) else return false
+  @originals[home] -= 1
+  @originals[node] += 1
   free_copies(@tables, edit @frames, page, keeper: none)
   @tables.map_only_copy(node, page, frame)
   proof page_table.count_one_page(old @tables, @tables, page)
@@ -456,7 +480,7 @@ pub fn Memory.evict_if_full(edit self, node: Node) -> Bool {
 
   if not @frames.is_full(node) { return false }
   page = @frames.longest_idle(node) else @frames.slowest_replica(node) else return false
-  original = @tables.entry(@home_of_replicated(page), page)
+  original = @tables.entry(@home_of(page), page)
   @frames.free(node, @tables.entry(node, page).frame())
   @tables.set(node, page, Entry.new(:remote, original.frame()))
   proof page_table.count_one_page(old @tables, @tables, page)
@@ -473,7 +497,7 @@ pub fn Memory.remove_replicas(edit self, page: Page) {
     original.kind() == :original and @tables.maps_only_copy(home, page, original.frame())
   }
 
-  home = @home_of_replicated(page)
+  home = @home_of(page)
   frame = @tables.entry(home, page).frame()
   free_copies(@tables, edit @frames, page, keeper: home)
   @tables.map_only_copy(home, page, frame)
@@ -489,6 +513,7 @@ pub fn Memory.release(edit self, page: Page) {
     @word(0, p) == if p == page { 0 } else { (old self).word(0, p) }
   }
 
+  if @tables.home(page) is some(home) { @originals[home] -= 1 }
   free_copies(@tables, edit @frames, page, keeper: none)
   @tables.set_row(page, page_table.unmapped)
   proof page_table.count_one_page(old @tables, @tables, page)
@@ -498,8 +523,8 @@ fn Memory.load(self, node: Node, page: Page) -> u64 {
   @frames.load(@tables.entry(node, page).frame())
 }
 
-fn Memory.home_of_replicated(self, page: Page) -> Node {
-  @tables.home(page) else panic("a page with replicas has an original")
+fn Memory.home_of(self, page: Page) -> Node {
+  @tables.home(page) else panic("a page that's in memory has an original")
 }
 
 // Frees each copy of a page but the keeper's. The caller has to replace their entries.

@@ -75,6 +75,23 @@ AccessError is Shown {
   }
 }
 
+// A call of set_frames that fails with one of these has changed nothing.
+pub type FrameCountError =
+  | out_of_range(count: Int, most: Int)
+  | too_many_originals(count: Int, originals: Int)
+
+FrameCountError is Shown {
+  fn text(self) -> Text {
+    match self {
+      :out_of_range(count, most) => "the node can have 0 to {most} frames, not {count}"
+      :too_many_originals(count, originals) => {
+        taken = originals.with_noun("frame", "frames")
+        "the node's originals take {taken}, so it can't have {count}"
+      }
+    }
+  }
+}
+
 // One step of a trace.
 pub data Access { node: u8, page: u32, is_write: Bool = false }
 
@@ -296,6 +313,30 @@ pub fn Machine.release(edit self, page: Int) fails AccessError {
   checked = @checked_page(page)
   @memory.release(checked)
   @histories[checked] = history.blank
+}
+
+// Lends some of a node's frames, or takes them back, so that it has this many, up to the number
+// that it was made with. Free frames go first, and then replicas give way as they would to new
+// pages. An original never does, so this fails if the node holds more of those than count.
+pub fn Machine.set_frames(edit self, node: Int, count: Int) fails AccessError | FrameCountError {
+  checked = @checked_node(node)
+  most = @memory.frames.max_count(checked)
+  if not 0 <= count <= most { fail FrameCountError.out_of_range(count, most) }
+  originals = @memory.original_count(checked)
+  if count < originals { fail FrameCountError.too_many_originals(count, originals) }
+
+  // The node is full at the start of each pass, so each evicts one replica and lends its frame.
+  used = @memory.frames.used(checked)
+  @memory.set_frames(checked, max(count, used))
+  for left in reverse count..used {
+    @make_room(checked)
+    @memory.set_frames(checked, left)
+  }
+}
+
+// Returns how many frames the node has now, which leaves out those that are lent.
+pub fn Machine.frames(self, node: Int) -> Int fails AccessError {
+  @memory.frames.count(@checked_node(node))
 }
 
 // Returns the node that holds a page's original, or none if the page isn't in memory.

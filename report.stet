@@ -15,7 +15,8 @@ pub data Report {
   // Replicas that a write removed.
   invalidations: Int = 0,
 
-  // Replicas that gave up their frames to another page's only copy, or to another replica.
+  // Replicas that gave up their frames to another page's only copy, to another replica or to a
+  // loan.
   evictions: Int = 0,
 
   // Replicas that gave way to another replica without being idle. Each is also an eviction and a
