@@ -1,6 +1,6 @@
 // Runs machines whose page and frame numbers don't fit in 16 bits, and whose nodes queue thousands
 // of replicas. The other tests look at every page after every step, so theirs have to be small.
-import numa { Machine, Policy }
+import numa { FrameCountError, Machine, Policy, Report }
 import random
 import ./workloads
 
@@ -51,4 +51,26 @@ test "a large, crowded machine keeps every page's word, and stays within its fra
   expect report.moves > 1000 and report.replications > 1000 and report.invalidations > 1000
   expect report.evictions > 1000 and report.no_room > 1000
   if displace_ratio is not none { expect report.displacements > 1000 }
+}
+
+test "a large node lends every frame that isn't an original's, and fills them all again" {
+  set_time_limit(120s)
+  displace_ratio = each(workloads.off_and_on)
+  policy = Policy { scan_interval: 1, cooling_sweeps: 0, reads_to_replicate: 2, displace_ratio }
+  var machine = Machine.new([pages, pages], pages, policy)
+  for page in 0..pages { machine.write(page % 2, page, u64(page)) }
+  for count in [pages, pages / 2, pages] {
+    (before, used) = (machine.report, machine.frames_used(1))
+    machine.set_frames(1, count)
+    expect machine.report.since(before) == Report { evictions: max(used - count, 0) }
+    expect machine.set_frames(1, pages / 2 - 1) fails FrameCountError.too_many_originals(_, _)
+
+    // The nodes take turns, so both are sampled on every page.
+    for turn in 0..12 {
+      for page in 0..pages { expect machine.read(turn % 2, page) == u64(page) }
+    }
+
+    expect_pages_fit(machine, [pages, count])
+    expect machine.frames_used(1) == count
+  }
 }

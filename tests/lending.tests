@@ -154,3 +154,23 @@ test "the fare search slows while the nightly batch has its frames, and then rec
   expect report.samples == 8490 and report.moves == 97 and report.replications == 3328
   expect report.evictions == 1792 and report.displacements == 562 and report.no_room == 2856
 }
+
+// The plain version and the watcher are tried on these runs.
+test "in long runs, loans often evict one replica or several, and are often refused" {
+  var single = 0, several = 0, refused = 0
+  for seed in 0..120 {
+    (setup, steps) = workloads.lending_run(seed)
+    var machine = setup.machine()
+    for step in steps {
+      before = machine.report
+      outcome = workloads.perform(edit machine, step, 1)
+      :set_frames(node, count) = step else continue
+      evictions = machine.report.since(before).evictions
+      single += Int(evictions == 1)
+      several += Int(evictions > 1)
+      refused += Int(outcome is none and 0 <= count <= setup.frames[node])
+    }
+  }
+
+  expect single > 50 and several > 50 and refused > 50
+}

@@ -30,6 +30,7 @@ fn Replica.idle_since(self) -> Int? { try @scans.get(1) }
 
 data Model {
   setup: Setup,
+  frames: List<Int>,
   pages: List<Page>,
   replicas: List<Replica> = [],  // Oldest first.
   report: Report = Report {},
@@ -51,10 +52,11 @@ fn Model.is_read_only(self, page: Int) -> Bool {
   @pages[page].readers_since_write.size >= needed
 }
 
-fn Model.has_free_frame(self, node: Int) -> Bool {
+fn Model.pages_held(self, node: Int) -> Int {
   @pages.count(page => page.home == node) + @replicas.count(replica => replica.node == node)
-    < @setup.frames[node]
 }
+
+fn Model.has_free_frame(self, node: Int) -> Bool { @pages_held(node) < @frames[node] }
 
 // Returns a position in replicas.
 fn Model.longest_idle(self, node: Int) -> Int? {
@@ -93,11 +95,19 @@ fn Model.would_displace(self, node: Int, page: Int) -> Bool {
   @slowest(node) is some(at) and @replicas[at].wait >= ratio * @current_wait(page)
 }
 
-fn Model.make_room(edit self, node: Int) -> Bool {
-  if @has_free_frame(node) { return true }
+fn Model.make_room(edit self, node: Int) -> Bool { @has_free_frame(node) or @evict(node) }
+
+fn Model.evict(edit self, node: Int) -> Bool {
   oldest = @replicas.find_where(replica => replica.node == node) else return false
   _ = @replicas.remove(@longest_idle(node) else @slowest(node) else oldest)
   @report.evictions += 1
+  true
+}
+
+fn Model.set_frames(edit self, node: Int, count: Int) -> Bool {
+  if not @pages.count(page => page.home == node) <= count <= @setup.frames[node] { return false }
+  @frames[node] = count
+  while @pages_held(node) > count { expect @evict(node) }
   true
 }
 
@@ -217,11 +227,13 @@ fn Model.perform(edit self, step: Step, value: u64) -> u64? {
       @replicas.retain(replica => replica.page != page)
       value
     }
+    :set_frames(node, count) => if @set_frames(node, count) { value } else { none }
   }
 }
 
 fn compare(setup: Setup, steps: [Step]) {
-  var machine = setup.machine(), model = Model { setup, pages: List.filled(setup.pages, Page {}) }
+  var machine = setup.machine()
+  var model = Model { setup, frames: setup.frames, pages: List.filled(setup.pages, Page {}) }
   for at, step in steps {
     value = u64(at + 1)
     expect workloads.perform(edit machine, step, value) == model.perform(step, value)
@@ -250,6 +262,15 @@ test "long runs agree with the plain version" {
   }
 }
 
+test "long runs in which frames are lent agree with the plain version" {
+  set_time_limit(120s)
+  ratio = each(workloads.ratios)
+  for seed in 0..150 {
+    (setup, steps) = workloads.lending_run(seed)
+    compare(setup.with_ratio(ratio), steps)
+  }
+}
+
 test "a replay does what the same calls would" {
   ratio = each(workloads.ratios)
   for seed in 0..60 {
@@ -267,7 +288,7 @@ test "a replay does what the same calls would" {
       (node, page, is_write) = match step {
         :load(node, page) => (node, page, false)
         :store(node, page) => (node, page, true)
-        :release(_) => continue
+        :release(_) | :set_frames(_, _) => continue
       }
 
       if workloads.perform(edit called, step, words[page]) is not none {

@@ -1,6 +1,6 @@
 // Watches a machine from outside while all its nodes use it, and checks the rules in NOTES.md after
-// every step. It knows nothing of how the machine decides. The last two rules are in roomy.tests
-// and crowded.tests.
+// every step. It knows nothing of how the machine decides. The rules that compare a run with
+// what it used to give are in roomy.tests and crowded.tests.
 import numa { Machine, Report }
 import ./workloads { Setup, Sketch, Step }
 
@@ -18,13 +18,26 @@ data Seen {
   last_used: Map<Int, Int> = Map(),
 }
 
-fn watch(setup: Setup, steps: [Step]) -> Report {
+fn watch(start: Setup, steps: [Step]) -> Report {
+  // This has the frames that each node has now.
+  var setup = copy start
   var machine = setup.machine(), seen = List.filled(setup.pages, Seen {})
   for at, step in steps {
     before = machine
     outcome = workloads.perform(edit machine, step, u64(at + 1))
     match step {
       :release(page) => seen[page] = Seen {}
+      :set_frames(node, count) => {
+        originals = seen.count(page => page.home == node)
+        expect (outcome is not none) == (originals <= count <= start.frames[node])
+        if outcome is none or count == setup.frames[node] {
+          expect machine == before
+          continue
+        }
+
+        setup.frames[node] = count
+        watch_loan(before, machine, node, count)
+      }
       :load(node, page) | :store(node, page) => {
         pages_in_memory = seen.count(other => not other.holders.is_empty())
         is_full = seen[page].holders.is_empty() and pages_in_memory == setup.frames.sum()
@@ -50,6 +63,7 @@ fn watch(setup: Setup, steps: [Step]) -> Report {
     watch_frames(edit seen, setup, machine)
   }
 
+  expect_every_frame_usable(machine, start)
   machine.report
 }
 
@@ -135,6 +149,32 @@ fn watch_displacement(setup: Setup, before: Machine, after: Machine, node: Int, 
     and longest >= ratio * newcomer
 }
 
+// A loan costs its own node just the replicas that no longer fit, and nothing else changes.
+fn watch_loan(before: Machine, after: Machine, node: Int, count: Int) {
+  excess = max(before.frames_used(node) - count, 0)
+  expect after.report.since(before.report) == Report { evictions: excess }
+  expect after.frames_used(node) == before.frames_used(node) - excess
+  for page in 0..after.page_count {
+    holders = after.holders(page)
+    expect after.home(page) == before.home(page)
+    expect holders == before.holders(page).filter(other => other != node or holders.has(node))
+    for holder in holders { expect after.wait(holder, page) == before.wait(holder, page) }
+  }
+}
+
+// Gives a copy of the machine all of its frames back, and has each node in turn fill its own.
+fn expect_every_frame_usable(machine: Machine, start: Setup) {
+  var probe = copy machine
+  for node, count in start.frames {
+    probe.set_frames(node, count)
+    for page in 0..start.pages { probe.release(page) }
+    fitting = min(count, start.pages)
+    for page in 0..fitting { probe.write(node, page, u64(page + 1)) }
+    expect probe.frames_used(node) == fitting
+    for page in 0..fitting { expect probe.read(node, page) == u64(page + 1) }
+  }
+}
+
 // Reads a copy of the machine, so that the run isn't disturbed.
 fn expect_everyone_reads(machine: Machine, page: Int, value: u64) {
   var probe = copy machine
@@ -154,6 +194,7 @@ fn watch_frames(edit seen: [Seen], setup: Setup, machine: Machine) {
 
   for node, count in held {
     expect count <= setup.frames[node] and count == machine.frames_used(node)
+    expect machine.frames(node) == setup.frames[node]
   }
 }
 
@@ -177,4 +218,13 @@ test "the rules hold through long runs, in which everything happens often" {
   expect reports.sum(report => report.evictions) > 100
   expect reports.sum(report => report.no_room) > 100
   if ratio is not none { expect reports.sum(report => report.displacements) > 100 }
+}
+
+test "the rules hold through long runs in which frames are lent" {
+  set_time_limit(120s)
+  ratio = each(workloads.off_and_on)
+  for seed in 0..120 {
+    (setup, steps) = workloads.lending_run(seed)
+    _ = watch(setup.with_ratio(ratio), steps)
+  }
 }

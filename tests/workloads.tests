@@ -14,8 +14,11 @@ pub fn Setup.with_ratio(self, displace_ratio: Ratio?) -> Setup {
 pub const ratios: List<Ratio?> = [none, 2, 3, 8]
 pub const off_and_on: List<Ratio?> = [none, 2]
 
-// A node and a page.
-pub type Step = load(Int, Int) | store(Int, Int) | release(Int)
+pub type Step =
+  | load(node: Int, page: Int)
+  | store(node: Int, page: Int)
+  | release(page: Int)
+  | set_frames(node: Int, count: Int)
 
 pub type Small = Int where 0 <= it <= 3
 
@@ -29,7 +32,7 @@ pub data Sketch {
   steps: List<(Action, Small, Small)>,
 }
 
-pub type Action = load | load_twice | store | release
+pub type Action = load | load_twice | store | release | set_frames
 
 pub fn Sketch.expand(self) -> (Setup, List<Step>) {
   policy = Policy {
@@ -46,6 +49,7 @@ pub fn Sketch.expand(self) -> (Setup, List<Step>) {
       :load_twice => steps.grow_by(2, :load(node, page))
       :store => steps.push(:store(node, page))
       :release => steps.push(:release(page))
+      :set_frames => steps.push(:set_frames(node, any_page))
     }
   }
 
@@ -89,13 +93,37 @@ pub fn long_run(seed: Int) -> (Setup, List<Step>) {
   (Setup { frames, pages, policy }, steps)
 }
 
-// Returns what the step read or wrote, or none if it was refused for lack of frames.
+// A long run in which nodes lend frames now and then, and often get them all back. Some of the
+// counts are out of range.
+pub fn lending_run(seed: Int) -> (Setup, List<Step>) {
+  (crowded, plain_steps) = long_run(seed)
+  var rng = random.stream(seed, 1), steps = List<Step>()
+
+  // A node needs some frames to spare, if one loan is to evict several replicas.
+  spare = rng.below(5)
+  setup = Setup { ..crowded, frames: crowded.frames.map(count => count + spare) }
+  for step in plain_steps {
+    steps.push(step)
+    if step is :load(node, _) and rng.chance(0.05) {
+      most = setup.frames[node]
+      steps.push(:set_frames(node, if rng.chance(0.5) { most } else { rng.below(most + 3) - 1 }))
+    }
+  }
+
+  (setup, steps)
+}
+
+// Returns what the step read or wrote, or none if it was refused for lack of frames or for its
+// count.
 pub fn perform(edit machine: Machine, step: Step, value: u64) -> u64? {
   {
     match step {
       :load(node, page) => return machine.read(node, page)
       :store(node, page) => machine.write(node, page, value)
       :release(page) => machine.release(page)
+      :set_frames(node, count) => machine.set_frames(node, count) catch numa.FrameCountError(_) {
+        return none
+      }
     }
   } catch :out_of_frames {
     return none
