@@ -219,6 +219,7 @@ pub fn Frames.max_count(self, node: Size) -> Size {
 // Lends free frames, or takes lent ones back, so that the node has this many.
 pub fn Frames.set_count(edit self, node: Size, count: Size) {
   proved require node < @node_count() and @used(node) <= count <= @capacity(node)
+  claim if count == (old self).frame_count(node) { identical(self, old self) }
   claim every n in 0..@node_count() {
     @frame_count(n) == if n == node { count } else { (old self).frame_count(n) }
   }

@@ -19,6 +19,9 @@ pub type Memory {
     @tables.pages_held(n) + @frames.free_count(n) == @frames.frame_count(n)
   }
 
+  claim @originals.size == @tables.node_count
+  claim every n in 0..@tables.node_count { @originals[n] == @tables.originals_held(n) }
+
   // No copy is ever stale: a page has the same word from every node.
   claim every p in 0..@tables.page_count {
     every n in 0..@tables.node_count { @word(n, p) == @word(0, p) }
@@ -196,12 +199,22 @@ pub fn Memory.new(capacities: [Size], page_count: PageCount) -> Memory {
   }
 }
 
-pub fn Memory.original_count(self, node: Node) -> Int { @originals[node] }
+pub fn Memory.original_count(self, node: Node) -> Int {
+  proved require node < @tables.node_count
+  claim result == @tables.originals_held(node)
+
+  @originals[node]
+}
 
 // Lends free frames, or takes lent ones back, so that the node has this many.
 pub fn Memory.set_frames(edit self, node: Node, count: Size) {
   proved require node < @tables.node_count
   proved require @tables.pages_held(node) <= count <= @frames.capacity(node)
+  claim never panics
+  claim if count == (old @frames).frame_count(node) { identical(self, old self) }
+  claim every n in 0..@tables.node_count {
+    @frames.frame_count(n) == if n == node { count } else { (old @frames).frame_count(n) }
+  }
 
   @frames.set_count(node, count)
 }
@@ -435,6 +448,17 @@ pub fn Memory.replicate(edit self, node: Node, page: Page, wait: Wait) -> Bool {
   @tables.set(node, page, Entry.new(:replica, frame))
   @frames.mark_replica(node, frame, u32(page), wait)
   proof page_table.count_one_page(old @tables, @tables, page)
+  prove every p in 0..@tables.page_count {
+    every n in 0..@tables.node_count {
+      entry = (old @tables).at(n, p)
+      entry.kind() == :unmapped or entry.frame() != frame
+    }
+  }
+
+  prove every p in 0..@tables.page_count {
+    every n in 0..@tables.node_count { @word(n, p) == (old self).word(n, p) }
+  }
+
   true
 }
 
@@ -480,6 +504,7 @@ pub fn Memory.evict_if_full(edit self, node: Node) -> Bool {
 
   if not @frames.is_full(node) { return false }
   page = @frames.longest_idle(node) else @frames.slowest_replica(node) else return false
+  prove page < @tables.page_count and @tables.at(node, page).kind() == :replica
   original = @tables.entry(@home_of(page), page)
   @frames.free(node, @tables.entry(node, page).frame())
   @tables.set(node, page, Entry.new(:remote, original.frame()))

@@ -156,6 +156,7 @@ pub type Machine {
   }
 
   claim every method { @has_setup_of(old self) }
+  claim every method except [set_frames] { @has_frame_counts_of(old self) }
 
   // Only write and release change a page's word, so a replayed write doesn't.
   claim every method except [write, release] {
@@ -172,12 +173,14 @@ pub type Machine {
     @memory.keeps_waits_of(old @memory)
   }
 
-  // Only an access can move a page, add to the report or advance the scanner.
+  // Only an access can move a page or advance the scanner.
   claim every pub method except [read, write, replay] {
-    @report == old @report
-      and scanner_waits(old self, self)
+    scanner_waits(old self, self)
       and every p in 0..@page_count { stays(old self, self, p) or not @is_in_memory(p) }
   }
+
+  // Only an access or a loan adds to the report.
+  claim every pub method except [read, write, replay, set_frames] { @report == old @report }
 
 // Makes a machine with a node for each item of frames, which says how many frames that node has.
 // Pages are numbered from 0, and take no frame until they're touched.
@@ -191,7 +194,7 @@ pub fn Machine.new(frames: [Int], pages: Int, policy: Policy = Policy {}) -> Mac
   claim if succeeds {
     result.node_count == frames.size
       and result.page_count == pages
-      and (every n, count in frames { result.frame_count(n) == count })
+      and (every n, count in frames { result.frame_count(n) == result.frames_made(n) == count })
       and every p in 0..pages { not result.is_in_memory(p) and result.word(p) == 0 }
   }
 
@@ -319,16 +322,62 @@ pub fn Machine.release(edit self, page: Int) fails AccessError {
 // that it was made with. Free frames go first, and then replicas give way as they would to new
 // pages. An original never does, so this fails if the node holds more of those than count.
 pub fn Machine.set_frames(edit self, node: Int, count: Int) fails AccessError | FrameCountError {
+  claim succeeds
+    == (0 <= node < @node_count and (old self).originals_held(node) <= count <= @frames_made(node))
+  claim if fails or count == (old self).frame_count(node) { identical(self, old self) }
+  claim if succeeds {
+    every n in 0..@node_count {
+      @frame_count(n) == if n == node { count } else { (old self).frame_count(n) }
+    }
+  }
+
+  // It evicts no more replicas than it has to, and counts each one.
+  spec excess = max((old self).pages_held(node) - count, 0)
+  claim if succeeds { @pages_held(node) == (old self).pages_held(node) - excess }
+  claim if succeeds { counts_evictions(old self, self, excess) }
+  claim lends_rightly(old self, self, node)
+
+  // A count that has room for all that the node holds is never refused, so frames can come back.
+  claim if 0 <= node < @node_count and (old self).pages_held(node) <= count <= @frames_made(node) {
+    succeeds
+  }
+
+  // No page is lost, moved or forgotten.
+  claim every p in 0..@page_count { stays(old self, self, p) }
+
+  proof page_table.originals_are_held(@memory.tables, node)
   checked = @checked_node(node)
   most = @memory.frames.max_count(checked)
   if not 0 <= count <= most { fail FrameCountError.out_of_range(count, most) }
   originals = @memory.original_count(checked)
   if count < originals { fail FrameCountError.too_many_originals(count, originals) }
 
+  before_evicting = max(count, @memory.frames.used(checked))
+  @memory.set_frames(checked, before_evicting)
+
   // The node is full at the start of each pass, so each evicts one replica and lends its frame.
-  used = @memory.frames.used(checked)
-  @memory.set_frames(checked, max(count, used))
-  for left in reverse count..used {
+  for left in reverse count..before_evicting {
+    invariant @has_setup_of(old self)
+    invariant @pages_held(node) == min(left, (old self).pages_held(node))
+    invariant every n in 0..@node_count {
+      @frame_count(n) == if n == node { left } else { (old self).frame_count(n) }
+    }
+
+    invariant @originals_held(node) == originals
+    invariant counts_evictions(old self, self, before_evicting - left)
+    invariant lends_rightly(old self, self, node)
+    invariant @memory.keeps_ages_of(old @memory) and @memory.keeps_waits_of(old @memory)
+    invariant every p in 0..@page_count { @word(p) == (old self).word(p) }
+
+    prove every p in 0..@page_count {
+      every q in 0..@page_count {
+        if @may_evict(node, p) and not @is_idle(node, p) and @has_replica(node, q) {
+          not @is_idle(node, q) and @replica_wait(node, q) <= @replica_wait(node, p)
+        }
+      }
+    }
+
+    proof page_table.the_rest_are_replicas(@memory.tables, node)
     @make_room(checked)
     @memory.set_frames(checked, left)
   }
@@ -336,6 +385,9 @@ pub fn Machine.set_frames(edit self, node: Int, count: Int) fails AccessError | 
 
 // Returns how many frames the node has now, which leaves out those that are lent.
 pub fn Machine.frames(self, node: Int) -> Int fails AccessError {
+  claim fails == not 0 <= node < @node_count
+  claim if succeeds { result == @frame_count(node) }
+
   @memory.frames.count(@checked_node(node))
 }
 

@@ -114,6 +114,12 @@ pub spec fn Tables.pages_held(self, node: Int) -> Int {
   range_list(0, @page_count).count(page => @at(node, page).is_local())
 }
 
+pub spec fn Tables.originals_held(self, node: Int) -> Int {
+  opaque
+
+  range_list(0, @page_count).count(page => @at(node, page).kind() == :original)
+}
+
 spec fn entry_in(entries: [Entry], node_count: Int, node: Int, page: Int) -> Entry {
   opaque
 
@@ -250,7 +256,7 @@ pub spec fn Tables.differs_only_at(self, page: Int, other: Tables) -> Bool {
   }
 }
 
-// A change to one page's row only changes a node's count of pages by that page.
+// A change to one page's row only changes a node's counts of pages and originals by that page.
 pub proof fn count_one_page(before: Tables, after: Tables, page: Int) {
   require before.node_count == after.node_count, before.page_count == after.page_count
   require 0 <= page < after.page_count, after.differs_only_at(page, before)
@@ -265,4 +271,36 @@ pub proof fn count_one_page(before: Tables, after: Tables, page: Int) {
       p => before.at(n, p).is_local(),
     )
   }
+
+  claim every n in 0..after.node_count {
+    after.originals_held(n) - Int(after.at(n, page).kind() == :original)
+      == before.originals_held(n) - Int(before.at(n, page).kind() == :original)
+  } by {
+    count_differs_at(
+      range_list(0, after.page_count),
+      page,
+      p => after.at(n, p).kind() == :original,
+      p => before.at(n, p).kind() == :original,
+    )
+  }
+}
+
+// Each page that a node holds beyond its originals is a replica.
+pub proof fn the_rest_are_replicas(tables: Tables, node: Int) {
+  require tables.pages_held(node) > tables.originals_held(node)
+  claim any p in 0..tables.page_count { tables.at(node, p).kind() == :replica }
+
+  if every p in 0..tables.page_count { tables.at(node, p).kind() != :replica } {
+    count_same(
+      range_list(0, tables.page_count),
+      p => tables.at(node, p).is_local(),
+      p => tables.at(node, p).kind() == :original,
+    )
+  }
+}
+
+pub proof fn originals_are_held(tables: Tables, node: Int) {
+  claim tables.originals_held(node) <= tables.pages_held(node)
+
+  unfold tables.originals_held(node)
 }

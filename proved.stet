@@ -22,6 +22,19 @@ pub fn read_back(
   machine.read(reader, page)
 }
 
+// Whatever happens during a loan, the node can have its frames back, and every page keeps its word.
+pub fn lend_and_take_back(edit machine: Machine, node: Int, count: Int, trace: [Access])
+    fails numa.AccessError | numa.FrameCountError {
+  proved require 0 <= node < machine.node_count and count <= machine.frame_count(node)
+  claim succeeds and machine.frame_count(node) == (old machine).frame_count(node)
+  claim every p in 0..machine.page_count { machine.word(p) == (old machine).word(p) }
+
+  had = machine.frames(node)
+  machine.set_frames(node, count) catch _ {}
+  machine.replay(trace) catch _ {}
+  machine.set_frames(node, had)
+}
+
 // In a run that begins before a page is touched, any access that changes that page's home is a
 // sample, and the page's sample before it came from the same remote node.
 pub proof fn a_move_takes_two_samples(run: Run, at: Int) {

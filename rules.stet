@@ -12,7 +12,11 @@ pub spec fn Machine.has_setup_of(self, other: Machine) -> Bool {
     and @rules == other.rules
     and @displace_ratio == other.displace_ratio
     and @scan_interval == other.scan_interval
-    and every n in 0..@node_count { @frame_count(n) == other.frame_count(n) }
+    and every n in 0..@node_count { @frames_made(n) == other.frames_made(n) }
+}
+
+pub spec fn Machine.has_frame_counts_of(self, other: Machine) -> Bool {
+  every n in 0..@node_count { @frame_count(n) == other.frame_count(n) }
 }
 
 pub spec fn Machine.starts_with(self, policy: Policy) -> Bool {
@@ -40,6 +44,11 @@ pub spec fn Machine.copy_count(self, page: Int) -> Int {
 }
 
 pub spec fn Machine.pages_held(self, node: Int) -> Int { @memory.tables.pages_held(node) }
+
+pub spec fn Machine.originals_held(self, node: Int) -> Int { @memory.tables.originals_held(node) }
+
+// How many frames the node was made with, and how many it has now.
+pub spec fn Machine.frames_made(self, node: Int) -> Int { @memory.frames.capacity(node) }
 
 pub spec fn Machine.frame_count(self, node: Int) -> Int { @memory.frames.frame_count(node) }
 
@@ -178,6 +187,7 @@ pub spec fn Step.keeps_the_rules(self) -> Bool {
 
   @before.has(@node, @page)
     and @after.has_setup_of(@before)
+    and @after.has_frame_counts_of(@before)
     and @places_rightly()
     and @counts_the_access()
     and @counts_its_fault()
@@ -267,6 +277,32 @@ spec fn evicts_rightly(before: Machine, after: Machine, page: Int) -> Bool {
       }
     }
   }
+}
+
+// Only this node loses replicas, and every other entry is as it was. A replica that isn't idle only
+// goes if none that stays there is idle, or has a longer wait.
+spec fn lends_rightly(before: Machine, after: Machine, node: Int) -> Bool {
+  (every p in 0..before.page_count {
+    every n in 0..before.node_count {
+      after.at(n, p) == before.at(n, p)
+        or (n == node and before.has_replica(n, p) and after.at(n, p).kind() == :remote)
+    }
+  })
+    and every gone in 0..before.page_count {
+      every kept in 0..before.page_count {
+        is_lost = before.has_replica(node, gone) and not after.has_replica(node, gone)
+        if is_lost and not before.is_idle(node, gone) and after.has_replica(node, kept) {
+          not before.is_idle(node, kept)
+            and before.replica_wait(node, kept) <= before.replica_wait(node, gone)
+        }
+      }
+    }
+}
+
+// The report has this many more evictions, and is otherwise the same.
+spec fn counts_evictions(before: Machine, after: Machine, count: Int) -> Bool {
+  after.report.evictions == before.report.evictions + count
+    and Report { ..after.report, evictions: before.report.evictions } == before.report
 }
 
 // A read costs its own page no replica.
