@@ -406,11 +406,6 @@ pub fn Memory.move(edit self, node: Node, page: Page) -> Bool {
 
   home = @home_of(page)
   frame = @frames.allocate(node, @load(node, page)) else return false
-  @originals[home] -= 1
-  @originals[node] += 1
-  free_copies(@tables, edit @frames, page, keeper: none)
-  @tables.map_only_copy(node, page, frame)
-  proof page_table.count_one_page(old @tables, @tables, page)
   prove every p in 0..@tables.page_count {
     every n in 0..@tables.node_count {
       entry = (old @tables).at(n, p)
@@ -418,8 +413,17 @@ pub fn Memory.move(edit self, node: Node, page: Page) -> Bool {
     }
   }
 
+  @originals[home] -= 1
+  @originals[node] += 1
+  free_copies(@tables, edit @frames, page, keeper: none)
+  @tables.map_only_copy(node, page, frame)
+  proof page_table.count_one_page(old @tables, @tables, page)
   prove every p in 0..@tables.page_count {
     every n in 0..@tables.node_count { @word(n, p) == (old self).word(n, p) }
+  }
+
+  prove every p in 0..@tables.page_count {
+    every n in 0..@tables.node_count { p == page or @is_idle(n, p) == (old self).is_idle(n, p) }
   }
 
   true
@@ -445,9 +449,6 @@ pub fn Memory.replicate(edit self, node: Node, page: Page, wait: Wait) -> Bool {
   claim @has_set_wait(old self, node, page, wait.length())
 
   frame = @frames.allocate(node, @load(node, page)) else return false
-  @tables.set(node, page, Entry.new(:replica, frame))
-  @frames.mark_replica(node, frame, u32(page), wait)
-  proof page_table.count_one_page(old @tables, @tables, page)
   prove every p in 0..@tables.page_count {
     every n in 0..@tables.node_count {
       entry = (old @tables).at(n, p)
@@ -455,10 +456,9 @@ pub fn Memory.replicate(edit self, node: Node, page: Page, wait: Wait) -> Bool {
     }
   }
 
-  prove every p in 0..@tables.page_count {
-    every n in 0..@tables.node_count { @word(n, p) == (old self).word(n, p) }
-  }
-
+  @tables.set(node, page, Entry.new(:replica, frame))
+  @frames.mark_replica(node, frame, u32(page), wait)
+  proof page_table.count_one_page(old @tables, @tables, page)
   true
 }
 

@@ -821,7 +821,9 @@ fn Machine.make_room(edit self, node: Node) {
   claim every p in 0..@page_count { stays(old self, self, p) }
   claim if (old self).has_free_frame(node) { identical(self, old self) }
   claim every p in 0..@page_count {
-    @at(node, p) == (old self).at(node, p) or (old self).may_evict(node, p)
+    every n in 0..@node_count {
+      @at(n, p) == (old self).at(n, p) or (n == node and (old self).may_evict(n, p))
+    }
   }
 
   if @memory.evict_if_full(node) { @report.evictions += 1 }

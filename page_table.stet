@@ -289,18 +289,8 @@ pub proof fn count_one_page(before: Tables, after: Tables, page: Int) {
 pub proof fn the_rest_are_replicas(tables: Tables, node: Int) {
   require tables.pages_held(node) > tables.originals_held(node)
   claim any p in 0..tables.page_count { tables.at(node, p).kind() == :replica }
-
-  if every p in 0..tables.page_count { tables.at(node, p).kind() != :replica } {
-    count_same(
-      range_list(0, tables.page_count),
-      p => tables.at(node, p).is_local(),
-      p => tables.at(node, p).kind() == :original,
-    )
-  }
 }
 
 pub proof fn originals_are_held(tables: Tables, node: Int) {
   claim tables.originals_held(node) <= tables.pages_held(node)
-
-  unfold tables.originals_held(node)
 }
