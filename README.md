@@ -43,6 +43,8 @@ a few popular fares, where they settle at 74% with `displace_ratio` off, and 7% 
 | `read(node, page)`, `write(node, page, value)` | Makes one access. A page holds one `u64`, which stands for its contents. |
 | `replay(trace)` | Makes a list of `Access { node, page, is_write }`, with no values. |
 | `release(page)` | Frees a page, which then reads as 0. |
+| `set_frames(node, count)` | Lends some of a node's frames, or takes them back, so that it has `count`. |
+| `frames(node)` | Says how many frames the node has now. |
 | `home(page)`, `holders(page)`, `frames_used(node)` | Say where the original is, where all the copies are, and how full a node is. |
 | `wait(node, page)` | Gives the wait of that node's replica, or `none` if it has none or `displace_ratio` is off. It fails if the node or page doesn't exist. |
 | `report` | Counts accesses, remote ones, samples, moves, replications, invalidations, evictions, displacements and `no_room`. |
@@ -102,6 +104,26 @@ There are two limits:
 - Among equally popular pages, the option makes copies that gain nothing.
 - Even without it, replicas that are read less than once in two sweeps can be swapped endlessly.
 
+## Lending a node's frames
+`machine.set_frames(1, 200)` leaves node 1 with 200 frames, at once and until the next such call for
+that node. All placement then goes by that count, which `machine.frames(1)` gives.
+
+Free frames are given up first. Then the node's replicas give way, one after another, in the order that
+they would to a new page. Each counts and costs as one eviction, and isn't a displacement. Frames that
+come back are free, and fill in the usual ways. Setting the count that a node already has does nothing.
+Neither call is an access, so the scanner doesn't advance and no wait changes.
+
+A call that fails changes nothing:
+
+| Failure | When |
+|-|-|
+| `AccessError.no_such_node(node)` | The node doesn't exist. `frames` fails with this too. |
+| `FrameCountError.out_of_range(count, most)` | The count is below 0, or above the `most` that the node was made with. |
+| `FrameCountError.too_many_originals(count, originals)` | The node is home to more pages than `count`. |
+
+**A loan never moves or drops an original,** even one that has replicas elsewhere. So the least that a
+node can have is the `originals` in that last failure, until some of them move or are released.
+
 ## Size and speed
 A machine has up to 64 nodes, 2^28 frames and 2^32 pages, and runs for 2^53 accesses. It takes 33
 bytes a frame, about 500 a node, and for each page 8 bytes and 4 more a node. Of that, waits take 1
@@ -119,16 +141,18 @@ the host can't give it that much.
 That's with the default policy. The scanner ages each replica of the page that it reaches, so on
 replicated pages a `scan_interval` of 1 costs about 40 ns an access on 4 nodes, and 120 ns on 64.
 `displace_ratio` makes little difference. Finding an idle replica or the slowest takes the same few
-steps however many frames a node has.
+steps however many frames a node has. `set_frames` only takes time for the replicas that it evicts,
+and a lent frame still takes its memory on the host.
 
 ## What's proved, and what's tested
 These are **proved** of the machine's own calls, for every size of machine. The claims are in
 numa.stet, their terms in rules.stet, and the rules about whole runs in proved.stet.
 - A read from any node returns what was last written to the page, or 0 if it's new or was released.
-  A replay changes no page's word.
+  A replay or a loan changes no page's word.
 - After a write, the page has one copy. A page with replicas has no writable entry, and counts as
   read-only.
-- No node holds more pages than it has frames. No two copies share a frame, and no frame is lost.
+- No node holds more pages than it has frames, not counting those that it has lent. No two copies share
+  a frame, and no frame is lost.
 - A page's home changes only after two consecutive samples from the same remote node, and only to
   that node. The page was hidden from its home too for the second, so the home could have given it
   instead.
@@ -142,9 +166,9 @@ numa.stet, their terms in rules.stet, and the rules about whole runs in proved.s
   replica, or one whose wait is at least `displace_ratio` times the sample's.
 - With `displace_ratio` on, a replica's wait is that of the sample that made it, or of its own node's
   first read after a visit from the scanner, whichever was last. Waits are counted as described above.
-- A replica is only lost when its page is written or released, or its node is full and gains another
-  page. One that isn't idle only gives way if none on its node is idle or has a longer wait. An
-  eviction leaves its page's history alone.
+- A replica is only lost when its page is written or released, or its node lends its frame, or is full
+  and gains another page. One that isn't idle only gives way if none that stays on its node is idle or
+  has a longer wait. An eviction leaves its page's history alone.
 - A replica that isn't idle only gives way to another replica if `displace_ratio` is on, and its wait
   is at least that many times the newcomer's.
 - If a node is due a copy of a read-only page and has no room, each other node that has no copy, and
@@ -153,16 +177,21 @@ numa.stet, their terms in rules.stet, and the rules about whole runs in proved.s
   of a sweep between sweeps. It only ever leaves a page visible to the holders of a read-only one.
 - An access fails only for the reasons under Calls, and then changes nothing. A replay stops there.
   Each access that it makes keeps all of these rules.
-- `home`, `holders`, `frames_used` and `wait` agree with the page tables and frames. The report counts
-  each access, remote access, sample, move, replication, invalidation and displacement once.
+- `set_frames` gives that node just that count, and no other call changes it. It evicts only the replicas
+  that no longer fit, none on another node, and adds just those evictions to the report. It moves no
+  page, and leaves the scanner and the other replicas' waits alone.
+- It fails only for the three reasons above, and then changes nothing, as does setting the count that a
+  node has. Lent frames can always be taken back, and are then free frames for all of these rules.
+- `home`, `holders`, `frames`, `frames_used` and `wait` agree with the page tables and frames. The report
+  counts each access, remote access, sample, move, replication, invalidation and displacement once.
 
 It's also proved that the word of history only says to replicate after enough read samples since the
 last write that it was told of, from more than one node.
 
 **Where the proofs stop.** They're about calls that don't panic. `Machine.new`, `release` and each
 change to the tables and frames (memory.stet) are proved not to, unless the host runs out of memory.
-The rest of an access isn't: its clock, its counters, and the sums for the scanner and for waits are
-**checked at run time**. A sample is any access that finds its mapping hidden.
+The rest of an access or a loan isn't: the clock, the counters, and the sums for the scanner and for
+waits are **checked at run time**. A sample is any access that finds its mapping hidden.
 
 These are **only tested**:
 - That a page is only hidden by the scanner or a sample that finds no room, and that it stays hidden
@@ -170,10 +199,13 @@ These are **only tested**:
 - That the history is told of every write, and that the machine only replicates when it says to.
 - Which node a new page goes to, and that a move evicts a busy replica if it has to.
 - That a page evicts just one replica, and that it's the one that has been idle longest, or with
-  `displace_ratio` off the oldest. Which of two replicas with the same wait is the slowest.
+  `displace_ratio` off the oldest, and that a loan keeps that order too. Which of two replicas with the
+  same wait is the slowest.
 - That idle replicas and waits change nothing in a run in which no node fills up.
-- That with `displace_ratio` off, runs give the answers and counts that they did before it existed.
-- The report's `evictions` and `no_room`, `since`, and the amounts in `costs`.
+- That with `displace_ratio` off, runs give the answers and counts that they did before it existed, and
+  that runs with no loan give what they did before `set_frames`.
+- The `evictions` and `no_room` that accesses count, `since`, and the amounts in `costs`.
+- Which failure `set_frames` gives, and the numbers in it.
 - That a replay ends in exactly the state that the same calls would.
 
 tests/rules.tests checks the rules after every step of generated runs, and tests/model.tests compares
