@@ -145,66 +145,80 @@ steps however many frames a node has. `set_frames` only takes time for the repli
 and a lent frame still takes its memory on the host.
 
 ## What's proved, and what's tested
-These are **proved** of the machine's own calls, for every size of machine. The claims are in
+The rules below are **proved** of the machine's own calls, for every size of machine. The claims are in
 numa.stet, their terms in rules.stet, and the rules about whole runs in proved.stet.
+
+**Reads and writes**
 - A read from any node returns what was last written to the page, or 0 if it's new or was released.
   A replay or a loan changes no page's word.
-- After a write, the page has one copy. A page with replicas has no writable entry, and counts as
-  read-only.
+- After a write, the page has one copy.
 - No node holds more pages than it has frames, not counting those that it has lent. No two copies share
   a frame, and no frame is lost.
-- A page's home changes only after two consecutive samples from the same remote node, and only to
-  that node. The page was hidden from its home too for the second, so the home could have given it
-  instead.
-- A move starts a cooling-off period of the policy's length, and so does a write that removes
-  replicas. Until that ends or the page is released, its home stays put and it gets no replicas.
-- The second such sample always gets the node a copy, if the page has cooled, the node has a free
-  frame or an idle replica, and that access isn't a write that removes replicas.
-- A replica is idle just when the scanner has reached its page twice since its own node last read it.
-  No access to a replica is a sample.
-- A node that's due a replica, by the page's word of history, gets it if it has a free frame, an idle
-  replica, or one whose wait is at least `displace_ratio` times the sample's.
-- With `displace_ratio` on, a replica's wait is that of the sample that made it, or of its own node's
-  first read after a visit from the scanner, whichever was last. Waits are counted as described above.
-- A replica is only lost when its page is written or released, or its node lends its frame, or is full
-  and gains another page. One that isn't idle only gives way if none that stays on its node is idle or
-  has a longer wait. An eviction leaves its page's history alone.
-- A replica that isn't idle only gives way to another replica if `displace_ratio` is on, and its wait
-  is at least that many times the newcomer's.
-- If a node is due a copy of a read-only page and has no room, each other node that has no copy, and
-  would have had room for that sample, can be sampled at once, without waiting for the next sweep.
-- The scanner hides the next page after every `scan_interval` accesses, and pauses for at most a quarter
-  of a sweep between sweeps. It only ever leaves a page visible to the holders of a read-only one.
-- An access fails only for the reasons under Calls, and then changes nothing. A replay stops there.
-  Each access that it makes keeps all of these rules.
-- `set_frames` gives that node just that count, and no other call changes it. It evicts only the replicas
-  that no longer fit, none on another node, and adds just those evictions to the report. It moves no
-  page, and leaves the scanner and the other replicas' waits alone.
-- It fails only for the three reasons above, and then changes nothing, as does setting the count that a
-  node has. Lent frames can always be taken back, and are then free frames for all of these rules.
-- `home`, `holders`, `frames`, `frames_used` and `wait` agree with the page tables and frames. The report
-  counts each access, remote access, sample, move, replication, invalidation and displacement once.
+- An access fails only for the reasons under Calls, and then changes nothing.
+- Each access in a replay keeps all of these rules, and the replay stops at the first that fails.
 
-It's also proved that the word of history only says to replicate after enough read samples since the
-last write that it was told of, from more than one node.
+**Sampling and moving**
+- The scanner hides the next page after every `scan_interval` accesses, and pauses for at most a quarter
+  of a sweep between sweeps. It hides the page from every node, except that those with a copy of a
+  read-only page may still see it.
+- A page moves only after two consecutive samples from the same remote node, and only to that node.
+  The page is hidden from its home too before the second, so the home has a chance to keep it.
+- That second sample always gets the node a copy, if the page isn't cooling off, the node has a free
+  frame or an idle replica, and the access isn't a write that removes replicas.
+- A move starts a cooling-off period of the policy's length, and so does a write that removes
+  replicas. Until that ends or the page is released, it doesn't move and gets no replicas.
+
+**Replicas.** These rules go by the page's history. It calls the page *read-only* once it has counted
+`reads_to_replicate` read samples since the last write. A remote node's sample is *due* a replica if
+the page is then read-only, those samples came from more than one node, and it isn't cooling off. The
+history is proved not to call for a replica any sooner, given what it's told. **That it's told of
+every read sample and every write is only tested,** so it isn't proved that a page which everybody
+reads is ever replicated.
+- Only a read-only page has replicas.
+- A node that's due a replica gets it if it has room. That means a free frame, an idle replica, or one
+  whose wait is at least `displace_ratio` times the sample's.
+- If a sample calls for moving or replicating a read-only page and finds no room, the page is hidden
+  again at once from each node that has no copy and would have had room.
+- A replica is idle exactly when the scanner has reached its page twice since its own node last read
+  it. No access to a replica is a sample.
+- With `displace_ratio` on, a replica's wait is counted and set as "Popular pages on a crowded node"
+  describes.
+- A replica is only lost when its page is written or released, when its node lends its frame, or when
+  its node is full and gains another page. An eviction leaves its page's history alone.
+- A busy replica is never evicted while its node keeps one that's idle or has a longer wait.
+- A busy replica only gives way to another replica if `displace_ratio` is on, and its wait is at least
+  that many times the newcomer's.
+
+**Loans**
+- `set_frames` leaves the node with the count that you asked for, and no other call changes that.
+- It evicts only as many replicas as it has to, and none on another node. It adds just those evictions
+  to the report, moves no page, and leaves the scanner and the other replicas' waits alone.
+- It fails only for the three reasons under "Lending a node's frames", and then changes nothing.
+  Setting the count that a node already has changes nothing either.
+- Lent frames can always be taken back, and are then as free as any others.
+
+**What the machine tells you**
+- `home`, `holders`, `frames`, `frames_used` and `wait` agree with the page tables and frames.
+- The report counts each access, remote access, sample, move, replication, invalidation and
+  displacement once.
 
 **Where the proofs stop.** They're about calls that don't panic. `Machine.new`, `release` and each
-change to the tables and frames (memory.stet) are proved not to, unless the host runs out of memory.
-The rest of an access or a loan isn't: the clock, the counters, and the sums for the scanner and for
-waits are **checked at run time**. A sample is any access that finds its mapping hidden.
+change to the tables and frames (memory.stet) are proved not to panic, unless the host runs out of
+memory. In the rest of an access or a loan, the arithmetic for the clock, the counters, the scanner and
+waits is **checked at run time**.
 
-These are **only tested**:
+These too are **only tested**:
 - That a page is only hidden by the scanner or a sample that finds no room, and that it stays hidden
-  until it's sampled, written or released.
-- That the history is told of every write, and that the machine only replicates when it says to.
+  until it's sampled, written or released. The proofs call any access to a hidden page a sample.
+- That the machine only makes a replica when the page's history calls for one.
 - Which node a new page goes to, and that a move evicts a busy replica if it has to.
-- That a page evicts just one replica, and that it's the one that has been idle longest, or with
-  `displace_ratio` off the oldest, and that a loan keeps that order too. Which of two replicas with the
-  same wait is the slowest.
+- That making room for a page evicts just one replica.
+- The rest of the order of evictions, for a page or a loan: the longest idle goes first, the oldest busy
+  one goes with `displace_ratio` off, and of two equal waits the one that was set longer ago goes.
 - That idle replicas and waits change nothing in a run in which no node fills up.
 - That with `displace_ratio` off, runs give the answers and counts that they did before it existed, and
   that runs with no loan give what they did before `set_frames`.
-- The `evictions` and `no_room` that accesses count, `since`, and the amounts in `costs`.
+- The report's `no_room`, its `evictions` other than a loan's, `since`, and the amounts in `costs`.
 - Which failure `set_frames` gives, and the numbers in it.
 - That a replay ends in exactly the state that the same calls would.
 
