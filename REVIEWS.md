@@ -43,3 +43,61 @@ README.md or NOTES.md names each of these, so none is counted as a bug. The wors
 README.md left out one gap: no claim says that the machine counts a page's read samples. In a scratch
 copy that recorded each page's first read sample as a write, so that nothing was ever replicated, every
 claim was still proved. The tests do catch that, as 14 of the 31 in numa.tests failed.
+
+## 2027-01-08, second review, at f317272
+**One bug found.**
+
+### Bug: a page that everybody only reads can move forever, and never be replicated
+**Input.** Frames [1, 1, 1], 1 page, `scan_interval` 1, `cooling_sweeps` 0, and `reads_to_replicate` at
+its default of 3. In the ticket's notation, make `0w0 1r0 1r0 2r0`. The second read moves the page to
+node 1.
+
+**The right answer** is that the holders are [1, 2]. The last read is the third sample since the write,
+those came from two nodes, the page isn't cooling off, and node 2 has a free frame. README.md says that
+such a page is replicated ("Where a page goes"). NOTES.md says that a page with several sampled readers
+since its last write gets replicas. Neither makes an exception for a page that has moved.
+
+**The program** gives [1], with 3 samples and no `no_room`. After `0w0`, 1,000 rounds of
+`1r0 1r0 2r0 2r0 0r0 0r0` make 6,000 samples, 3,000 moves and no replica.
+
+**It happens under the default policy too.** Take four nodes of 516 frames, and 516 pages. Node 0 writes
+pages 0 to 511, the fares. Then nodes 1, 2, 3, 0 and so on each make two passes in turn, for 400 passes.
+In a pass, node n reads each fare in order, and reads page 512 + n 499 times after each. That makes
+102,400 moves and no replica, and costs 518 ms, against 9 ms with placement off. With one pass or three
+in each turn, every fare reaches every node, for 6 or 8 ms.
+
+**The owner's cases conflict with the written rule.** A scratch copy that followed it got both inputs
+right, but missed the exact counts of this ticket's case 7 (508 frames used on node 0, not 507) and of
+the last ticket's case 8 (78,005 remote reads, not 85,070). So the rule or those counts may have to give.
+
+### What was tried
+The first review checked single calls against a model, so this one looked at longer runs.
+- 20,000 loops of reads, many in step with the scanner, before, during and after a loan. Each reader with
+  a free frame should end with a copy. Those that didn't had pages that kept moving, as above, or a sweep
+  of under four accesses, which NOTES.md says has no pause.
+- 40,000 replays of 0 to 20,000 accesses, against the same calls on a copy of the machine, with loans
+  between them. About 12,000 ended in a failure. The errors, reports, homes, holders and waits agreed.
+- A run of 20 billion accesses, with waits on either side of 2^32 and a cooling-off period longer than
+  that. Also 64 nodes with just over 2^26 pages, whose tables have more than 2^32 entries.
+- `stet add`, `build`, `prove` and `release` in a new program. Its proof took a minute, as README.md says.
+
+### More gaps, for the owner to decide
+Each follows from the rules in README.md or NOTES.md, so none is counted as a bug. The worst is first.
+
+1. **Seldom-read fares can take a node's spare frames for good, and `displace_ratio` then does nothing.**
+   Take frames [2048, 64, 64, 64], 2,048 pages and a ratio of 32. Node 0 writes every page. The nodes take
+   turns to read, with nine reads in ten going to the last 32 pages and the rest to any. Pages whose first
+   two samples happen to come from one node move there, until nodes 1 to 3 hold only originals, which
+   never give way. After 300 million reads, 75% are still remote, as with placement off. If node 0 first
+   makes 2 million reads of the pages in order, nothing moves, and it settles at 7%.
+2. **A page follows the node that touches it first, even if another uses it far more.** Take frames
+   [64, 64], 64 pages that node 0 has written, and the default policy. For each page in turn, node 1 reads
+   it once and node 0 then writes it 99 times. Every page moves to node 1. In the second 1,000 rounds 99%
+   of accesses are remote, against 1% with placement off. The scanner's pauses don't prevent it.
+3. **Page numbers that aren't used slow placement down.** Take four nodes of 512 frames, which take turns
+   at random reads of 512 fares that node 0 wrote. With `pages` at 2^20, 100 million reads make no move
+   or replica, and 75% are remote. With `pages` at 512, 0.4% are.
+
+One harmless difference: README.md says that a page moves if the sample before came from the same remote
+node. It takes one sample more if a write removed replicas between them. On the bug's small machine,
+`0w0 0r0 0r0 1r0 0w0 1r0` leaves the page on node 0.
