@@ -1,16 +1,16 @@
 // Checks that waits make no difference while displace_ratio is off. The numbers here were taken
 // from the machine as it was before it had that option.
-import numa { Report }
-import ./workloads
+import numa { Policy, Report }
+import ./workloads { Setup }
 
 fn mixed(hash: u64, number: u64) -> u64 { (hash *% 1_000_003) +% number }
 
-test "crowded runs give the answers and reports that they always have" {
-  set_time_limit(120s)
+// Returns a hash of every step's answer and holders, and each run's report.
+fn run_all(adjust: fn(Setup) -> Setup) -> (u64, List<Report>) {
   var reports = List<Report>(), answers: u64 = 0
   for seed in 0..300 {
     (setup, steps) = workloads.long_run(seed)
-    var machine = setup.machine()
+    var machine = adjust(setup).machine()
     for at, step in steps {
       outcome = workloads.perform(edit machine, step, u64(at + 1))
       answers = mixed(answers, if outcome is some(word) { word + 1 } else { 0 })
@@ -24,6 +24,12 @@ test "crowded runs give the answers and reports that they always have" {
     reports.push(machine.report)
   }
 
+  (answers, reports)
+}
+
+test "crowded runs give the answers and reports that they always have" {
+  set_time_limit(120s)
+  (answers, reports) = run_all(setup => setup)
   expect answers == 11_057_775_160_540_006_372
   expect reports.sum(report => report.accesses) == 278_345
   expect reports.sum(report => report.remote_accesses) == 124_006
@@ -33,4 +39,17 @@ test "crowded runs give the answers and reports that they always have" {
   expect reports.sum(report => report.invalidations) == 2_803
   expect reports.sum(report => report.evictions) == 2_548
   expect reports.sum(report => report.no_room) == 33_186
+}
+
+test "so do crowded runs with replication off" {
+  set_time_limit(120s)
+  (answers, reports) = run_all(setup => {
+    Setup { ..setup, policy: Policy { ..setup.policy, reads_to_replicate: none } }
+  })
+
+  expect answers == 13_434_774_873_132_462_130
+  expect reports.sum(report => report.remote_accesses) == 141_284
+  expect reports.sum(report => report.samples) == 128_223
+  expect reports.sum(report => report.moves) == 5_280
+  expect reports.sum(report => report.no_room) == 18_109
 }
