@@ -670,6 +670,7 @@ fn Machine.sample(edit self, node: Node, page: Page, is_write: Bool) {
   claim took_sample(old self, self, node, page) and @report.samples == old @report.samples + 1
   claim Step { before: old self, after: self, node, page, is_write }.counts_its_copy()
   claim Step { before: old self, after: self, node, page, is_write }.crowds_nobody_out()
+  claim is_write or Step { before: old self, after: self, node, page, is_write }.adds_a_read()
   claim if is_write { @memory.keeps_waits_of(old @memory) }
   claim if not (old self).has_replica(node, page) {
     Step { before: old self, after: self, node, page, is_write }.sets_waits()

@@ -105,6 +105,57 @@ pub proof fn a_moved_page_stays(run: Run, moved_at: Int, at: Int) {
   if at > moved_at { a_moved_page_stays(run, moved_at, at - 1) }
 }
 
+// A page that several nodes only read gets replicated, wherever it has been. Once it has had enough
+// read samples, the next remote one makes a replica, if the page has cooled and the node has room.
+pub proof fn a_shared_page_is_replicated(run: Run, at: Int) {
+  require run.keeps_the_rules(), 0 <= at < run.steps.size
+  require not run.steps[0].before.is_in_memory(run.steps[at].page)
+
+  spec step = run.steps[at]
+  spec readers = sampled_readers(run, at + 1, step.page)
+  claim if step.before.reads_to_replicate() is some(needed)
+      and readers.size >= needed
+      and (any reader in readers { reader != step.node })
+      and step.is_sample()
+      and not step.before.holds(step.node, step.page)
+      and not step.is_cooling()
+      and step.before.has_room_for(step.node, step.page) {
+    step.after.has_replica(step.node, step.page)
+  }
+
+  counts_every_read_sample(run, at, step.node, step.page)
+  prove step.keeps_the_rules()
+  unfold step.keeps_the_rules()
+}
+
+// The node of each of the page's read samples, from its last write up to this step.
+spec fn sampled_readers(run: Run, at: Int, page: Int) -> [Int] {
+  if not 0 < at <= run.steps.size { return [] }
+  step = run.steps[at - 1]
+  if step.page == page and step.is_write { return [] }
+  earlier = sampled_readers(run, at - 1, page)
+  if step.page == page and step.is_sample() { earlier + [step.node] } else { earlier }
+}
+
+// In a run that begins before a page is touched, every read sample since its last write counts, and
+// so does its node.
+pub proof fn counts_every_read_sample(run: Run, at: Int, node: Int, page: Int) {
+  require run.keeps_the_rules(), 0 <= at < run.steps.size
+  require not run.steps[0].before.is_in_memory(page), run.steps[at].before.has(node, page)
+  decreases at
+
+  spec machine = run.steps[at].before
+  spec readers = sampled_readers(run, at, page)
+  claim machine.reads_counted(page) == min(readers.size, 7)
+  claim machine.has_reader_besides(node, page) == any reader in readers { reader != node }
+
+  if at > 0 {
+    prove run.steps[at - 1].keeps_the_rules()
+    unfold run.steps[at - 1].keeps_the_rules()
+    counts_every_read_sample(run, at - 1, node, page)
+  }
+}
+
 // A replica that's in use isn't copied in and out. From its node's read until the scanner has
 // reached its page twice, only a write, a page's original or a page that's read displace_ratio
 // times sooner can take it away.

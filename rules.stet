@@ -159,6 +159,16 @@ pub spec fn Machine.was_last_remote_sample(self, node: Int, page: Int) -> Bool {
   @past(page).was_remote() and @past(page).last_node() == node
 }
 
+// How many read samples the page has had since its last write, up to 7, and whether any of them
+// came from another node. proved.stet shows that they're just that.
+pub spec fn Machine.reads_counted(self, page: Int) -> Int { @past(page).reads() }
+
+pub spec fn Machine.has_reader_besides(self, node: Int, page: Int) -> Bool {
+  @past(page).reads() > 0 and (@past(page).is_shared() or @past(page).last_node() != node)
+}
+
+pub spec fn Machine.reads_to_replicate(self) -> ReadCount? { @rules.reads_to_replicate }
+
 // The number of the access that began the page's latest cooling-off period, or 0 if none has.
 pub spec fn Machine.cooling_since(self, page: Int) -> Int { @past(page).cooling_since() }
 
@@ -205,6 +215,7 @@ spec fn Step.places_rightly(self) -> Bool {
     and @keeps_its_replicas()
     and @crowds_nobody_out()
     and @remembers_its_sample()
+    and @counts_reads()
     and @starts_cooling_off()
     and others_stay(@before, @after, @page)
     and @removes_replicas()
@@ -356,6 +367,25 @@ spec fn Step.remembers_its_sample(self) -> Bool {
   }
 }
 
+// Every read sample counts toward replicating its page, and of all accesses only a write starts
+// that count again.
+spec fn Step.counts_reads(self) -> Bool {
+  if @is_write {
+    @after.reads_counted(@page) == 0
+  } else if @is_sample() {
+    @adds_a_read()
+  } else {
+    @after.past(@page) == @before.past(@page)
+  }
+}
+
+spec fn Step.adds_a_read(self) -> Bool {
+  now = @after.past(@page)
+  now.reads() == min(@before.reads_counted(@page) + 1, 7)
+    and now.last_node() == @node
+    and now.is_shared() == @before.has_reader_besides(@node, @page)
+}
+
 // A move starts a cooling-off period, and so does a write that removes replicas. Nothing else
 // starts or ends one.
 spec fn Step.starts_cooling_off(self) -> Bool {
@@ -451,7 +481,7 @@ spec fn Step.scans(self) -> Bool { @after.report.accesses == @before.next_scan }
 
 pub spec fn Step.reaches(self, page: Int) -> Bool { @scans() and @before.scan_page == page }
 
-spec fn Step.is_cooling(self) -> Bool { @before.is_cooling_at(@page, @time()) }
+pub spec fn Step.is_cooling(self) -> Bool { @before.is_cooling_at(@page, @time()) }
 
 pub spec fn Step.is_sample(self) -> Bool { @before.is_hidden(@node, @page) }
 

@@ -11,8 +11,10 @@ data Page {
 
   // Since the page last moved or lost its replicas: each sample's node, or none if it was local.
   samples: List<Int?> = [],
-  readers_since_write: List<Int> = [],
   cool_until: Int = 0,
+
+  // The node of each read sample, wherever the page was then.
+  readers_since_write: List<Int> = [],
 }
 
 data Replica {
@@ -125,8 +127,8 @@ fn Model.place(edit self, toucher: Int, page: Int) -> Bool {
 
 fn Model.cool_off(edit self, page: Int) {
   sweep = @setup.pages * (@setup.policy.scan_interval else panic("nothing cools with no scanner"))
-  cool_until = @report.accesses + 1 + @setup.policy.cooling_sweeps * sweep
-  @pages[page] = Page { value: @pages[page].value, home: @pages[page].home, cool_until }
+  @pages[page].cool_until = @report.accesses + 1 + @setup.policy.cooling_sweeps * sweep
+  @pages[page].samples = []
 }
 
 fn Model.sample(edit self, node: Int, page: Int, is_write: Bool) {
