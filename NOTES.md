@@ -25,8 +25,10 @@ batch has to get its frames regardless, rule 3 needs an exception, and so does r
     displaced.
 12. Lending frames evicts no more replicas than it has to, and none on another node.
 13. A node that gets all its frames back can use every one of them again.
-14. A run that never calls `set_frames` gives the answers and counts that it did before that call
-    existed, about as fast.
+14. A run that never calls `set_frames` gives the answers and counts that it would if that call didn't
+    exist, about as fast.
+15. Every read sample counts toward replicating its page, and only a write or a release starts that
+    count again.
 
 ## Other rules
 - A write keeps the original, even where the writer has a replica.

@@ -58,9 +58,17 @@ A page starts on the node that first touches it. A scanner hides the pages one a
 pass over them all is a *sweep*. The next access to a hidden page is a *sample*. If that's remote,
 and the page isn't cooling off:
 
-- It's **replicated** on that node, if it has had enough samples since its last write, from more
-  than one node. The next write removes the replicas, and goes to the original.
+- It's **replicated** on that node, if it's read-only and its read samples came from more than one
+  node. The next write removes the replicas, and goes to the original.
 - Or else it's **moved** there, if the sample before came from the same remote node.
+
+A page is **read-only** once it has had `reads_to_replicate` read samples since its last write. Every
+one of them counts, and so does its node, including those before a move and the one that made it. So a
+read-only page is still read-only after it moves, and is hidden only from the nodes that have no copy
+of it. It's hidden from its home too if one of those nodes gave its last sample.
+
+After a move, or a write that removes replicas, a page cools off and needs two new samples to move. If
+that write is a sample, it's the first of the two.
 
 A replica is **idle** once the scanner has reached its page twice since the replica's own node last
 read it. That node's next read makes it busy again, and is local and not a sample. When a full node

@@ -1,7 +1,7 @@
 // The one word that's remembered about each page, and the decision that's made from it.
 //
 //   bits 0-5    the node of the last sample
-//   bit 6       whether that sample was remote
+//   bit 6       whether that sample was remote, unless a cooling-off period has begun since
 //   bits 7-9    the number of samples since the last write, up to 7
 //   bit 10      whether those came from more than one node
 //   bits 11-63  when the last cooling-off period began, or 0 if there hasn't been one
@@ -39,14 +39,6 @@ pub type Decision = leave | move | replicate
 
 pub const blank = History(0)
 
-// The history of a page whose cooling-off period begins now. Earlier samples are forgotten, since
-// they were taken when the page was somewhere else.
-pub fn cooling_from(now: Time) -> History {
-  claim result.cooling_since() == now and not result.was_remote() and result.reads() == 0
-
-  History(u64(now) << time_shift)
-}
-
 pub fn History.last_node(self) -> Node { Int(u64(self) & node_mask) }
 
 pub fn History.was_remote(self) -> Bool { (u64(self) & remote_bit) != 0 }
@@ -56,6 +48,21 @@ pub fn History.reads(self) -> Int { Int((u64(self) >> reads_shift) & max_reads) 
 pub fn History.is_shared(self) -> Bool { (u64(self) & shared_bit) != 0 }
 
 pub fn History.cooling_since(self) -> Time { Int(u64(self) >> time_shift) }
+
+pub spec fn History.has_reads_of(self, other: History) -> Bool {
+  @reads() == other.reads()
+    and @is_shared() == other.is_shared()
+    and @last_node() == other.last_node()
+}
+
+// Begins a cooling-off period. It takes two new samples to move the page, but its read samples
+// still count toward replicating it.
+pub fn History.cooling_from(self, now: Time) -> History {
+  claim result.cooling_since() == now and not result.was_remote()
+  claim result.has_reads_of(self)
+
+  History((u64(self) & ~(time_mask | remote_bit)) | (u64(now) << time_shift))
+}
 
 // Every write counts here, and not only those that are sampled.
 pub fn History.after_write(self) -> History {

@@ -26,7 +26,7 @@ test "the second sample in a row from a remote node moves a page" {
 
 test "a cooling-off period ends on time, however late it began" {
   start = Time(each(1, 1 << 32, (1 << 53) - 12))
-  cooling = cooling_from(start)
+  cooling = blank.cooling_from(start)
   expect decision(cooling, [remote(1, start + 1), remote(1, start + 10)]) == :leave
   expect decision(cooling, [remote(1, start + 1), remote(1, start + 11)]) == :move
 }

@@ -715,6 +715,7 @@ fn Machine.move(edit self, node: Node, page: Page) {
     stays(old self, self, page) and not (old self).fits_a_replica(node)
   }
 
+  claim @past(page).has_reads_of((old self).past(page))
   claim @report.moves == old @report.moves + Int(@is_home(node, page))
   claim if @past(page).is_read_only(@rules) and not @holds(node, page) {
     is_hidden_where_it_fits(old self, self, page)
@@ -722,7 +723,7 @@ fn Machine.move(edit self, node: Node, page: Page) {
 
   @make_room(node)
   if @memory.move(node, page) {
-    @histories[page] = history.cooling_from(@now())
+    @histories[page] = @histories[page].cooling_from(@now())
     @report.moves += 1
   } else {
     // The node has no replica at all, or one would have made room.
@@ -846,5 +847,5 @@ fn Machine.remove_replicas(edit self, page: Page) {
 
   @report.invalidations += @memory.tables.copy_count(page) - 1
   @memory.remove_replicas(page)
-  @histories[page] = history.cooling_from(@now())
+  @histories[page] = @histories[page].cooling_from(@now())
 }

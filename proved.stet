@@ -261,19 +261,26 @@ pub fn decide_second(earlier: History, first: Sample, second: Sample, rules: Rul
   earlier.after_sample(first).decide(second, rules)
 }
 
-// One sample can't move a page that's new, or whose earlier samples have been forgotten.
-pub proof fn one_sample_is_too_few(start: Time, sample: Sample, rules: Rules) {
+// One sample can't move a page that's new, or whose cooling-off period has begun since its last
+// one.
+pub proof fn one_sample_is_too_few(earlier: History, start: Time, sample: Sample, rules: Rules) {
   claim history.blank.decide(sample, rules) != :move
-  claim history.cooling_from(start).decide(sample, rules) != :move
+  claim earlier.cooling_from(start).decide(sample, rules) != :move
 }
 
 pub type Event = sample(Sample) | write
 
 // No run of samples and writes cuts a cooling-off period short.
-pub fn decide_after(start: Time, events: [Event], last: Sample, rules: Rules) -> Decision {
+pub fn decide_after(
+  earlier: History,
+  start: Time,
+  events: [Event],
+  last: Sample,
+  rules: Rules,
+) -> Decision {
   claim if start >= 1 and last.time <= start + rules.cooling_off { result == :leave }
 
-  var word = history.cooling_from(start)
+  var word = earlier.cooling_from(start)
   for event in events {
     invariant word.cooling_since() == start
 

@@ -180,7 +180,7 @@ pub spec fn Machine.is_cooling_at(self, page: Int, time: Int) -> Bool {
   @cooling_since(page) != 0 and time <= @cooling_since(page) + @cooling_off()
 }
 
-// The access that's under way has started a cooling-off period, and forgotten the page's samples.
+// The access that's under way has started a cooling-off period, so a move takes two new samples.
 spec fn Machine.has_begun_cooling(self, page: Int) -> Bool {
   @cooling_since(page) == @report.accesses + 1 and not @past(page).was_remote()
 }

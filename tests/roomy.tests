@@ -1,9 +1,9 @@
 // Checks that idle replicas and waits make no difference while every node has room. The counts here
-// were taken from the machine as it was before replicas could go idle.
+// were taken from the machine as it was before replicas could go idle, given today's history.stet.
 import numa { Report }
 import ./workloads { Setup }
 
-test "runs in which no node fills up give the reports that they always have" {
+test "runs in which no node fills up give the reports that they would with no idle replicas" {
   ratio = each(workloads.off_and_on)
   var reports = List<Report>()
   for seed in 0..300 {
@@ -15,10 +15,10 @@ test "runs in which no node fills up give the reports that they always have" {
   }
 
   expect reports.sum(report => report.accesses) == 297_034
-  expect reports.sum(report => report.remote_accesses) == 72_233
-  expect reports.sum(report => report.samples) == 86_684
-  expect reports.sum(report => report.moves) == 5_350
-  expect reports.sum(report => report.replications) == 12_616
-  expect reports.sum(report => report.invalidations) == 6_975
+  expect reports.sum(report => report.remote_accesses) == 68_896
+  expect reports.sum(report => report.samples) == 83_250
+  expect reports.sum(report => report.moves) == 4_876
+  expect reports.sum(report => report.replications) == 13_295
+  expect reports.sum(report => report.invalidations) == 7_399
   expect reports.all(report => report.evictions == 0 and report.no_room == 0)
 }
