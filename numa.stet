@@ -667,7 +667,9 @@ fn Machine.sample(edit self, node: Node, page: Page, is_write: Bool) {
   }
 
   claim Step { before: old self, after: self, node, page, is_write }.keeps_its_replicas()
-  claim took_sample(old self, self, node, page) and @report.samples == old @report.samples + 1
+  claim took_sample(old self, self, node, page, is_write)
+  claim @report.samples == old @report.samples + 1
+  claim Step { before: old self, after: self, node, page, is_write }.moves_only_to_a_lone_reader()
   claim Step { before: old self, after: self, node, page, is_write }.counts_its_copy()
   claim Step { before: old self, after: self, node, page, is_write }.crowds_nobody_out()
   claim is_write or Step { before: old self, after: self, node, page, is_write }.adds_a_read()

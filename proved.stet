@@ -128,6 +128,44 @@ pub proof fn a_shared_page_is_replicated(run: Run, at: Int) {
   unfold step.keeps_the_rules()
 }
 
+// With replication on, two read samples with no write between them never move a page that doesn't
+// count as read-only. Nor do they move one that another node has been seen to read.
+pub proof fn two_reads_only_move_a_read_only_page(run: Run, at: Int) {
+  require run.keeps_the_rules(), 0 <= at < run.steps.size
+  require run.steps[at].changes_home(), not run.steps[0].before.is_in_memory(run.steps[at].page)
+
+  spec step = run.steps[at]
+  spec readers = sampled_readers(run, at + 1, step.page)
+  claim if readers.size >= 2 and step.before.reads_to_replicate() is some(needed) {
+    readers.size >= needed and every reader in readers { reader == step.node }
+  }
+
+  prove step.keeps_the_rules()
+  unfold step.keeps_the_rules()
+  counts_every_read_sample(run, at, step.node, step.page)
+}
+
+// With replication on, a page that a read has moved stays where it is until it's written.
+pub proof fn reads_move_a_page_at_most_once(run: Run, moved_at: Int, at: Int) {
+  require run.keeps_the_rules(), 0 <= moved_at <= at < run.steps.size
+  require run.steps[moved_at].moves(), run.steps[moved_at].before.reads_to_replicate() is not none
+  require every i in moved_at..at + 1 {
+    not (run.steps[i].is_write and run.steps[i].page == run.steps[moved_at].page)
+  }
+
+  decreases at
+
+  spec move = run.steps[moved_at]
+  spec later = run.steps[at].after
+  claim later.is_home(move.node, move.page)
+  claim later.has(move.node, move.page) and later.reads_to_replicate() is not none
+  claim every n in 0..later.node_count { n == move.node or later.has_reader_besides(n, move.page) }
+
+  prove run.steps[at].keeps_the_rules()
+  unfold run.steps[at].keeps_the_rules()
+  if at > moved_at { reads_move_a_page_at_most_once(run, moved_at, at - 1) }
+}
+
 // The node of each of the page's read samples, from its last write up to this step.
 spec fn sampled_readers(run: Run, at: Int, page: Int) -> [Int] {
   if not 0 < at <= run.steps.size { return [] }
@@ -250,13 +288,20 @@ proof fn is_no_older_than_its_last_read(run: Run, read_at: Int, at: Int) {
 }
 
 // Whatever came before, a move takes two consecutive samples from the same remote node. Two such
-// samples always get that node a copy, once the page has cooled.
+// samples always get that node a copy, once the page has cooled, unless they're reads and too few
+// to make it read-only.
 pub fn decide_second(earlier: History, first: Sample, second: Sample, rules: Rules) -> Decision {
   spec is_pair = first.is_remote and second.is_remote and first.node == second.node
   spec since = earlier.cooling_since()
+  spec are_early_reads = not first.is_write
+    and not second.is_write
+    and rules.reads_to_replicate is some(needed)
+    and earlier.reads() + 2 < needed
 
   claim if result == :move { is_pair }
-  claim if is_pair and (since == 0 or second.time > since + rules.cooling_off) { result != :leave }
+  claim if is_pair and (since == 0 or second.time > since + rules.cooling_off) {
+    (result == :leave) == are_early_reads
+  }
 
   earlier.after_sample(first).decide(second, rules)
 }

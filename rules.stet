@@ -208,6 +208,7 @@ pub spec fn Step.keeps_the_rules(self) -> Bool {
 
 spec fn Step.places_rightly(self) -> Bool {
   @moves_only_when_due()
+    and @moves_only_to_a_lone_reader()
     and @copies_only_on_a_sample()
     and @copies_when_due()
     and @replicates_when_due()
@@ -239,6 +240,14 @@ spec fn Step.moves_only_when_due(self) -> Bool {
   }
 }
 
+// With replication on, two read samples with no write between them only move a page that's then
+// read-only, and has had no other sampled reader.
+spec fn Step.moves_only_to_a_lone_reader(self) -> Bool {
+  if @moves() and @follows_a_read_sample() and @before.reads_to_replicate() is not none {
+    not @is_an_early_read() and not @before.has_reader_besides(@node, @page)
+  }
+}
+
 // A node only gains a copy of a page that's in memory by its own sample, once the page has cooled.
 spec fn Step.copies_only_on_a_sample(self) -> Bool {
   every n in 0..@before.node_count {
@@ -249,11 +258,11 @@ spec fn Step.copies_only_on_a_sample(self) -> Bool {
 }
 
 // A second sample always gets a node a copy if the page has cooled and the node has a free frame or
-// an idle replica, unless it's a write that removes replicas.
+// an idle replica, unless it's an early read or a write that removes replicas.
 spec fn Step.copies_when_due(self) -> Bool {
   has_room = @before.fits_a_replica(@node)
   if @is_second_sample() and has_room and not @is_cooling() and not @invalidates() {
-    @after.holds(@node, @page)
+    @after.holds(@node, @page) or @is_an_early_read()
   }
 }
 
@@ -413,6 +422,7 @@ spec fn Step.counts_its_copy(self) -> Bool {
     and now.replications == was.replications + Int(@copies() and not @moves())
     and now.displacements == was.displacements + Int(@displaces())
     and (not @displaces() or @before.has_slow_replica(@node, @page))
+    and (not @is_an_early_read() or (now.evictions == was.evictions and now.no_room == was.no_room))
 }
 
 // The most that can happen to any other page is that it loses a replica.
@@ -489,6 +499,18 @@ spec fn Step.is_second_sample(self) -> Bool {
   @is_sample() and not @before.holds(@node, @page) and @before.was_last_remote_sample(@node, @page)
 }
 
+// Whether this is a read, and so was the page's last sample, with no write between them.
+spec fn Step.follows_a_read_sample(self) -> Bool {
+  not @is_write and @before.reads_counted(@page) > 0
+}
+
+// Whether it's such a read, with replication on, and too early to make the page read-only.
+spec fn Step.is_an_early_read(self) -> Bool {
+  @follows_a_read_sample()
+    and @before.reads_to_replicate() is some(needed)
+    and @before.reads_counted(@page) + 1 < needed
+}
+
 spec fn Step.copies(self) -> Bool {
   @before.is_in_memory(@page) and not @before.holds(@node, @page) and @after.holds(@node, @page)
 }
@@ -533,10 +555,11 @@ pub spec fn Run.replays(self, trace: [Access], start: Machine, end: Machine) -> 
 
 // What Machine.sample does to the page. A write may have shown the page by then, so this doesn't
 // ask whether it's hidden.
-spec fn took_sample(before: Machine, after: Machine, node: Int, page: Int) -> Bool {
+spec fn took_sample(before: Machine, after: Machine, node: Int, page: Int, is_write: Bool) -> Bool {
   time = before.report.accesses + 1
   may_copy = not before.holds(node, page) and not before.is_cooling_at(page, time)
-  is_due = may_copy and before.was_last_remote_sample(node, page)
+  is_early = Step { before, after, node, page, is_write }.is_an_early_read()
+  is_due = may_copy and before.was_last_remote_sample(node, page) and not is_early
   moves = not before.holds(node, page) and after.is_home(node, page)
   (is_due or not moves)
     and (after.holds(node, page) or not is_due or not before.fits_a_replica(node))

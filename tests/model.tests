@@ -150,6 +150,9 @@ fn Model.sample(edit self, node: Int, page: Int, is_write: Bool) {
       @find_no_room(page)
     }
   } else if @pages[page].samples.last_items(2) == [some(node), some(node)] {
+    are_both_reads = @pages[page].readers_since_write.size >= 2
+    is_replication_on = @setup.policy.reads_to_replicate is not none
+    if is_replication_on and are_both_reads and not @is_read_only(page) { return }
     if @make_room(node) {
       @pages[page].home = node
       @cool_off(page)

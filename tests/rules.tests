@@ -1,6 +1,6 @@
 // Watches a machine from outside while all its nodes use it, and checks the rules in NOTES.md after
 // every step. It knows nothing of how the machine decides. The rules that compare a run with
-// what it used to give are in roomy.tests and crowded.tests.
+// an earlier machine's are in roomy.tests and crowded.tests.
 import numa { Machine, Report }
 import ./workloads { Setup, Sketch, Step }
 
@@ -13,6 +13,10 @@ data Seen {
   // Each sample's node, or none if it was local.
   samples: List<Int?> = [],
   cool_until: Int = 0,
+
+  // Since the last write: the node of each read sample, and how often reads have moved the page.
+  readers: List<Int> = [],
+  moves_by_reads: Int = 0,
 
   // The number of each node's latest access.
   last_used: Map<Int, Int> = Map(),
@@ -48,9 +52,11 @@ fn watch(start: Setup, steps: [Step]) -> Report {
         }
 
         if step is :store(_, _) {
-          seen[page].value = u64(at + 1)
+          seen[page] = Seen { ..seen[page], value: u64(at + 1), readers: [], moves_by_reads: 0 }
           expect machine.holders(page).size == 1
           expect_everyone_reads(machine, page, seen[page].value)
+        } else {
+          watch_read(edit seen[page], setup, before.report, machine.report, node)
         }
 
         expect outcome == seen[page].value
@@ -102,6 +108,27 @@ fn watch_access(
   seen.home = after.home(page)
   seen.holders = holders
   seen.last_used[node] = report.accesses
+}
+
+// A remote read sample calls for a replica just when the page is read-only, shared and cool.
+fn watch_read(edit seen: Seen, setup: Setup, before: Report, after: Report, node: Int) {
+  needed = setup.policy.reads_to_replicate else return
+  change = after.since(before)
+  seen.moves_by_reads += change.moves
+  expect seen.moves_by_reads <= 1
+  if change.samples == 0 { return }
+
+  seen.readers.push(node)
+  if 2 <= seen.readers.size < needed {
+    expect change.moves == 0 and change.evictions == 0 and change.no_room == 0
+  }
+
+  may_copy = not seen.holders.has(node) and after.accesses > seen.cool_until
+  if may_copy and seen.readers.size >= needed and seen.readers.any(reader => reader != node) {
+    expect change.replications + change.no_room == 1
+  } else {
+    expect change.replications == 0
+  }
 }
 
 // The watcher can't see the scanner. But that takes at least a sweep to reach a page twice, and at
