@@ -29,6 +29,9 @@ batch has to get its frames regardless, rule 3 needs an exception, and so does r
     exist, about as fast.
 15. Every read sample counts toward replicating its page, and only a write or a release starts that
     count again.
+16. With replication on, reads move a page at most once until it's next written or released.
+17. With replication on, two read samples with no write between them never move a page that doesn't
+    count as read-only.
 
 ## Other rules
 - A write keeps the original, even where the writer has a replica.
@@ -62,8 +65,8 @@ batch has to get its frames regardless, rule 3 needs an exception, and so does r
   after it. A first touch isn't a sample, and starts no cooling-off period.
 - A page that can't move for lack of room stays, and tries again at its next sample. Two full nodes
   don't swap pages.
-- A page with one sampled reader since its last write moves to it. One with several gets replicas,
-  one at each sample, and keeps its original even if that node stops reading it.
+- A read-only page with one sampled reader since its last write moves to it. One with several gets
+  replicas, one at each sample, and keeps its original even if that node stops reading it.
 - A node that has no copy of a page uses the original.
 - The access that makes a page move or replicate is served from the new copy, and so counts as
   local.

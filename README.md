@@ -60,7 +60,9 @@ and the page isn't cooling off:
 
 - It's **replicated** on that node, if it's read-only and its read samples came from more than one
   node. The next write removes the replicas, and goes to the original.
-- Or else it's **moved** there, if the sample before came from the same remote node.
+- Or else it's **moved** there, if the sample before came from the same remote node. But two read
+  samples with no write between them only move a page that's then read-only. Until it is, it's left
+  alone, with no eviction and no `no_room`. With replication off, any two samples will do.
 
 A page is **read-only** once it has had `reads_to_replicate` read samples since its last write. Every
 one of them counts, and so does its node, including those before a move and the one that made it. So a
@@ -81,7 +83,7 @@ So yesterday's fares give way to today's, and replicas that are read in every sw
 |-|-|-|
 | `scan_interval` | 200 | Accesses between hiding one page and the next. `none` turns placement off. |
 | `cooling_sweeps` | 4 | How long a page is left alone after it moves or a write removes its replicas. A sweep counts as `scan_interval * pages` accesses. |
-| `reads_to_replicate` | 3 | How many samples are enough, from 2 to 7. `none` turns replication off. |
+| `reads_to_replicate` | 3 | How many read samples make a page read-only, from 2 to 7. `none` turns replication off. |
 | `seed` | 0 | Seeds the scanner's pauses between sweeps. |
 | `displace_ratio` | `none` | How many times a newcomer's wait a busy replica's has to be, to give way to it. It's 2 or more, and `none` turns that off. |
 

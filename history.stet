@@ -102,5 +102,9 @@ pub fn History.decide(self, sample: Sample, rules: Rules) -> Decision {
   if not sample.is_remote or @is_cooling(sample.time, rules) { return :leave }
   updated = @after_sample(sample)
   if updated.is_read_only(rules) and updated.is_shared() { return :replicate }
+
+  // Two reads from one node don't show that nobody else reads the page, and once it has moved, it
+  // doesn't give up its frame as a replica would. So wait until it could be replicated instead.
+  if rules.reads_to_replicate is some(needed) and 2 <= updated.reads() < needed { return :leave }
   if @was_remote() and @last_node() == sample.node { :move } else { :leave }
 }

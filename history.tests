@@ -38,8 +38,9 @@ test "three reads from more than one node replicate a page" {
   expect decision(blank, [reading(1)] + List.filled(each(2..20), reading(2))) == :replicate
 }
 
-test "a page with one reader moves, and isn't replicated" {
-  expect decision(blank, List.filled(each(2..20), reading(1))) == :move
+test "a page with one reader moves once it's read-only, and isn't replicated" {
+  expect decision(blank, [reading(1), reading(1)]) == :leave
+  expect decision(blank, List.filled(each(3..20), reading(1))) == :move
 }
 
 test "a write starts the count of reads again, whether or not it's sampled" {

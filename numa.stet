@@ -37,8 +37,9 @@ pub data Policy {
   // The length of a cooling-off period, in sweeps of scan_interval * pages accesses.
   cooling_sweeps: Size = 4,
 
-  // A page is replicated after this many samples with no write among or between them, if they came
-  // from more than one node. With none, pages only move.
+  // A page counts as read-only after this many samples with no write among or between them. It's
+  // then replicated if they came from more than one node, and else moves to its reader. With none,
+  // pages only move, and two samples are always enough.
   reads_to_replicate: ReadCount? = 3,
 
   // Seeds the scanner's pauses between sweeps. The same seed and accesses give the same run.

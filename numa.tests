@@ -65,7 +65,7 @@ fn homes_after(edit machine: Machine, writers: [Int]) -> List<Int> {
 }
 
 test "a page follows a thread after two samples in a row, and takes its contents" {
-  var machine = Machine.new([1, 1], 1, sampling_always())
+  var machine = Machine.new([1, 1], 1, Policy { ..sampling_always(), reads_to_replicate: 2 })
   machine.write(0, 0, 42)
   expect machine.read(1, 0) == 42 and machine.home(0) == 0
   expect machine.read(1, 0) == 42 and machine.home(0) == 1

@@ -30,15 +30,15 @@ fn run_all(adjust: fn(Setup) -> Setup) -> (u64, List<Report>) {
 test "crowded runs give the answers and reports that they would with no waits" {
   set_time_limit(120s)
   (answers, reports) = run_all(setup => setup)
-  expect answers == 3_235_175_185_477_881_348
+  expect answers == 17_264_702_225_268_310_893
   expect reports.sum(report => report.accesses) == 278_345
-  expect reports.sum(report => report.remote_accesses) == 123_355
-  expect reports.sum(report => report.samples) == 101_382
-  expect reports.sum(report => report.moves) == 2_492
-  expect reports.sum(report => report.replications) == 7_791
+  expect reports.sum(report => report.remote_accesses) == 124_989
+  expect reports.sum(report => report.samples) == 101_216
+  expect reports.sum(report => report.moves) == 1_844
+  expect reports.sum(report => report.replications) == 7_804
   expect reports.sum(report => report.invalidations) == 2_916
-  expect reports.sum(report => report.evictions) == 2_649
-  expect reports.sum(report => report.no_room) == 33_602
+  expect reports.sum(report => report.evictions) == 2_603
+  expect reports.sum(report => report.no_room) == 31_560
 }
 
 test "so do crowded runs with replication off" {

@@ -139,20 +139,20 @@ test "the fare search slows while the nightly batch has its frames, and then rec
   var machine = Machine.new([512, 512, 512, 512], 512, Policy { displace_ratio: 32 }), x = 1
   for page in 0..512 { machine.write(page % 4, page, 199) }
   _ = search_fares(edit machine, edit x)
-  for node, used in [508, 506, 508, 510] { expect machine.frames_used(node) == used }
+  for node, used in [509, 506, 509, 507] { expect machine.frames_used(node) == used }
 
   evening = machine.report
   for node in 0..4 { machine.set_frames(node, 200) }
-  expect machine.report.since(evening) == Report { evictions: 1232 }
-  expect search_fares(edit machine, edit x) == 60_516
+  expect machine.report.since(evening) == Report { evictions: 1231 }
+  expect search_fares(edit machine, edit x) == 61_069
 
   for node in 0..4 { machine.set_frames(node, 512) }
-  expect search_fares(edit machine, edit x) == 9276
+  expect search_fares(edit machine, edit x) == 9254
   for node in 0..4 { expect machine.frames_used(node) == 512 }
 
   report = machine.report
-  expect report.samples == 8495 and report.moves == 95 and report.replications == 3336
-  expect report.evictions == 1800 and report.displacements == 565 and report.no_room == 2859
+  expect report.samples == 8256 and report.moves == 18 and report.replications == 3329
+  expect report.evictions == 1793 and report.displacements == 559 and report.no_room == 2817
 }
 
 // The plain version and the watcher are tried on these runs.

@@ -159,12 +159,12 @@ fn search_popular_fares(displace_ratio: Ratio?) -> (Report, Report) {
 
 test "crowded nodes give their frames to the popular fares" {
   (report, last_million) = search_popular_fares(32)
-  expect last_million.remote_accesses == 78_005
-  expect report.samples == 13_201 and report.moves == 95 and report.replications == 758
-  expect report.evictions == 630 and report.displacements == 627 and report.no_room == 8907
+  expect last_million.remote_accesses == 69_824
+  expect report.samples == 13_154 and report.moves == 18 and report.replications == 781
+  expect report.evictions == 653 and report.displacements == 642 and report.no_room == 9013
 }
 
 test "with the option off, they keep the fares that were sampled first" {
   (report, last_million) = search_popular_fares(none)
-  expect last_million.remote_accesses == 742_999 and report.displacements == 0
+  expect last_million.remote_accesses == 736_312 and report.displacements == 0
 }

@@ -15,10 +15,10 @@ test "runs in which no node fills up give the reports that they would with no id
   }
 
   expect reports.sum(report => report.accesses) == 297_034
-  expect reports.sum(report => report.remote_accesses) == 68_896
-  expect reports.sum(report => report.samples) == 83_250
-  expect reports.sum(report => report.moves) == 4_876
-  expect reports.sum(report => report.replications) == 13_295
-  expect reports.sum(report => report.invalidations) == 7_399
+  expect reports.sum(report => report.remote_accesses) == 72_409
+  expect reports.sum(report => report.samples) == 83_060
+  expect reports.sum(report => report.moves) == 3_604
+  expect reports.sum(report => report.replications) == 13_441
+  expect reports.sum(report => report.invalidations) == 7_486
   expect reports.all(report => report.evictions == 0 and report.no_room == 0)
 }
