@@ -122,6 +122,15 @@ test "a refusal says what the count could be" {
   expect "{FrameCountError.out_of_range(3, 2)}" == "the node can have 0 to 2 frames, not 3"
   expect "{FrameCountError.too_many_originals(1, 2)}"
     == "the node's originals take 2 frames, so it can't have 1"
+  expect "{FrameCountError.too_many_originals(0, 1)}"
+    == "the node's originals take 1 frame, so it can't have 0"
+}
+
+test "a large node's refusal writes both of its numbers in plain digits" {
+  var machine = Machine.new([131_072], 131_072), message = ""
+  for page in 0..131_072 { machine.write(0, page, 199) }
+  machine.set_frames(0, 131_071) catch error { message = "{error}" }
+  expect message == "the node's originals take 131072 frames, so it can't have 131071"
 }
 
 // Makes a million reads, nine in ten of them of the last 32 pages. Returns how many were remote.
