@@ -48,6 +48,18 @@ test "a machine that can't be built is refused" {
   expect Machine.new([Int.max_value(), Int.max_value()], 1) fails SetupError.frame_count
 }
 
+fn numbers_in(message: Str) -> List<Int> { message.words().filter_map(word => word.to_int()) }
+
+test "every error writes its numbers in plain digits" (given: Int, limit: Int) {
+  expect numbers_in("{SetupError.node_count(given)}") == [1, max_nodes, given]
+  expect numbers_in("{SetupError.frame_count}") == [0, max_frames]
+  expect numbers_in("{SetupError.page_count(given)}") == [1, max_pages, given]
+  expect numbers_in("{AccessError.no_such_node(given)}") == [given]
+  expect numbers_in("{AccessError.no_such_page(given)}") == [given]
+  expect numbers_in("{FrameCountError.out_of_range(given, limit)}") == [0, limit, given]
+  expect numbers_in("{FrameCountError.too_many_originals(given, limit)}") == [limit, given]
+}
+
 // With one page, every access after the first is a sample, and a sweep is one access.
 fn sampling_always(cooling_sweeps: Size = 0) -> Policy {
   Policy { scan_interval: 1, cooling_sweeps }
