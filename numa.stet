@@ -86,8 +86,8 @@ FrameCountError is Shown {
     match self {
       :out_of_range(count, most) => "the node can have 0 to {most} frames, not {count}"
       :too_many_originals(count, originals) => {
-        taken = originals.with_noun("frame", "frames")
-        "the node's originals take {taken}, so it can't have {count}"
+        noun = if originals == 1 { "frame" } else { "frames" }
+        "the node's originals take {originals} {noun}, so it can't have {count}"
       }
     }
   }
