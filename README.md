@@ -91,6 +91,27 @@ A page gets at most one sample a sweep, not counting those that find no room. So
 several sweeps, or lower `scan_interval` for a short trace. All that's remembered of a page's past is
 one 64-bit word (history.stet). NOTES.md has the finer rules.
 
+## Where placement falls short
+**Some shared pages move by chance, and keep their frames.** If a page's first `reads_to_replicate`
+read samples all come from one remote node, it moves there, even if everybody reads it. An original
+never gives way to a replica, so a small node then has less room for popular pages. A higher
+`reads_to_replicate` makes that rarer: of 2,048 fares that four nodes read, 90 moved with it at 3, and
+24 at 4. In return a lone reader waits longer, and the node that loaded the pages keeps more of them.
+
+**A page can follow the node that touches it first, though another uses it far more.** A sample is the
+first access after the page is hidden. If, in a loop over the pages, node 1 reads each once and node 0
+then writes it 99 times, they move to node 1, and 99% of accesses are remote. Comparing with placement
+off shows this: with `scan_interval: none` the pages stay on node 0, which wrote them, and 1% are remote.
+
+**The scanner spends a turn on every page number, used or not.** So a sweep takes
+`scan_interval * pages` accesses, and a page needs two sweeps or more to move, and `reads_to_replicate`
+for its first replica. With 512 fares on four nodes and `pages` at 2^20, 100 million reads make no copy,
+and 75% are remote. With `pages` at 512, under 1% are.
+
+So number your pages without gaps, and set `pages` to how many you use. If it has to be ten times that,
+divide `scan_interval` by ten, so that a sweep stays as short and your run has many of them. That takes
+more time on the host, and the least is 1, at which 3% of the reads on those 2^20 pages are remote.
+
 ## Popular pages on a crowded node
 By default a node's spare frames go to whichever pages were sampled first, and an occasional read keeps
 them there. If a few pages get most of the reads, use `Policy { displace_ratio: 32 }`. A popular page is

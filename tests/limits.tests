@@ -1,0 +1,41 @@
+// Two of the limits that README.md gives under "Where placement falls short".
+import numa { Interval, Machine, Policy, Report }
+import random
+
+// Node 1 reads each page once, and node 0 then writes it 99 times. Returns the last round's share
+// of remote accesses, in percent.
+fn remote_after_first_touches(policy: Policy) -> Int {
+  var machine = Machine.new([64, 64], 64, policy), before = Report {}
+  for page in 0..64 { machine.write(0, page, 199) }
+  for _ in 0..100 {
+    before = machine.report
+    for page in 0..64 {
+      _ = machine.read(1, page)
+      for _ in 0..99 { machine.write(0, page, 199) }
+    }
+  }
+
+  last_round = machine.report.since(before)
+  100 * last_round.remote_accesses / last_round.accesses
+}
+
+test "pages follow the node that touches them first, which turning placement off shows" {
+  expect remote_after_first_touches(Policy {}) == 99
+  expect remote_after_first_touches(Policy { scan_interval: none }) == 1
+}
+
+// Four nodes make two million reads of 512 fares, and use no other page. A fare that moves by
+// chance takes ten sweeps to cool off and reach every node.
+fn replicas_made(pages: Int, scan_interval: Interval) -> Int {
+  var machine = Machine.new([512, 512, 512, 512], pages, Policy { scan_interval })
+  for fare in 0..512 { machine.write(0, fare, 199) }
+  var rng = random.new(1)
+  for turn in 0..2_000_000 { _ = machine.read(turn % 4, rng.below(512)) }
+  machine.report.replications
+}
+
+test "unused page numbers stall placement, unless scan_interval is lowered to match" {
+  expect replicas_made(pages: 512, scan_interval: 200) == 3 * 512
+  expect replicas_made(pages: 5120, scan_interval: 200) == 0
+  expect replicas_made(pages: 5120, scan_interval: 20) == 3 * 512
+}
