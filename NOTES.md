@@ -1,12 +1,7 @@
 # Notes
 
 ## Open questions
-**What should `set_frames` do when the node holds more originals than the new count?** The ticket
-allows any count from 0, at once, but only says how free frames and replicas are given up. Keeping the
-extra originals there would break rule 5, sending them to another node rule 3, and dropping them rule 1.
-So that call fails, says how many originals the node holds, and changes nothing. That's so even if they
-have replicas elsewhere, since making one of those the original would change the page's home. If the
-batch has to get its frames regardless, rule 3 needs an exception, and so does rule 4.
+None.
 
 ## Rules that must always hold
 1. A read returns what was last written to the page, from any node, wherever the page has been.
@@ -59,6 +54,8 @@ batch has to get its frames regardless, rule 3 needs an exception, and so does r
   leaves its page's history alone.
 - Frames that come back are free. No page is hidden or copied for that, so they fill at later samples
   and first touches.
+- `set_frames` fails and changes nothing if the count is below the node's originals, even if they have
+  replicas elsewhere. A loan gets no exception from rules 3 and 4.
 - `set_frames` checks the node first, then the count's range, and then the node's originals.
 - A new page whose node has no room, even so, goes to the next node that has, counting up and around.
 - Samples that are taken during a cooling-off period count, so a page can move on the first sample

@@ -22,7 +22,7 @@ README.md or NOTES.md names each of these, so none is counted as a bug. The wors
    turns at 3 million reads of random pages. `set_frames(0, 200)` then fails with
    `too_many_originals(200, 420)`, though each of those pages has a replica on all three other nodes. It
    fails the same way after 30 million more reads, none of them from node 0. The ticket allows any count
-   from 0, and its case 7 only avoids this by loading the pages evenly. See the question in NOTES.md.
+   from 0, and its case 7 only avoids this by loading the pages evenly.
 2. **Replicas that are seldom read are swapped endlessly, under the default policy.** Take four nodes of
    161 frames and 516 pages, where node p mod 4 writes page p. The nodes take turns to read. One read in
    400 is of a random one of the first 512 pages, and the rest are of the node's own page among the last
@@ -101,3 +101,8 @@ Each follows from the rules in README.md or NOTES.md, so none is counted as a bu
 One harmless difference: README.md says that a page moves if the sample before came from the same remote
 node. It takes one sample more if a write removed replicas between them. On the bug's small machine,
 `0w0 0r0 0r0 1r0 0w0 1r0` leaves the page on node 0.
+
+### What the owner decided
+The bug is fixed, by following the written rule. For gap 1, two reads now only move a page that's
+read-only. README.md gives what's left of that gap, and gaps 2 and 3, under "Where placement falls
+short". The first review's gaps stay.
