@@ -34,7 +34,7 @@ fares on [0, 1], scratch on [1]
 For a larger example, `stet build demo/main.stet -o tmp/demo && tmp/demo` runs an airline's fare
 search on four nodes under three policies. Remote accesses settle at 75% if pages stay where they
 were loaded, 51% if they move, and 3% if they're also replicated. It then runs a crowded machine with
-a few popular fares, where they settle at 74% with `displace_ratio` off, and 7% with it at 32.
+a few popular fares, where they settle at 71.5% with `displace_ratio` off, and 7% with it at 32.
 
 ## Calls
 | Call | What it does |
@@ -195,16 +195,19 @@ numa.stet, their terms in rules.stet, and the rules about whole runs in proved.s
 - A page moves only after two consecutive samples from the same remote node, and only to that node.
   The page is hidden from its home too before the second, so the home has a chance to keep it.
 - That second sample always gets the node a copy, if the page isn't cooling off, the node has a free
-  frame or an idle replica, and the access isn't a write that removes replicas.
+  frame or an idle replica, and the access isn't a write that removes replicas or a read that the next
+  rule leaves alone.
+- With replication on, two read samples with no write between them only move a page that's then
+  read-only, and has had no other sampled reader since its last write. If it isn't read-only yet, the
+  second evicts nothing, and doesn't count in `no_room`.
+- With replication on, reads move a page at most once until it's next written or released.
 - A move starts a cooling-off period of the policy's length, and so does a write that removes
   replicas. Until that ends or the page is released, it doesn't move and gets no replicas.
 
-**Replicas.** These rules go by the page's history. It calls the page *read-only* once it has counted
-`reads_to_replicate` read samples since the last write. A remote node's sample is *due* a replica if
-the page is then read-only, those samples came from more than one node, and it isn't cooling off. The
-history is proved not to call for a replica any sooner, given what it's told. **That it's told of
-every read sample and every write is only tested,** so it isn't proved that a page which everybody
-reads is ever replicated.
+**Replicas.** A remote node's read sample is *due* a replica if the page is then read-only, its read
+samples since the last write came from more than one node, and it isn't cooling off.
+- Every read sample counts toward replicating its page, and so does its node, wherever the page has
+  been since. Every write and release starts that count again, and nothing else does.
 - Only a read-only page has replicas.
 - A node that's due a replica gets it if it has room. That means a free frame, an idle replica, or one
   whose wait is at least `displace_ratio` times the sample's.
@@ -241,15 +244,17 @@ waits is **checked at run time**.
 These too are **only tested**:
 - That a page is only hidden by the scanner or a sample that finds no room, and that it stays hidden
   until it's sampled, written or released. The proofs call any access to a hidden page a sample.
-- That the machine only makes a replica when the page's history calls for one.
+- That the scanner leaves a read-only page visible to its home, unless a node with no copy gave its last
+  sample.
+- That the machine only makes a replica when one is due.
 - Which node a new page goes to, and that a move evicts a busy replica if it has to.
 - That making room for a page evicts just one replica.
 - The rest of the order of evictions, for a page or a loan: the longest idle goes first, the oldest busy
   one goes with `displace_ratio` off, and of two equal waits the one that was set longer ago goes.
 - That idle replicas and waits change nothing in a run in which no node fills up.
-- That with `displace_ratio` off, runs give the answers and counts that they did before it existed, and
-  that runs with no loan give what they did before `set_frames`.
-- The report's `no_room`, its `evictions` other than a loan's, `since`, and the amounts in `costs`.
+- That runs with `displace_ratio` off and no loan give the answers and counts that they would if
+  neither existed.
+- The rest of the report's `no_room` and `evictions`, its `since`, and the amounts in `costs`.
 - Which failure `set_frames` gives, and the numbers in it.
 - That a replay ends in exactly the state that the same calls would.
 
