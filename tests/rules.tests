@@ -1,6 +1,5 @@
-// Watches a machine from outside while all its nodes use it, and checks the rules in NOTES.md after
-// every step. It knows nothing of how the machine decides. The rules that compare a run with
-// an earlier machine's are in roomy.tests and crowded.tests.
+// Watches a machine from outside while all its nodes use it. After every step, it checks the rules
+// that NOTES.md says must always hold. It knows nothing of how the machine decides.
 import numa { Machine, Report }
 import ./workloads { Setup, Sketch, Step }
 
