@@ -1,5 +1,6 @@
-// Checks that waits make no difference while displace_ratio is off. The numbers here were taken
-// from the machine as it was before it had that option, given today's history.stet.
+// Checks that waits make no difference while displace_ratio is off. The numbers here come from
+// commit e61ccb4, which had neither that option nor loans, given today's history.stet. To take them
+// again, run `sh tests/repin.sh`. Numbers that were copied from today's machine would show nothing.
 import numa { Policy, Report }
 import ./workloads { Setup }
 

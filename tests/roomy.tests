@@ -1,5 +1,6 @@
 // Checks that idle replicas and waits make no difference while every node has room. The counts here
-// were taken from the machine as it was before replicas could go idle, given today's history.stet.
+// come from commit 04111b2, before replicas could go idle, given today's history.stet. To take them
+// again, run `sh tests/repin.sh`. Counts that were copied from today's machine would show nothing.
 import numa { Report }
 import ./workloads { Setup }
 
