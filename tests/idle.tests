@@ -1,5 +1,6 @@
 // When a replica becomes idle, and who may then take its frame.
 import numa { Machine, Report }
+import ./fares
 import ./scripts { all_holders, run }
 
 // On frames [3, 1], node 1 gets page 0 at the fifth access, and that's idle after the tenth.
@@ -72,22 +73,17 @@ test "after a sample that finds no room, a full node with an idle replica is sam
   }
 }
 
-// Node 0 has written each page, in order.
-fn loaded(frames: [Int], pages: Int) -> Machine {
-  var machine = Machine.new(frames, pages)
-  for page in 0..pages { machine.write(0, page, 199) }
-  machine
-}
-
 test "a node that reads more pages than it has frames doesn't copy them in and out" {
-  var machine = loaded([8, 2], 8)
+  var machine = Machine.new([8, 2], 8)
+  fares.load(edit machine, 8)
   for i in 0..200_000 { _ = machine.read(i % 2, i / 2 % 8) }
   report = machine.report
   expect report.replications == 2 and report.evictions == 0 and report.moves == 0
 }
 
 test "nodes that are full of yesterday's fares get today's" {
-  var machine = loaded([512, 64, 64, 64], 512), before_last_million = Report {}
+  var machine = Machine.new([512, 64, 64, 64], 512), before_last_million = Report {}
+  fares.load(edit machine, 512)
   for first_fare in [0, 64] {
     for i in 0..2_000_000 {
       if i == 1_000_000 { before_last_million = machine.report }

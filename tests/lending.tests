@@ -1,5 +1,6 @@
 // Lending a node's frames, and taking them back.
 import numa { AccessError, FrameCountError, Machine, Policy, Report }
+import ./fares { Search }
 import ./scripts { all_holders, run, run_on }
 import ./workloads
 
@@ -128,35 +129,25 @@ test "a refusal says what the count could be" {
 
 test "a large node's refusal writes both of its numbers in plain digits" {
   var machine = Machine.new([131_072], 131_072), message = ""
-  for page in 0..131_072 { machine.write(0, page, 199) }
+  fares.load(edit machine, 131_072)
   machine.set_frames(0, 131_071) catch error { message = "{error}" }
   expect message == "the node's originals take 131072 frames, so it can't have 131071"
 }
 
-// Makes a million reads, nine in ten of them of the last 32 pages. Returns how many were remote.
-fn search_fares(edit machine: Machine, edit x: Int) -> Int {
-  before = machine.report
-  for i in 0..1_000_000 {
-    x = 48_271 * x % 2_147_483_647
-    _ = machine.read(i % 4, if x % 10 == 0 { x / 10 % 512 } else { 480 + x / 10 % 32 })
-  }
-
-  machine.report.since(before).remote_accesses
-}
-
 test "the fare search slows while the nightly batch has its frames, and then recovers" {
-  var machine = Machine.new([512, 512, 512, 512], 512, Policy { displace_ratio: 32 }), x = 1
-  for page in 0..512 { machine.write(page % 4, page, 199) }
-  _ = search_fares(edit machine, edit x)
+  var machine = Machine.new([512, 512, 512, 512], 512, Policy { displace_ratio: 32 })
+  fares.load(edit machine, 512, writers: 4)
+  var search = Search {}
+  _ = search.read_millions(edit machine, 1)
   for node, used in [509, 506, 509, 507] { expect machine.frames_used(node) == used }
 
   evening = machine.report
   for node in 0..4 { machine.set_frames(node, 200) }
   expect machine.report.since(evening) == Report { evictions: 1231 }
-  expect search_fares(edit machine, edit x) == 61_069
+  expect search.read_millions(edit machine, 1).remote_accesses == 61_069
 
   for node in 0..4 { machine.set_frames(node, 512) }
-  expect search_fares(edit machine, edit x) == 9254
+  expect search.read_millions(edit machine, 1).remote_accesses == 9254
   for node in 0..4 { expect machine.frames_used(node) == 512 }
 
   report = machine.report

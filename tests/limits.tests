@@ -1,12 +1,13 @@
 // Two of the limits that README.md gives under "Where placement falls short".
 import numa { Interval, Machine, Policy, Report }
 import random
+import ./fares
 
 // Node 1 reads each page once, and node 0 then writes it 99 times. Returns the last round's share
 // of remote accesses, in percent.
 fn remote_after_first_touches(policy: Policy) -> Int {
   var machine = Machine.new([64, 64], 64, policy), before = Report {}
-  for page in 0..64 { machine.write(0, page, 199) }
+  fares.load(edit machine, 64)
   for _ in 0..100 {
     before = machine.report
     for page in 0..64 {
@@ -28,7 +29,7 @@ test "pages follow the node that touches them first, which turning placement off
 // chance takes ten sweeps to cool off and reach every node.
 fn replicas_made(pages: Int, scan_interval: Interval) -> Int {
   var machine = Machine.new([512, 512, 512, 512], pages, Policy { scan_interval })
-  for fare in 0..512 { machine.write(0, fare, 199) }
+  fares.load(edit machine, 512)
   var rng = random.new(1)
   for turn in 0..2_000_000 { _ = machine.read(turn % 4, rng.below(512)) }
   machine.report.replications

@@ -1,5 +1,6 @@
 // How long a replica waited, and who may take its frame for that.
 import numa { AccessError, Machine, Policy, Ratio, Report }
+import ./fares { Search }
 import ./scripts { all_holders, run, run_on }
 import ./workloads
 
@@ -139,32 +140,25 @@ test "a node whose replica wouldn't have given way isn't sampled" {
   expect report.samples == 4 and report.no_room == 1 and report.displacements == 0
 }
 
-// Nine reads in ten are of the last 32 pages. Returns the whole report, and the last million
-// reads'.
-fn search_popular_fares(displace_ratio: Ratio?) -> (Report, Report) {
+// Each node has its share of the fares, and room for replicas of just the popular ones.
+fn crowded_nodes(displace_ratio: Ratio?) -> Machine {
   var machine = Machine.new([160, 160, 160, 160], 512, Policy { displace_ratio })
-  for page in 0..512 { machine.write(page % 4, page, 199) }
-
-  var x = 1, before_last_million = Report {}
-  for i in 0..3_000_000 {
-    if i == 2_000_000 { before_last_million = machine.report }
-    x = 48_271 * x % 2_147_483_647
-    page = if x % 10 == 0 { x / 10 % 512 } else { 480 + x / 10 % 32 }
-    if i < 4 { expect page == [507, 483, 480, 511][i] }
-    _ = machine.read(i % 4, page)
-  }
-
-  (machine.report, machine.report.since(before_last_million))
+  fares.load(edit machine, 512, writers: 4)
+  machine
 }
 
 test "crowded nodes give their frames to the popular fares" {
-  (report, last_million) = search_popular_fares(32)
+  var machine = crowded_nodes(displace_ratio: 32), search = Search {}
+  last_million = search.read_millions(edit machine, 3)
+  report = machine.report
   expect last_million.remote_accesses == 69_824
   expect report.samples == 13_154 and report.moves == 18 and report.replications == 781
   expect report.evictions == 653 and report.displacements == 642 and report.no_room == 9013
 }
 
 test "with the option off, they keep the fares that were sampled first" {
-  (report, last_million) = search_popular_fares(none)
+  var machine = crowded_nodes(displace_ratio: none), search = Search {}
+  last_million = search.read_millions(edit machine, 3)
+  report = machine.report
   expect last_million.remote_accesses == 736_312 and report.displacements == 0
 }

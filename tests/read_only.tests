@@ -1,5 +1,6 @@
 // Which read samples count toward replicating a page, and when reads move it instead.
 import numa { Machine, Policy, ReadCount, Report }
+import ./fares { Search }
 import ./scripts { run_on }
 
 // Runs a script on three nodes and one page, which the scanner reaches after every access.
@@ -90,41 +91,34 @@ test "a page that's left alone evicts nothing, and doesn't count in no_room" {
 
 test "nodes that take turns at two slow passes over the fares all get replicas" {
   set_time_limit(120s)
-  fares = 512
-  var machine = Machine.new(List.filled(4, fares + 4), fares + 4)
-  for fare in 0..fares { machine.write(0, fare, 199) }
+  fare_count = 512
+  var machine = Machine.new(List.filled(4, fare_count + 4), fare_count + 4)
+  fares.load(edit machine, fare_count)
   for pass in 0..16 {
     node = (1 + pass / 2) % 4
-    for fare in 0..fares {
+    for fare in 0..fare_count {
       _ = machine.read(node, fare)
-      for _ in 0..499 { _ = machine.read(node, fares + node) }
+      for _ in 0..499 { _ = machine.read(node, fare_count + node) }
     }
   }
 
-  for fare in 0..fares { expect machine.holders(fare) == [0, 1, 2, 3] }
-  expect machine.report.moves <= fares
+  for fare in 0..fare_count { expect machine.holders(fare) == [0, 1, 2, 3] }
+  expect machine.report.moves <= fare_count
 }
 
-// Node 0 loads every fare, and nine reads in ten are of the last 32. Returns the whole report, and
-// the last million reads'.
-fn search_from_small_nodes(reads_to_replicate: ReadCount) -> (Report, Report) {
+// Node 0 has loaded every fare, and the others have room for few of them.
+fn small_nodes(reads_to_replicate: ReadCount) -> Machine {
   policy = Policy { reads_to_replicate, displace_ratio: 32 }
   var machine = Machine.new([2048, 64, 64, 64], 2048, policy)
-  for page in 0..2048 { machine.write(0, page, 199) }
-
-  var x = 1, before_last_million = Report {}
-  for i in 0..6_000_000 {
-    if i == 5_000_000 { before_last_million = machine.report }
-    x = 48_271 * x % 2_147_483_647
-    _ = machine.read(i % 4, if x % 10 == 0 { x / 10 % 2048 } else { 2016 + x / 10 % 32 })
-  }
-
-  (machine.report, machine.report.since(before_last_million))
+  fares.load(edit machine, 2048)
+  machine
 }
 
 test "seldom-read fares leave the small nodes room for the popular ones" {
   set_time_limit(120s)
-  (report, last_million) = search_from_small_nodes(3)
+  var machine = small_nodes(reads_to_replicate: 3), search = Search {}
+  last_million = search.read_millions(edit machine, 6)
+  report = machine.report
   expect last_million.remote_accesses == 106_347
   expect report.samples == 26_824 and report.moves == 90 and report.replications == 671
   expect report.evictions == 479 and report.displacements == 407 and report.no_room == 17_268
@@ -132,6 +126,8 @@ test "seldom-read fares leave the small nodes room for the popular ones" {
 
 test "with a higher reads_to_replicate, fewer of them move by chance" {
   set_time_limit(120s)
-  (report, last_million) = search_from_small_nodes(4)
+  var machine = small_nodes(reads_to_replicate: 4), search = Search {}
+  last_million = search.read_millions(edit machine, 6)
+  report = machine.report
   expect report.moves == 24 and last_million.remote_accesses == 73_207
 }
