@@ -1,7 +1,7 @@
 // When a replica becomes idle, and who may then take its frame.
 import numa { Machine, Report }
 import ./fares
-import ./scripts { all_holders, run }
+import ./scripts { all_holders, run, two_replicas }
 
 // On frames [3, 1], node 1 gets page 0 at the fifth access, and that's idle after the tenth.
 const until_idle = "0w0 0w1 0w2 0r0 1r0 0r1 0r2 0r2 1r1 0r2"
@@ -39,9 +39,6 @@ test "reading an idle replica is local and costs nothing, and writing it isn't a
   expect run([3, 1], "{until_idle} 1w0").report.since(before)
     == Report { accesses: 1, remote_accesses: 1, invalidations: 1 }
 }
-
-// On frames [2, 2], node 1 gets page 0 and then page 1.
-const two_replicas = "0w0 0w1 0r0 0r1 1r0 1r1"
 
 test "a new page takes an idle replica's frame, though another is older" {
   machine = run([2, 2], "{two_replicas} 1r0 1r0 1r0 1r0 1r0 1w2")

@@ -1,7 +1,7 @@
 // Lending a node's frames, and taking them back.
 import numa { AccessError, FrameCountError, Machine, Policy, Report }
 import ./fares { Search }
-import ./scripts { all_holders, run, run_on }
+import ./scripts { all_holders, run, run_on, two_replicas }
 import ./workloads
 
 fn with_frames(start: Machine, node: Int, count: Int) -> Machine {
@@ -19,9 +19,6 @@ test "a new page passes over a node that has lent its free frames, until they co
   expect machine.home(2) == 0
   expect report.accesses == 3 and report.remote_accesses == 1 and report.evictions == 0
 }
-
-// On frames [2, 2], node 1 gets page 0 and then page 1.
-const two_replicas = "0w0 0w1 0r0 0r1 1r0 1r1"
 
 test "a loan takes the oldest replica's frame, or with a ratio the slowest's" {
   ratio = each(workloads.off_and_on)

@@ -1,7 +1,7 @@
 // How long a replica waited, and who may take its frame for that.
 import numa { AccessError, Machine, Policy, Ratio, Report }
 import ./fares { Search }
-import ./scripts { all_holders, run, run_on }
+import ./scripts { all_holders, run, run_on, two_replicas }
 import ./workloads
 
 // On frames [3, 1], node 1 gets page 0 at the fifth access, just after the scanner has reached it.
@@ -73,9 +73,6 @@ test "waits are rounded down before they're compared" {
   machine = run([3, 1], "{one_replica} 0r2 0r2 1r0 0r2 1r1", 3)
   expect machine.wait(1, 0) == 2 and machine.report.no_room == 1
 }
-
-// On frames [2, 2], node 1 gets page 0 and then page 1.
-const two_replicas = "0w0 0w1 0r0 0r1 1r0 1r1"
 
 test "a new page takes the slowest replica's frame, though another is older" {
   script = "{two_replicas} 0r0 1r0 0r0 1r1"

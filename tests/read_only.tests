@@ -1,16 +1,10 @@
 // Which read samples count toward replicating a page, and when reads move it instead.
 import numa { Machine, Policy, ReadCount, Report }
 import ./fares { Search }
-import ./scripts { run_on }
-
-// Runs a script on three nodes and one page, which the scanner reaches after every access.
-fn run(script: Str, reads_to_replicate: ReadCount? = 3, cooling_sweeps: Size = 0) -> Machine {
-  policy = Policy { scan_interval: 1, cooling_sweeps, reads_to_replicate }
-  run_on(Machine.new([1, 1, 1], 1, policy), script)
-}
+import ./scripts { run_on, run_one_page }
 
 test "read samples from before a move count, once the page has cooled off" {
-  moved = run("0w0 1r0 1r0", reads_to_replicate: 2, cooling_sweeps: 2)
+  moved = run_one_page([1, 1, 1], "0w0 1r0 1r0", reads_to_replicate: 2, cooling_sweeps: 2)
   expect moved.holders(0) == [1]
   cooling = run_on(moved, "2r0 2r0")
   expect cooling.holders(0) == [1]
@@ -22,7 +16,7 @@ test "read samples from before a move count, once the page has cooled off" {
 }
 
 test "the read sample that moves a page counts, and so does its node" {
-  moved = run("0w0 1w0 1r0")
+  moved = run_one_page([1, 1, 1], "0w0 1w0 1r0")
   expect moved.holders(0) == [1]
 
   machine = run_on(moved, "2r0 2r0")
@@ -32,17 +26,17 @@ test "the read sample that moves a page counts, and so does its node" {
 }
 
 test "two read samples leave a page alone, for a third to replicate" {
-  left = run("0w0 1r0 1r0")
+  left = run_one_page([1, 1, 1], "0w0 1r0 1r0")
   expect left.holders(0) == [0] and run_on(left, "2r0").holders(0) == [0, 2]
 
   rounds = "1r0 1r0 2r0 2r0 0r0 0r0 ".repeat(1000)
-  expect run("0w0 {rounds}").report
+  expect run_one_page([1, 1, 1], "0w0 {rounds}").report
     == Report { accesses: 6001, remote_accesses: 2, samples: 4, replications: 2 }
 }
 
 test "a page moves to its lone reader once it's read-only, and is still read-only there" {
-  expect run("0w0 1r0 1r0").holders(0) == [0]
-  moved = run("0w0 1r0 1r0 1r0")
+  expect run_one_page([1, 1, 1], "0w0 1r0 1r0").holders(0) == [0]
+  moved = run_one_page([1, 1, 1], "0w0 1r0 1r0 1r0")
   expect moved.holders(0) == [1] and moved.report.samples == 3 and moved.report.remote_accesses == 2
   settled = run_on(moved, "1r0")
   expect settled.report.samples == 3
@@ -56,7 +50,8 @@ test "a page moves to its lone reader once it's read-only, and is still read-onl
 }
 
 test "two samples move a page if either is a write" {
-  expect run(each("0w0 1r0 1w0", "0w0 1w0 1r0", "0w0 1w0 1w0")).holders(0) == [1]
+  expect run_one_page([1, 1, 1], each("0w0 1r0 1w0", "0w0 1w0 1r0", "0w0 1w0 1w0")).holders(0)
+    == [1]
 }
 
 test "two read samples move a page if a write came between them" {
@@ -67,17 +62,17 @@ test "two read samples move a page if a write came between them" {
 }
 
 test "two read samples move a page if replication is off" {
-  moved = run("0w0 1r0 1r0", reads_to_replicate: none)
+  moved = run_one_page([1, 1, 1], "0w0 1r0 1r0", reads_to_replicate: none)
   expect moved.holders(0) == [1] and run_on(moved, "2r0").holders(0) == [1]
   expect run_on(moved, "2r0 2r0").holders(0) == [2]
 }
 
 test "the highest reads_to_replicate takes seven samples to move a page, or to replicate it" {
   five_reads = "1r0 ".repeat(5)
-  alone = run("0w0 1r0 {five_reads}", reads_to_replicate: 7)
+  alone = run_one_page([1, 1, 1], "0w0 1r0 {five_reads}", reads_to_replicate: 7)
   expect alone.holders(0) == [0] and run_on(alone, "1r0").holders(0) == [1]
 
-  together = run("0w0 2r0 {five_reads}", reads_to_replicate: 7)
+  together = run_one_page([1, 1, 1], "0w0 2r0 {five_reads}", reads_to_replicate: 7)
   expect together.holders(0) == [0] and run_on(together, "1r0").holders(0) == [0, 1]
 }
 
