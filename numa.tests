@@ -1,3 +1,6 @@
+// tests/scripts.tests explains the words of a script, such as 1r0=42 and 1w0@1.
+import ./tests/scripts { play }
+
 test "a page is placed where it's first touched, and every node sees what's written" {
   var machine = Machine.new([2, 2], 4)
   expect machine.home(3) is none
@@ -65,17 +68,6 @@ fn sampling_always(cooling_sweeps: Size = 0) -> Policy {
   Policy { scan_interval: 1, cooling_sweeps }
 }
 
-// Writes page 0 from each node in turn, and returns its home after each write.
-fn homes_after(edit machine: Machine, writers: [Int]) -> List<Int> {
-  var homes = List<Int>()
-  for node in writers {
-    machine.write(node, 0, 7)
-    homes.push(machine.home(0) else panic("it was just written"))
-  }
-
-  homes
-}
-
 test "a page follows a thread after two samples in a row, and takes its contents" {
   var machine = Machine.new([1, 1], 1, Policy { ..sampling_always(), reads_to_replicate: 2 })
   machine.write(0, 0, 42)
@@ -87,64 +79,60 @@ test "a page follows a thread after two samples in a row, and takes its contents
 
 test "a page that's written by nodes in turn stays put" {
   var machine = Machine.new([1, 1, 1], 1, sampling_always())
-  expect homes_after(edit machine, [0, 1, 2, 1, 0, 1, 2]) == [0, 0, 0, 0, 0, 0, 0]
+  play(edit machine, "0w0@0 1w0@0 2w0@0 1w0@0 0w0@0 1w0@0 2w0@0")
 }
 
 test "a page that has moved sits out its cooling-off period" {
   var machine = Machine.new([1, 1], 1, sampling_always(3))
-  expect homes_after(edit machine, [0, 1, 1, 0, 0, 0, 0]) == [0, 0, 1, 1, 1, 1, 0]
+  play(edit machine, "0w0@0 1w0@0 1w0@1 0w0@1 0w0@1 0w0@1 0w0@0")
 }
 
 test "the longest cooling-off period doesn't wrap around" {
   var machine = Machine.new([1, 1], 1, Policy { scan_interval: 256, cooling_sweeps: 1 << 56 })
-  for node in [0, 1, 0] { _ = homes_after(edit machine, List.filled(1024, node)) }
+  for node in [0, 1, 0] { play(edit machine, "{node}w0 ".repeat(1024)) }
   expect machine.home(0) == 1 and machine.report.moves == 1
 }
 
 test "a page waits for room on the node that wants it" {
   var machine = Machine.new([1, 1], 2, sampling_always())
   machine.write(1, 1, 5)
-  expect homes_after(edit machine, [0, 1, 1, 1, 1, 1]) == [0, 0, 0, 0, 0, 0]
+  play(edit machine, "0w0@0 1w0@0 1w0@0 1w0@0 1w0@0 1w0@0")
   expect machine.report.no_room == 1
   machine.release(1)
-  expect homes_after(edit machine, [1]) == [1]
+  play(edit machine, "1w0@1")
 }
 
 test "a released page's samples don't count toward moving the next page with its number" {
   var machine = Machine.new([1, 1], 1, sampling_always())
-  _ = homes_after(edit machine, [0, 1])
+  play(edit machine, "0w0 1w0")
   machine.release(0)
-  expect homes_after(edit machine, [0, 1, 1]) == [0, 0, 1]
+  play(edit machine, "0w0@0 1w0@0 1w0@1")
 }
 
 test "only hidden mappings give samples" {
   var scanned = Machine.new([1, 1], 1, Policy { scan_interval: 3 })
-  expect homes_after(edit scanned, [0, 1, 1, 1, 1, 1, 1]) == [0, 0, 0, 0, 0, 0, 1]
+  play(edit scanned, "0w0@0 1w0@0 1w0@0 1w0@0 1w0@0 1w0@0 1w0@1")
 
   var unscanned = Machine.new([1, 1], 1, Policy { scan_interval: none })
-  _ = homes_after(edit unscanned, [0, 1, 1, 1, 1, 1, 1])
+  play(edit unscanned, "0w0 1w0 1w0 1w0 1w0 1w0 1w0")
   expect unscanned.report == Report { accesses: 7, remote_accesses: 6 }
-}
-
-fn read_from(edit machine: Machine, readers: [Int], expected: u64) {
-  for node in readers { expect machine.read(node, 0) == expected }
 }
 
 // Page 0 holds 42. Its original is on node 0, and nodes 1 and 2 have replicas, but node 3 doesn't.
 fn replicated(cooling_sweeps: Size = 0) -> Machine {
   var machine = Machine.new([1, 1, 1, 1], 1, sampling_always(cooling_sweeps))
   machine.write(0, 0, 42)
-  read_from(edit machine, [1, 2, 1, 2], 42)
+  play(edit machine, "1r0=42 2r0=42 1r0=42 2r0=42")
   expect machine.holders(0) == [0, 1, 2] and machine.home(0) == 0
   machine
 }
 
 test "a page that everybody only reads gets a replica on each reader, and then costs nothing" {
   var machine = replicated()
-  read_from(edit machine, [3], 42)
+  play(edit machine, "3r0=42")
   settled = Report { accesses: 6, remote_accesses: 2, samples: 5, replications: 3 }
   expect machine.report == settled
-  read_from(edit machine, [0, 1, 2, 3], 42)
+  play(edit machine, "0r0=42 1r0=42 2r0=42 3r0=42")
   expect machine.report == Report { ..settled, accesses: 10 }
 }
 
@@ -154,14 +142,14 @@ test "a write from any node keeps the original, and removes the replicas" {
   expect machine.holders(0) == [0] and machine.home(0) == 0
   expect machine.report.invalidations == 2 and machine.report.moves == 0
   for node in 0..4 { expect machine.frames_used(node) == Int(node == 0) }
-  read_from(edit machine, [0, 1, 2, 3], 43)
+  play(edit machine, "0r0=43 1r0=43 2r0=43 3r0=43")
 }
 
 test "one read and one write don't take a page from the node that uses it" {
   var machine = Machine.new([8, 8], 4)
-  read_from(edit machine, List.filled(5000, 0), 0)
+  play(edit machine, "0r0=0 ".repeat(5000))
   before = machine.report
-  read_from(edit machine, [1], 0)
+  play(edit machine, "1r0=0")
   machine.write(1, 0, 43)
   expect machine.report.since(before).samples == 1
   expect machine.holders(0) == [0]
@@ -170,17 +158,16 @@ test "one read and one write don't take a page from the node that uses it" {
 test "a page that has lost its replicas cools off before it gets more" {
   var machine = replicated(cooling_sweeps: 5)
   machine.write(0, 0, 43)
-  read_from(edit machine, [1, 2, 1, 2, 1], 43)
+  play(edit machine, "1r0=43 2r0=43 1r0=43 2r0=43 1r0=43")
   expect machine.holders(0) == [0]
-  read_from(edit machine, [2], 43)
+  play(edit machine, "2r0=43")
   expect machine.holders(0) == [0, 2]
 }
 
 test "writes that are never sampled still keep a page from being replicated" {
   var machine = Machine.new([1, 1, 1], 1, Policy { scan_interval: 2 })
   for round in 0..20 {
-    read_from(edit machine, [1 + round % 2], u64(round))
-    machine.write(0, 0, u64(round + 1))
+    play(edit machine, "{1 + round % 2}r0={round} 0w0={round + 1}")
   }
 
   expect machine.report.samples == 19 and machine.report.replications == 0
@@ -195,26 +182,18 @@ test "releasing a page frees its replicas too" {
 
 test "replication can be turned off" {
   var machine = Machine.new([1, 1, 1], 1, Policy { ..sampling_always(), reads_to_replicate: none })
-  read_from(edit machine, [0, 1, 2, 1, 2, 1, 2], 0)
+  play(edit machine, "0r0=0 1r0=0 2r0=0 1r0=0 2r0=0 1r0=0 2r0=0")
   expect machine.holders(0) == [0]
-}
-
-// Repeats some (node, page) reads for long enough to settle a small machine.
-fn keep_reading(edit machine: Machine, reads: [(Int, Int)]) {
-  for round in 0..50 {
-    (node, page) = reads[round % reads.size]
-    for _ in 0..machine.page_count { _ = machine.read(node, page) }
-  }
 }
 
 test "a page isn't moved on an old sample when its home has been reading it since" {
   var machine = Machine.new([1, 1], 2, sampling_always())
   for node in 0..2 { machine.write(node, node, 42) }
-  keep_reading(edit machine, [(1, 0)])  // Node 1 has no room for it yet.
-  keep_reading(edit machine, [(0, 0)])
+  play(edit machine, "1r0 ".repeat(100))  // Node 1 has no room for it yet.
+  play(edit machine, "0r0 ".repeat(100))
   machine.release(1)
   before = machine.report
-  read_from(edit machine, [1], 42)
+  play(edit machine, "1r0=42")
   expect machine.report.since(before).samples == 1
   expect machine.holders(0) == [0, 1]
 }
@@ -224,7 +203,13 @@ test "a page isn't moved on an old sample when its home has been reading it sinc
 fn full_of_replicas() -> Machine {
   var machine = Machine.new([4, 2], 7, sampling_always())
   for page in 0..4 { machine.write(0, page, u64(100 + page)) }
-  for page in [1, 0] { keep_reading(edit machine, [(0, page), (1, page)]) }
+  for page in [1, 0] {
+    // The nodes take turns of a sweep each, so that both are sampled.
+    for turn in 0..50 {
+      play(edit machine, "{turn % 2}r{page} ".repeat(machine.page_count))
+    }
+  }
+
   expect machine.holders(0) == [0, 1] and machine.holders(1) == [0, 1]
   machine
 }
@@ -241,7 +226,7 @@ test "a new page evicts the oldest replica, and is refused only when there are n
 
 test "a page that moves evicts a replica" {
   var machine = full_of_replicas()
-  keep_reading(edit machine, [(1, 2)])
+  play(edit machine, "1r2 ".repeat(350))
   expect machine.holders(2) == [1] and machine.holders(1) == [0] and machine.read(1, 2) == 102
 }
 
@@ -278,7 +263,7 @@ test "a replayed write removes the replicas, and leaves the page's word as it wa
   var machine = replicated(cooling_sweeps: 100)
   machine.replay([Access { node: u8(each(0..4)), page: 0, is_write: true }])
   expect machine.holders(0) == [0]
-  read_from(edit machine, [0, 1, 2, 3], 42)
+  play(edit machine, "0r0=42 1r0=42 2r0=42 3r0=42")
 }
 
 test "replayed writes move a page with its word, and leave a new page at 0" {
@@ -287,11 +272,11 @@ test "replayed writes move a page with its word, and leave a new page at 0" {
   machine.write(0, 0, 42)
   machine.replay(writes)
   expect machine.home(0) == 1
-  read_from(edit machine, [1, 0], 42)
+  play(edit machine, "1r0=42 0r0=42")
 
   machine.release(0)
   machine.replay(writes)
-  read_from(edit machine, [1, 0], 0)
+  play(edit machine, "1r0=0 0r0=0")
 }
 
 test "a replay stops at the first access that fails, wherever that points" {
@@ -332,6 +317,10 @@ test "a full node that reads each page first doesn't keep the others from their 
 
 test "no node keeps a page just because its writes are in step with the scanner" {
   var machine = Machine.new([1, 1, 1, 1], 1, Policy { cooling_sweeps: 0 }), homes = Set<Int>()
-  for _ in 0..10_000 { homes.extend(homes_after(edit machine, [0, 1, 2, 3])) }
+  for turn in 0..40_000 {
+    machine.write(turn % 4, 0, 7)
+    homes.add(try machine.home(0))
+  }
+
   expect homes.size == 4
 }
