@@ -1,5 +1,5 @@
 // tests/scripts.tests explains the words of a script, such as 1r0=42 and 1w0@1.
-import ./tests/scripts { play }
+import ./tests/scripts { play, run_one_page }
 
 test "a page is placed where it's first touched, and every node sees what's written" {
   var machine = Machine.new([2, 2], 4)
@@ -51,6 +51,20 @@ test "a machine that can't be built is refused" {
   expect Machine.new([Int.max_value(), Int.max_value()], 1) fails SetupError.frame_count
 }
 
+test "of two bad arguments, the same one is always reported" {
+  var machine = Machine.new([1, 1], 3), messages = List<Text>()
+  _ = Machine.new([], 0) catch error { messages.push("{error}") }
+  _ = Machine.new([-1], 0) catch error { messages.push("{error}") }
+  _ = machine.read(2, 3) catch error { messages.push("{error}") }
+  _ = machine.read(1, 3) catch error { messages.push("{error}") }
+  expect messages == [
+    "a machine has 1 to 64 nodes, not 0",
+    "a machine has 1 to 4294967296 pages, not 0",
+    "there's no node 2",
+    "there's no page 3",
+  ]
+}
+
 fn numbers_in(message: Str) -> List<Int> { message.words().filter_map(word => word.to_int()) }
 
 test "every error writes its numbers in plain digits" (given: Int, limit: Int) {
@@ -85,6 +99,14 @@ test "a page that's written by nodes in turn stays put" {
 test "a page that has moved sits out its cooling-off period" {
   var machine = Machine.new([1, 1], 1, sampling_always(3))
   play(edit machine, "0w0@0 1w0@0 1w0@1 0w0@1 0w0@1 0w0@1 0w0@0")
+}
+
+test "a release ends a cooling-off period" {
+  var machine = run_one_page([1, 1], "0w0 1w0 1w0", reads_to_replicate: 2, cooling_sweeps: 100)
+  play(edit machine, "0w0@1 0w0@1")
+  machine.release(0)
+  play(edit machine, "1w0 0w0 0w0@0")
+  expect machine.report.samples == 6 and machine.report.moves == 2
 }
 
 test "the longest cooling-off period doesn't wrap around" {
@@ -143,6 +165,24 @@ test "a write from any node keeps the original, and removes the replicas" {
   expect machine.report.invalidations == 2 and machine.report.moves == 0
   for node in 0..4 { expect machine.frames_used(node) == Int(node == 0) }
   play(edit machine, "0r0=43 1r0=43 2r0=43 3r0=43")
+}
+
+test "a write that removes replicas can be the first of two samples" {
+  var machine = run_one_page([1, 1, 1], "0w0 0r0 1r0", reads_to_replicate: 2)
+  expect machine.holders(0) == [0, 1]
+  play(edit machine, "2w0")
+  expect machine.holders(0) == [0]
+  play(edit machine, "2w0")
+  report = machine.report
+  expect machine.holders(0) == [2]
+  expect report.samples == 4 and report.invalidations == 1 and report.moves == 1
+}
+
+test "a replica's own node needs one write more" {
+  var machine = run_one_page([1, 1, 1], "0w0 0r0 1r0 1w0 1w0", reads_to_replicate: 2)
+  expect machine.holders(0) == [0] and machine.report.samples == 3
+  play(edit machine, "1w0")
+  expect machine.holders(0) == [1] and machine.report.samples == 4
 }
 
 test "one read and one write don't take a page from the node that uses it" {
@@ -279,6 +319,19 @@ test "replayed writes move a page with its word, and leave a new page at 0" {
   play(edit machine, "1r0=0 0r0=0")
 }
 
+test "a replay can be empty, or run out of frames" {
+  before = Machine.new([1, 1], 3, Policy { ..sampling_always(), reads_to_replicate: 2 })
+  var machine = copy before, message = ""
+  machine.replay([])
+  expect machine == before
+
+  writes = List.filled_by(3, page => Access { node: 0, page: u32(page), is_write: true })
+  machine.replay(writes + [Access { node: 1, page: 0 }]) catch error { message = "{error}" }
+  expect message == "every frame holds a different page"
+  expect machine.report.accesses == 2 and machine.report.remote_accesses == 1
+  expect machine.home(0) == 0 and machine.home(1) == 1 and machine.home(2) is none
+}
+
 test "a replay stops at the first access that fails, wherever that points" {
   var machine = Machine.new([1, 1], 2)
   bad = each(Access { node: 255, page: 0 }, Access { node: 0, page: 0xffff_ffff })
@@ -323,4 +376,14 @@ test "no node keeps a page just because its writes are in step with the scanner"
   }
 
   expect homes.size == 4
+}
+
+test "the seed changes the run in README.md, but not where its pages end up" {
+  (seed, remote_accesses) = each((0, 1310), (1, 1400))
+  var machine = Machine.new([8, 8], 4, Policy { seed })
+  play(edit machine, "0w0 0w1 " + "0r0 1r0 1w1 ".repeat(10_000))
+  report = machine.report
+  expect report.remote_accesses == remote_accesses
+  expect machine.holders(0) == [0, 1] and machine.holders(1) == [1]
+  expect report.samples == 38 and report.moves == 1 and report.replications == 1
 }

@@ -43,6 +43,11 @@ test "an idle replica's frame is lent before the slowest's" {
   expect all_holders(machine) == [[0, 1], [0], []] and machine.wait(1, 0) == 2
 }
 
+test "a loan takes the replica that has been idle longest" {
+  machine = with_frames(run([2, 2], "{two_replicas} 1r0 1r0 0r0 0r0 0r0 0r0 0r0"), 1, 1)
+  expect all_holders(machine) == [[0, 1], [0], []] and machine.report.evictions == 1
+}
+
 test "free frames are lent before any replica's" {
   before = run([2, 5], two_replicas)
   expect with_frames(before, 1, 2).report == before.report
