@@ -1,7 +1,12 @@
-// Simulates a multi-socket machine whose pages follow the threads that use them.
+// Simulates a multi-socket machine whose pages follow the threads that use them. This file has
+// the public types and calls, and its parts do the work behind them.
 
 pub module
 
+part machine/faults    // One access, and its faults.
+part machine/scanner   // Hiding pages, and measuring waits.
+part machine/sampling  // Moving and replicating pages.
+part machine/eviction  // Making room on a full node.
 part rules
 
 import random
@@ -451,404 +456,3 @@ fn Machine.checked_page(self, page: Int) -> Page {
 }
 
 fn Machine.entry(self, node: Node, page: Page) -> Entry { @memory.tables.entry(node, page) }
-
-// The time of the access that's under way.
-fn Machine.now(self) -> Time { @report.accesses + 1 }
-
-// When the scanner last reached a page, which it must have done. It keeps an even pace within a
-// sweep, so this needn't be stored for each page.
-fn Machine.last_reached(self, page: Page) -> Int {
-  claim result == @reached_at(page)
-
-  if page < @scan_page {
-    @next_scan - (@scan_page - page) * @scan_interval
-  } else {
-    @last_sweep_end - (@page_count - 1 - page) * @scan_interval
-  }
-}
-
-// The wait of the access that's under way. With no displace_ratio they're all the same, so that a
-// node's slowest replica is its oldest.
-fn Machine.current_wait(self, page: Page) -> Wait {
-  claim if @displace_ratio is not none { result.length() == @next_wait(page) }
-
-  if @displace_ratio is none { waits.shortest } else { Wait.new(@now() - @last_reached(page)) }
-}
-
-// A replica whose wait is at least this long is slow enough to give way to the sample that's under
-// way. It's none if no wait is.
-fn Machine.too_slow(self, page: Page) -> Int? {
-  claim every n in 0..@node_count {
-    @has_slow_replica(n, page)
-      == (result is some(length) and @memory.frames.holds_as_slow_as(n, length))
-  }
-
-  ratio = try @displace_ratio
-  ratio.checked_mul(@current_wait(page).length())
-}
-
-// Makes an access, and returns the frame that it reaches.
-inline fn Machine.access(edit self, node: Node, page: Page, is_write: Bool) -> Frame {
-  proved require @has(node, page)
-  claim fails == (old self).refuses(node, page)
-  claim if fails { identical(self, old self) }
-  claim if succeeds { @is_in_memory(page) and result == @at(node, page).frame() }
-  claim if succeeds and is_write { not @is_replicated(page) }
-  claim if succeeds {
-    Step { before: old self, after: self, node, page, is_write }.keeps_the_rules()
-  }
-
-  if not @entry(node, page).allows(is_write) {
-    if is_write { @write_fault(node, page) } else { @read_fault(node, page) }
-  }
-
-  spec faulted = Step { before: old self, after: self, node, page, is_write }
-  prove faulted.places_rightly() and faulted.counts_its_fault() and faulted.ages_replicas(false)
-
-  entry = @entry(node, page)
-  @report.accesses += 1
-  @report.remote_accesses += Int(not entry.is_local())
-  if @report.accesses == @next_scan { @scan() }
-  proof scanning_breaks_no_rule(faulted, self)
-  spec scans = @report.accesses == old @next_scan
-  prove every p in 0..@page_count {
-    every n in 0..@node_count {
-      if @has_replica(n, p) {
-        faulted.after.has_replica(n, p)
-          and @age(n, p) == min(faulted.after.age(n, p) + Int(scans and p == old @scan_page), 2)
-      }
-    }
-  }
-
-  entry.frame()
-}
-
-fn Machine.scan(edit self) {
-  claim has_same_mappings(old self, self)
-  claim has_scanned(old self, self)
-  claim every p in 0..@page_count {
-    every n in 0..@node_count {
-      if @has_replica(n, p) {
-        @age(n, p) == min((old self).age(n, p) + Int(p == old @scan_page), 2)
-      }
-    }
-  }
-
-  // There's nothing more to learn from the nodes that hold a read-only page, and their samples
-  // would crowd out those of its other readers. Their writes fault already. But if one more sample
-  // could move the page, its home needs the chance to show that it's using it.
-  past = @histories[@scan_page]
-  may_move = past.was_remote() and not @entry(past.last_node(), @scan_page).is_local()
-  @memory.hide(@scan_page, from_home: may_move or not past.is_read_only(@rules))
-
-  // Only a read-only page can have replicas.
-  if past.is_read_only(@rules) { @memory.age_replicas(@scan_page) }
-
-  @next_scan += @scan_interval
-  if @scan_page + 1 < @page_count {
-    @scan_page += 1
-    return
-  }
-
-  // Pause for up to a quarter of a sweep. Otherwise a program that loops in step with the scanner
-  // would have each page sampled from the same node every time.
-  @scan_page = 0
-  @last_sweep_end = @report.accesses
-  var rng = random.stream(@seed, @report.accesses)
-  @next_scan += rng.below(@scan_interval * @page_count / 4 + 1)
-}
-
-fn Machine.read_fault(edit self, node: Node, page: Page) {
-  proved require @has(node, page)
-  proved require not @at(node, page).is_visible()
-  claim fails == (old self).refuses(node, page)
-  claim if fails { identical(self, old self) }
-  claim if succeeds { @is_in_memory(page) }
-  claim if succeeds {
-    step = Step { before: old self, after: self, node, page, is_write: false }
-    step.places_rightly() and step.counts_its_fault() and step.ages_replicas(false)
-  }
-
-  claim if succeeds {
-    Step { before: old self, after: self, node, page, is_write: false }.sets_waits()
-  }
-
-  match @entry(node, page).kind() {
-    :unmapped => @place(node, page)
-    :remote | :original => @sample(node, page, is_write: false)
-    :replica => {
-      @memory.mark_read(node, page)
-      if @displace_ratio is not none { @memory.set_wait(node, page, @current_wait(page)) }
-    }
-  }
-}
-
-// The first write after each sample comes here, as it would set a processor's dirty bit. So the
-// history learns of writes that aren't sampled, and the rest of them needn't touch it.
-fn Machine.write_fault(edit self, node: Node, page: Page) {
-  proved require @has(node, page)
-  claim fails == (old self).refuses(node, page)
-  claim if fails { identical(self, old self) }
-  claim if succeeds { @is_in_memory(page) and not @is_replicated(page) }
-  claim if succeeds {
-    step = Step { before: old self, after: self, node, page, is_write: true }
-    step.places_rightly() and step.counts_its_fault() and step.ages_replicas(false)
-  }
-
-  entry = @entry(node, page)
-  if entry.kind() == :unmapped {
-    @place(node, page)
-  } else {
-    if @memory.tables.has_replicas(page) { @remove_replicas(page) }
-    if entry.is_hidden() { @sample(node, page, is_write: true) }
-  }
-
-  @note_write(page)
-  prove @memory.keeps_ages_of(old @memory)
-
-  // The rules are too much for the prover to take all at once here.
-  spec step = Step { before: old self, after: self, node, page, is_write: true }
-  prove if step.changes_home() { step.is_second_sample() }
-  prove step.moves_only_when_due()
-  prove step.copies_only_on_a_sample()
-  prove step.copies_when_due()
-  prove evicts_rightly(old self, self, page)
-  prove step.remembers_its_sample()
-  prove step.starts_cooling_off()
-  prove others_stay(old self, self, page)
-}
-
-fn Machine.note_write(edit self, page: Page) {
-  proved require page < @page_count and @is_in_memory(page) and not @is_replicated(page)
-  claim has_same_mappings(old self, self)
-  claim @histories == (old @histories).with_item_at(page, (old self).past(page).after_write())
-
-  @histories[page] = @histories[page].after_write()
-  @memory.allow_writes(page)
-}
-
-// Puts a new page on the node that touched it, or else on the next one that has room.
-fn Machine.place(edit self, toucher: Node, page: Page) {
-  proved require @has(toucher, page) and not @is_in_memory(page)
-  claim fails == (old self).is_full()
-  claim if fails { identical(self, old self) }
-  claim if succeeds { @is_in_memory(page) and not @is_replicated(page) }
-  claim others_stay(old self, self, page) and evicts_rightly(old self, self, page)
-
-  for step in 0..@node_count {
-    invariant identical(self, old self)
-    invariant every n in 0..@node_count {
-      if toucher <= n < toucher + step or n < toucher + step - @node_count {
-        @memory.frames.free_count(n) == 0
-          and every p in 0..@page_count { @at(n, p).kind() != :replica }
-      }
-    }
-
-    node = (toucher + step) % @node_count
-    @make_room(node)
-    if @memory.place(node, page) { return }
-  }
-
-  fail AccessError.out_of_frames
-}
-
-// Learns from the first access to a page since it was hidden. The whole row is shown again, so that
-// a node that seldom uses the page is seldom sampled, and not once in every sweep.
-fn Machine.sample(edit self, node: Node, page: Page, is_write: Bool) {
-  proved require @has(node, page)
-  proved require @is_in_memory(page)
-  proved require every n in 0..@node_count { not @at(n, page).is_writable() }
-  proved require not (is_write and @is_replicated(page))
-  claim @is_in_memory(page) and not (is_write and @is_replicated(page))
-  claim others_stay(old self, self, page) and evicts_rightly(old self, self, page)
-  claim if not is_write
-      and is_due_a_replica(old self, node, page)
-      and (old self).has_room_for(node, page) {
-    @has_replica(node, page)
-  }
-
-  claim Step { before: old self, after: self, node, page, is_write }.keeps_its_replicas()
-  claim took_sample(old self, self, node, page, is_write)
-  claim @report.samples == old @report.samples + 1
-  claim Step { before: old self, after: self, node, page, is_write }.moves_only_to_a_lone_reader()
-  claim Step { before: old self, after: self, node, page, is_write }.counts_its_copy()
-  claim Step { before: old self, after: self, node, page, is_write }.crowds_nobody_out()
-  claim is_write or Step { before: old self, after: self, node, page, is_write }.adds_a_read()
-  claim if is_write { @memory.keeps_waits_of(old @memory) }
-  claim if not (old self).has_replica(node, page) {
-    Step { before: old self, after: self, node, page, is_write }.sets_waits()
-  }
-
-  @memory.show(page)
-  @report.samples += 1
-
-  sample = Sample { node, is_remote: not @entry(node, page).is_local(), is_write, time: @now() }
-  earlier = @histories[page]
-  @histories[page] = earlier.after_sample(sample)
-  prove @next_wait(page) == (old self).next_wait(page)
-  prove every p in 0..@page_count {
-    every n in 0..@node_count { @memory.wait(n, p) == (old @memory).wait(n, p) }
-  }
-
-  prove every n in 0..@node_count { @has_idle_replica(n) == (old self).has_idle_replica(n) }
-  prove every n in 0..@node_count { @fits_a_replica(n) == (old self).fits_a_replica(n) }
-  prove every n in 0..@node_count {
-    @has_slow_replica(n, page) == (old self).has_slow_replica(n, page)
-  }
-
-  prove every p in 0..@page_count {
-    every n in 0..@node_count { @may_evict(n, p) == (old self).may_evict(n, p) }
-  }
-
-  match earlier.decide(sample, @rules) {
-    :leave => {}
-    :move => @move(node, page)
-    :replicate => @replicate(node, page)
-  }
-}
-
-fn Machine.move(edit self, node: Node, page: Page) {
-  proved require @has(node, page) and @was_last_remote_sample(node, page)
-  proved require @at(node, page).kind() == :remote and not @is_replicated(page)
-  claim others_stay(old self, self, page) and evicts_rightly(old self, self, page)
-  claim @is_in_memory(page) and not @is_replicated(page)
-  claim if @is_home(node, page) {
-    @has_begun_cooling(page)
-  } else {
-    stays(old self, self, page) and not (old self).fits_a_replica(node)
-  }
-
-  claim @past(page).has_reads_of((old self).past(page))
-  claim @report.moves == old @report.moves + Int(@is_home(node, page))
-  claim if @past(page).is_read_only(@rules) and not @holds(node, page) {
-    is_hidden_where_it_fits(old self, self, page)
-  }
-
-  @make_room(node)
-  if @memory.move(node, page) {
-    @histories[page] = @histories[page].cooling_from(@now())
-    @report.moves += 1
-  } else {
-    // The node has no replica at all, or one would have made room.
-    prove every f: Frame { not @memory.frames.is_queued(node, f) }
-    prove not @has_slow_replica(node, page)
-    @note_no_room(page)
-  }
-}
-
-fn Machine.replicate(edit self, node: Node, page: Page) {
-  proved require @has(node, page) and @was_last_remote_sample(node, page)
-  proved require @at(node, page).kind() == :remote
-  proved require @histories[page].is_read_only(@rules) and @histories[page].is_shared()
-  proved require not @is_cooling_at(page, @report.accesses + 1)
-  claim others_stay(old self, self, page) and evicts_rightly(old self, self, page)
-  claim every n in 0..@node_count {
-    is_new = n == node and (old self).has_room_for(node, page)
-    @at(n, page).kind() == if is_new { :replica } else { (old self).at(n, page).kind() }
-  }
-
-  claim @report.replications == old @report.replications + Int(@holds(node, page))
-  claim @report.displacements
-    == old @report.displacements + Int(@holds(node, page) and not (old self).fits_a_replica(node))
-  claim if @displace_ratio is not none {
-    @memory.has_set_wait(old @memory, node, page, (old self).next_wait(page))
-  }
-
-  claim if @past(page).is_read_only(@rules) and not @holds(node, page) {
-    is_hidden_where_it_fits(old self, self, page)
-  }
-
-  @make_room_for_replica(node, page)
-  if @memory.replicate(node, page, @current_wait(page)) {
-    @report.replications += 1
-  } else {
-    @note_no_room(page)
-  }
-}
-
-// A replica only takes a frame that's free, or whose replica is idle or much slower. If it could
-// evict any other, a node that reads more read-only pages than it has frames would copy at every
-// sample.
-fn Machine.make_room_for_replica(edit self, node: Node, page: Page) {
-  proved require node < @node_count
-  claim @has_free_frame(node) == (old self).has_room_for(node, page)
-  claim if (old self).has_free_frame(node) or not @has_free_frame(node) {
-    identical(self, old self)
-  }
-
-  claim every p in 0..@page_count { stays(old self, self, p) }
-  claim every p in 0..@page_count {
-    every n in 0..@node_count {
-      @at(n, p) == (old self).at(n, p)
-        or (n == node
-          and (old self).may_evict(n, p)
-          and @at(n, p) == Entry.new(:remote, @at(n, p).frame()))
-    }
-  }
-
-  claim @report.displacements
-    == old @report.displacements
-      + Int(@has_free_frame(node) and not (old self).fits_a_replica(node))
-
-  proof memory.idle_frames_hold_idle_replicas(@memory, node)
-  if @memory.frames.has_idle(node) {
-    @make_room(node)
-  } else if @memory.frames.is_full(node) and @can_displace(node, page) {
-    @make_room(node)
-    @report.displacements += 1
-  }
-}
-
-fn Machine.can_displace(self, node: Node, page: Page) -> Bool {
-  proved require node < @node_count
-  claim result == @has_slow_replica(node, page)
-
-  length = @too_slow(page) else return false
-  @memory.frames.has_as_slow_as(node, length)
-}
-
-// A read-only page is hidden again from the nodes that do have room. Otherwise a full node that
-// always gets to it first would take every sample, and they'd never get their replicas.
-fn Machine.note_no_room(edit self, page: Page) {
-  proved require page < @page_count
-  proved require not @has_room_for(@past(page).last_node(), page)
-  claim has_same_mappings(old self, self)
-  claim if @is_in_memory(page) and @past(page).is_read_only(@rules) {
-    is_hidden_where_it_fits(old self, self, page)
-  }
-
-  @report.no_room += 1
-  if @histories[page].is_read_only(@rules) { @memory.hide_where_it_fits(page, @too_slow(page)) }
-}
-
-fn Machine.make_room(edit self, node: Node) {
-  proved require node < @node_count
-  claim every p in 0..@page_count { stays(old self, self, p) }
-  claim if (old self).has_free_frame(node) { identical(self, old self) }
-  claim every p in 0..@page_count {
-    every n in 0..@node_count {
-      @at(n, p) == (old self).at(n, p) or (n == node and (old self).may_evict(n, p))
-    }
-  }
-
-  if @memory.evict_if_full(node) { @report.evictions += 1 }
-}
-
-// The original stays even if the writer has a replica. One sample can get a node a replica, so
-// keeping that would move the page without a second.
-fn Machine.remove_replicas(edit self, page: Page) {
-  proved require page < @page_count and @is_replicated(page)
-  claim others_stay(old self, self, page)
-    and @memory.tables.differs_only_at(page, old @memory.tables)
-  claim @has_begun_cooling(page)
-  claim @is_in_memory(page) and not @is_replicated(page)
-  claim every n in 0..@node_count {
-    @is_home(n, page) == (old self).is_home(n, page) and not @at(n, page).is_writable()
-  }
-
-  claim @report.invalidations == old @report.invalidations + (old self).copy_count(page) - 1
-
-  @report.invalidations += @memory.tables.copy_count(page) - 1
-  @memory.remove_replicas(page)
-  @histories[page] = @histories[page].cooling_from(@now())
-}

@@ -1,0 +1,132 @@
+// What the machine does with a sample: it moves the page, replicates it or leaves it alone.
+// History.decide chooses which.
+
+part of numa
+
+// Learns from the first access to a page since it was hidden. The whole row is shown again, so that
+// a node that seldom uses the page is seldom sampled, and not once in every sweep.
+fn Machine.sample(edit self, node: Node, page: Page, is_write: Bool) {
+  proved require @has(node, page)
+  proved require @is_in_memory(page)
+  proved require every n in 0..@node_count { not @at(n, page).is_writable() }
+  proved require not (is_write and @is_replicated(page))
+  claim @is_in_memory(page) and not (is_write and @is_replicated(page))
+  claim others_stay(old self, self, page) and evicts_rightly(old self, self, page)
+  claim if not is_write
+      and is_due_a_replica(old self, node, page)
+      and (old self).has_room_for(node, page) {
+    @has_replica(node, page)
+  }
+
+  claim Step { before: old self, after: self, node, page, is_write }.keeps_its_replicas()
+  claim took_sample(old self, self, node, page, is_write)
+  claim @report.samples == old @report.samples + 1
+  claim Step { before: old self, after: self, node, page, is_write }.moves_only_to_a_lone_reader()
+  claim Step { before: old self, after: self, node, page, is_write }.counts_its_copy()
+  claim Step { before: old self, after: self, node, page, is_write }.crowds_nobody_out()
+  claim is_write or Step { before: old self, after: self, node, page, is_write }.adds_a_read()
+  claim if is_write { @memory.keeps_waits_of(old @memory) }
+  claim if not (old self).has_replica(node, page) {
+    Step { before: old self, after: self, node, page, is_write }.sets_waits()
+  }
+
+  @memory.show(page)
+  @report.samples += 1
+
+  sample = Sample { node, is_remote: not @entry(node, page).is_local(), is_write, time: @now() }
+  earlier = @histories[page]
+  @histories[page] = earlier.after_sample(sample)
+  prove @next_wait(page) == (old self).next_wait(page)
+  prove every p in 0..@page_count {
+    every n in 0..@node_count { @memory.wait(n, p) == (old @memory).wait(n, p) }
+  }
+
+  prove every n in 0..@node_count { @has_idle_replica(n) == (old self).has_idle_replica(n) }
+  prove every n in 0..@node_count { @fits_a_replica(n) == (old self).fits_a_replica(n) }
+  prove every n in 0..@node_count {
+    @has_slow_replica(n, page) == (old self).has_slow_replica(n, page)
+  }
+
+  prove every p in 0..@page_count {
+    every n in 0..@node_count { @may_evict(n, p) == (old self).may_evict(n, p) }
+  }
+
+  match earlier.decide(sample, @rules) {
+    :leave => {}
+    :move => @move(node, page)
+    :replicate => @replicate(node, page)
+  }
+}
+
+fn Machine.move(edit self, node: Node, page: Page) {
+  proved require @has(node, page) and @was_last_remote_sample(node, page)
+  proved require @at(node, page).kind() == :remote and not @is_replicated(page)
+  claim others_stay(old self, self, page) and evicts_rightly(old self, self, page)
+  claim @is_in_memory(page) and not @is_replicated(page)
+  claim if @is_home(node, page) {
+    @has_begun_cooling(page)
+  } else {
+    stays(old self, self, page) and not (old self).fits_a_replica(node)
+  }
+
+  claim @past(page).has_reads_of((old self).past(page))
+  claim @report.moves == old @report.moves + Int(@is_home(node, page))
+  claim if @past(page).is_read_only(@rules) and not @holds(node, page) {
+    is_hidden_where_it_fits(old self, self, page)
+  }
+
+  @make_room(node)
+  if @memory.move(node, page) {
+    @histories[page] = @histories[page].cooling_from(@now())
+    @report.moves += 1
+  } else {
+    // The node has no replica at all, or one would have made room.
+    prove every f: Frame { not @memory.frames.is_queued(node, f) }
+    prove not @has_slow_replica(node, page)
+    @note_no_room(page)
+  }
+}
+
+fn Machine.replicate(edit self, node: Node, page: Page) {
+  proved require @has(node, page) and @was_last_remote_sample(node, page)
+  proved require @at(node, page).kind() == :remote
+  proved require @histories[page].is_read_only(@rules) and @histories[page].is_shared()
+  proved require not @is_cooling_at(page, @report.accesses + 1)
+  claim others_stay(old self, self, page) and evicts_rightly(old self, self, page)
+  claim every n in 0..@node_count {
+    is_new = n == node and (old self).has_room_for(node, page)
+    @at(n, page).kind() == if is_new { :replica } else { (old self).at(n, page).kind() }
+  }
+
+  claim @report.replications == old @report.replications + Int(@holds(node, page))
+  claim @report.displacements
+    == old @report.displacements + Int(@holds(node, page) and not (old self).fits_a_replica(node))
+  claim if @displace_ratio is not none {
+    @memory.has_set_wait(old @memory, node, page, (old self).next_wait(page))
+  }
+
+  claim if @past(page).is_read_only(@rules) and not @holds(node, page) {
+    is_hidden_where_it_fits(old self, self, page)
+  }
+
+  @make_room_for_replica(node, page)
+  if @memory.replicate(node, page, @current_wait(page)) {
+    @report.replications += 1
+  } else {
+    @note_no_room(page)
+  }
+}
+
+// A read-only page is hidden again from the nodes that do have room. Otherwise a full node that
+// always gets to it first would take every sample, and they'd never get their replicas.
+fn Machine.note_no_room(edit self, page: Page) {
+  proved require page < @page_count
+  proved require not @has_room_for(@past(page).last_node(), page)
+  claim has_same_mappings(old self, self)
+  claim if @is_in_memory(page) and @past(page).is_read_only(@rules) {
+    is_hidden_where_it_fits(old self, self, page)
+  }
+
+  @report.no_room += 1
+  if @histories[page].is_read_only(@rules) { @memory.hide_where_it_fits(page, @too_slow(page)) }
+}
