@@ -351,7 +351,9 @@ pub fn Machine.set_frames(edit self, node: Int, count: Int) fails AccessError | 
   // No page is lost, moved or forgotten.
   claim every p in 0..@page_count { stays(old self, self, p) }
 
+  // The originals are among the pages held, so a count that fits those passes the test below.
   proof page_table.originals_are_held(@memory.tables, node)
+
   checked = @checked_node(node)
   most = @memory.frames.max_count(checked)
   if not 0 <= count <= most { fail FrameCountError.out_of_range(count, most) }
@@ -375,14 +377,10 @@ pub fn Machine.set_frames(edit self, node: Int, count: Int) fails AccessError | 
     invariant @memory.keeps_ages_of(old @memory) and @memory.keeps_waits_of(old @memory)
     invariant every p in 0..@page_count { @word(p) == (old self).word(p) }
 
-    prove every p in 0..@page_count {
-      every q in 0..@page_count {
-        if @may_evict(node, p) and not @is_idle(node, p) and @has_replica(node, q) {
-          not @is_idle(node, q) and @replica_wait(node, q) <= @replica_wait(node, p)
-        }
-      }
-    }
+    // make_room claims what may_evict allows, but lends_rightly compares the replicas' waits.
+    proof only_the_slowest_may_go(self, node)
 
+    // The node holds more than its originals, so there's a replica to evict.
     proof page_table.the_rest_are_replicas(@memory.tables, node)
     @make_room(checked)
     @memory.set_frames(checked, left)

@@ -553,25 +553,92 @@ pub spec fn Run.replays(self, trace: [Access], start: Machine, end: Machine) -> 
     }
 }
 
-// What Machine.sample does to the page. A write may have shown the page by then, so this doesn't
-// ask whether it's hidden.
-spec fn took_sample(before: Machine, after: Machine, node: Int, page: Int, is_write: Bool) -> Bool {
-  time = before.report.accesses + 1
-  may_copy = not before.holds(node, page) and not before.is_cooling_at(page, time)
-  is_early = Step { before, after, node, page, is_write }.is_an_early_read()
-  is_due = may_copy and before.was_last_remote_sample(node, page) and not is_early
-  moves = not before.holds(node, page) and after.is_home(node, page)
+// What a fault does. Counting the access and running the scanner come after it.
+spec fn Step.faults_rightly(self) -> Bool {
+  @places_rightly() and @counts_its_fault() and @ages_replicas(scans: false)
+}
+
+// A reader gets the replica that it's due if it has room, and otherwise leaves the others their
+// chance. A read loses its page no replica, and a write leaves it none.
+spec fn Step.shares_its_sampled_page(self) -> Bool {
+  gets_a_replica =
+    not @is_write and is_due_a_replica(@before, @node, @page) and @before.has_room_for(@node, @page)
+
+  (not gets_a_replica or @after.has_replica(@node, @page))
+    and @crowds_nobody_out()
+    and @keeps_its_replicas()
+    and @removes_replicas()
+}
+
+// The sample is counted in the report and the page's history, and gives any new replica its wait.
+spec fn Step.records_its_sample(self) -> Bool {
+  @after.report.samples == @before.report.samples + 1
+    and @counts_its_copy()
+    and (if @is_write { @after.memory.keeps_waits_of(@before.memory) } else { @adds_a_read() })
+    and (@before.has_replica(@node, @page) or @sets_waits())
+}
+
+// The page only moves if that's due, and then cools off. A node that's due it gets a copy if that
+// fits, no other node does, and the sample is remembered.
+spec fn Step.places_its_sampled_page(self) -> Bool {
+  may_copy = not @before.holds(@node, @page) and not @is_cooling()
+  is_due = may_copy and @before.was_last_remote_sample(@node, @page) and not @is_an_early_read()
+  moves = not @before.holds(@node, @page) and @after.is_home(@node, @page)
   (is_due or not moves)
-    and (after.holds(node, page) or not is_due or not before.fits_a_replica(node))
-    and after.cooling_since(page) == (if moves { time } else { before.cooling_since(page) })
-    and every n in 0..before.node_count {
-      (moves or after.is_home(n, page) == before.is_home(n, page))
-        and (before.holds(n, page) or not after.holds(n, page) or (n == node and may_copy))
-        and after.was_last_remote_sample(n, page)
-          == (n == node and not before.holds(n, page) and not moves)
+    and @moves_only_to_a_lone_reader()
+    and (@after.holds(@node, @page) or not is_due or not @before.fits_a_replica(@node))
+    and @after.cooling_since(@page) == (if moves { @time() } else { @before.cooling_since(@page) })
+    and every n in 0..@before.node_count {
+      (moves or @after.is_home(n, @page) == @before.is_home(n, @page))
+        and (@before.holds(n, @page) or not @after.holds(n, @page) or (n == @node and may_copy))
+        and @after.was_last_remote_sample(n, @page)
+          == (n == @node and not @before.holds(n, @page) and not moves)
     }
 }
 
+// No page has been copied or evicted, and no time has passed.
+spec fn has_only_recorded(before: Machine, after: Machine) -> Bool {
+  after.has_setup_of(before)
+    and has_same_mappings(before, after)
+    and identical(after.memory.frames, before.memory.frames)
+    and scanner_waits(before, after)
+    and after.report.accesses == before.report.accesses
+}
+
+// Showing a page and recording its sample change no wait, no node's room for it, and nothing about
+// which replica may be evicted.
+proof fn recording_a_sample_changes_no_room(before: Machine, after: Machine, page: Int) {
+  require has_only_recorded(before, after)
+  claim after.next_wait(page) == before.next_wait(page)
+  claim every p in 0..after.page_count {
+    every n in 0..after.node_count { after.replica_wait(n, p) == before.replica_wait(n, p) }
+  }
+
+  claim every n in 0..after.node_count { after.has_idle_replica(n) == before.has_idle_replica(n) }
+  claim every n in 0..after.node_count { after.fits_a_replica(n) == before.fits_a_replica(n) }
+  claim every n in 0..after.node_count {
+    after.has_slow_replica(n, page) == before.has_slow_replica(n, page)
+  }
+
+  claim every p in 0..after.page_count {
+    every n in 0..after.node_count { after.may_evict(n, p) == before.may_evict(n, p) }
+  }
+}
+
+// So an eviction that's right from just after the sample was recorded is right from before it too.
+proof fn recording_a_sample_changes_no_eviction(
+  before: Machine,
+  recorded: Machine,
+  after: Machine,
+  page: Int,
+) {
+  require has_only_recorded(before, recorded), evicts_rightly(recorded, after, page)
+  claim evicts_rightly(before, after, page)
+
+  recording_a_sample_changes_no_room(before, recorded, page)
+}
+
+// A scan only hides entries, so a page that was placed rightly before it still is.
 proof fn scanning_breaks_no_rule(step: Step, scanned: Machine) {
   require step.before.has(step.node, step.page)
   require step.before.node_count == step.after.node_count == scanned.node_count
@@ -599,5 +666,20 @@ pub proof fn the_slowest_gives_way(machine: Machine, node: Int, page: Int, newco
       and not machine.is_idle(node, page)
       and machine.has_slow_replica(node, newcomer) {
     machine.gives_way(node, page, machine.next_wait(newcomer))
+  }
+}
+
+// If a busy replica may be evicted, none on its node is idle or has a longer wait.
+proof fn only_the_slowest_may_go(machine: Machine, node: Int) {
+  require 0 <= node < machine.node_count
+  claim every p in 0..machine.page_count {
+    every q in 0..machine.page_count {
+      if machine.may_evict(node, p)
+          and not machine.is_idle(node, p)
+          and machine.has_replica(node, q) {
+        not machine.is_idle(node, q)
+          and machine.replica_wait(node, q) <= machine.replica_wait(node, p)
+      }
+    }
   }
 }

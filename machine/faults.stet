@@ -17,14 +17,19 @@ inline fn Machine.access(edit self, node: Node, page: Page, is_write: Bool) -> F
     if is_write { @write_fault(node, page) } else { @read_fault(node, page) }
   }
 
+  // The rules hold so far with a fault or without, so the rest of the proof needn't ask which.
   spec faulted = Step { before: old self, after: self, node, page, is_write }
-  prove faulted.places_rightly() and faulted.counts_its_fault() and faulted.ages_replicas(false)
+  prove faulted.faults_rightly()
 
   entry = @entry(node, page)
   @report.accesses += 1
   @report.remote_accesses += Int(not entry.is_local())
   if @report.accesses == @next_scan { @scan() }
+
+  // The claim is about the machine after any scan, so carry the rules of placement past that.
   proof scanning_breaks_no_rule(faulted, self)
+
+  // The fault and the scan each claim their own change of ages. This joins them for ages_replicas.
   spec scans = @report.accesses == old @next_scan
   prove every p in 0..@page_count {
     every n in 0..@node_count {
@@ -49,11 +54,7 @@ fn Machine.read_fault(edit self, node: Node, page: Page) {
   claim if succeeds { @is_in_memory(page) }
   claim if succeeds {
     step = Step { before: old self, after: self, node, page, is_write: false }
-    step.places_rightly() and step.counts_its_fault() and step.ages_replicas(false)
-  }
-
-  claim if succeeds {
-    Step { before: old self, after: self, node, page, is_write: false }.sets_waits()
+    step.faults_rightly() and step.sets_waits()
   }
 
   match @entry(node, page).kind() {
@@ -74,8 +75,7 @@ fn Machine.write_fault(edit self, node: Node, page: Page) {
   claim if fails { identical(self, old self) }
   claim if succeeds { @is_in_memory(page) and not @is_replicated(page) }
   claim if succeeds {
-    step = Step { before: old self, after: self, node, page, is_write: true }
-    step.places_rightly() and step.counts_its_fault() and step.ages_replicas(false)
+    Step { before: old self, after: self, node, page, is_write: true }.faults_rightly()
   }
 
   entry = @entry(node, page)
@@ -87,6 +87,8 @@ fn Machine.write_fault(edit self, node: Node, page: Page) {
   }
 
   @note_write(page)
+
+  // None of those calls ages a replica, which is most of ages_replicas.
   prove @memory.keeps_ages_of(old @memory)
 
   // The rules are too much for the prover to take all at once here.

@@ -10,25 +10,13 @@ fn Machine.sample(edit self, node: Node, page: Page, is_write: Bool) {
   proved require @is_in_memory(page)
   proved require every n in 0..@node_count { not @at(n, page).is_writable() }
   proved require not (is_write and @is_replicated(page))
-  claim @is_in_memory(page) and not (is_write and @is_replicated(page))
   claim others_stay(old self, self, page) and evicts_rightly(old self, self, page)
-  claim if not is_write
-      and is_due_a_replica(old self, node, page)
-      and (old self).has_room_for(node, page) {
-    @has_replica(node, page)
-  }
 
-  claim Step { before: old self, after: self, node, page, is_write }.keeps_its_replicas()
-  claim took_sample(old self, self, node, page, is_write)
-  claim @report.samples == old @report.samples + 1
-  claim Step { before: old self, after: self, node, page, is_write }.moves_only_to_a_lone_reader()
-  claim Step { before: old self, after: self, node, page, is_write }.counts_its_copy()
-  claim Step { before: old self, after: self, node, page, is_write }.crowds_nobody_out()
-  claim is_write or Step { before: old self, after: self, node, page, is_write }.adds_a_read()
-  claim if is_write { @memory.keeps_waits_of(old @memory) }
-  claim if not (old self).has_replica(node, page) {
-    Step { before: old self, after: self, node, page, is_write }.sets_waits()
-  }
+  // The prover can't take these three as one claim.
+  spec start = Step { before: old self, after: old self, node, page, is_write }
+  claim Step { ..start, after: self }.places_its_sampled_page()
+  claim Step { ..start, after: self }.shares_its_sampled_page()
+  claim Step { ..start, after: self }.records_its_sample()
 
   @memory.show(page)
   @report.samples += 1
@@ -36,26 +24,17 @@ fn Machine.sample(edit self, node: Node, page: Page, is_write: Bool) {
   sample = Sample { node, is_remote: not @entry(node, page).is_local(), is_write, time: @now() }
   earlier = @histories[page]
   @histories[page] = earlier.after_sample(sample)
-  prove @next_wait(page) == (old self).next_wait(page)
-  prove every p in 0..@page_count {
-    every n in 0..@node_count { @memory.wait(n, p) == (old @memory).wait(n, p) }
-  }
 
-  prove every n in 0..@node_count { @has_idle_replica(n) == (old self).has_idle_replica(n) }
-  prove every n in 0..@node_count { @fits_a_replica(n) == (old self).fits_a_replica(n) }
-  prove every n in 0..@node_count {
-    @has_slow_replica(n, page) == (old self).has_slow_replica(n, page)
-  }
-
-  prove every p in 0..@page_count {
-    every n in 0..@node_count { @may_evict(n, p) == (old self).may_evict(n, p) }
-  }
-
+  // The claims of move and replicate start from here, so two lemmas carry them back to the entry.
+  spec recorded = self
+  proof recording_a_sample_changes_no_room(old self, recorded, page)
   match earlier.decide(sample, @rules) {
     :leave => {}
     :move => @move(node, page)
     :replicate => @replicate(node, page)
   }
+
+  proof recording_a_sample_changes_no_eviction(old self, recorded, self, page)
 }
 
 fn Machine.move(edit self, node: Node, page: Page) {
