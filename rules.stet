@@ -209,9 +209,11 @@ pub spec fn Step.keeps_the_rules(self) -> Bool {
 spec fn Step.places_rightly(self) -> Bool {
   @moves_only_when_due()
     and @moves_only_to_a_lone_reader()
+    and @leaves_an_early_read_alone()
     and @copies_only_on_a_sample()
     and @copies_when_due()
     and @replicates_when_due()
+    and @displaces_only_when_due()
     and evicts_rightly(@before, @after, @page)
     and @keeps_its_replicas()
     and @crowds_nobody_out()
@@ -248,6 +250,14 @@ spec fn Step.moves_only_to_a_lone_reader(self) -> Bool {
   }
 }
 
+// An early read evicts nothing, and doesn't count in no_room.
+spec fn Step.leaves_an_early_read_alone(self) -> Bool {
+  (was, now) = (@before.report, @after.report)
+  if @is_an_early_read() {
+    now.evictions == was.evictions and now.no_room == was.no_room
+  }
+}
+
 // A node only gains a copy of a page that's in memory by its own sample, once the page has cooled.
 spec fn Step.copies_only_on_a_sample(self) -> Bool {
   every n in 0..@before.node_count {
@@ -270,6 +280,12 @@ spec fn Step.copies_when_due(self) -> Bool {
 spec fn Step.replicates_when_due(self) -> Bool {
   is_due = @is_sample() and not @is_write and is_due_a_replica(@before, @node, @page)
   if is_due and @before.has_room_for(@node, @page) { @after.has_replica(@node, @page) }
+}
+
+// A node with no free frame and no idle replica only gains a replica if it has one that's slow
+// enough to give way.
+spec fn Step.displaces_only_when_due(self) -> Bool {
+  if @displaces() { @before.has_slow_replica(@node, @page) }
 }
 
 // Whether a read sample from this node would make enough of them, from more than one node.
@@ -421,8 +437,6 @@ spec fn Step.counts_its_copy(self) -> Bool {
   now.moves == was.moves + Int(@moves())
     and now.replications == was.replications + Int(@copies() and not @moves())
     and now.displacements == was.displacements + Int(@displaces())
-    and (not @displaces() or @before.has_slow_replica(@node, @page))
-    and (not @is_an_early_read() or (now.evictions == was.evictions and now.no_room == was.no_room))
 }
 
 // The most that can happen to any other page is that it loses a replica.
@@ -565,6 +579,7 @@ spec fn Step.shares_its_sampled_page(self) -> Bool {
     not @is_write and is_due_a_replica(@before, @node, @page) and @before.has_room_for(@node, @page)
 
   (not gets_a_replica or @after.has_replica(@node, @page))
+    and @displaces_only_when_due()
     and @crowds_nobody_out()
     and @keeps_its_replicas()
     and @removes_replicas()
@@ -586,6 +601,7 @@ spec fn Step.places_its_sampled_page(self) -> Bool {
   moves = not @before.holds(@node, @page) and @after.is_home(@node, @page)
   (is_due or not moves)
     and @moves_only_to_a_lone_reader()
+    and @leaves_an_early_read_alone()
     and (@after.holds(@node, @page) or not is_due or not @before.fits_a_replica(@node))
     and @after.cooling_since(@page) == (if moves { @time() } else { @before.cooling_since(@page) })
     and every n in 0..@before.node_count {
@@ -644,6 +660,8 @@ proof fn scanning_breaks_no_rule(step: Step, scanned: Machine) {
   require step.before.node_count == step.after.node_count == scanned.node_count
   require step.before.page_count == step.after.page_count == scanned.page_count
   require has_same_mappings(step.after, scanned), scanned.histories == step.after.histories
+  require scanned.report.evictions == step.after.report.evictions
+  require scanned.report.no_room == step.after.report.no_room
   require every n in 0..scanned.node_count {
     scanned.is_hidden(n, step.page) or not step.after.is_hidden(n, step.page)
   }
