@@ -2,7 +2,7 @@
 //
 //   bits 0-5    the node of the last sample
 //   bit 6       whether that sample was remote, unless a cooling-off period has begun since
-//   bits 7-9    the number of samples since the last write, up to 7
+//   bits 7-9    the number of samples since the last write, up to max_reads
 //   bit 10      whether those came from more than one node
 //   bits 11-63  when the last cooling-off period began, or 0 if there hasn't been one
 
@@ -15,8 +15,14 @@ pub type Node = Int where 0 <= it < max_nodes
 // nearly three years.
 pub type Time = Int where 0 <= it < 1 << 53
 
+// The count of read samples stops here, which fills its three bits. Other claims take their limit
+// from this constant, so this one holds it to the figure that users are given.
+pub const max_reads = 7
+
+claim max_reads == 7
+
 // The number of read samples that makes a page count as read-only. It takes two to show that a page
-// is shared, and the word counts to seven.
+// is shared.
 pub type ReadCount = Int where 2 <= it <= max_reads
 
 pub type History = distinct u64
@@ -24,7 +30,6 @@ pub type History = distinct u64
 const node_mask: u64 = 0x3f
 const remote_bit: u64 = 1 << 6
 const reads_shift = 7
-const max_reads = 7
 const shared_bit: u64 = 1 << 10
 const time_shift = 11
 const time_mask: u64 = ~((1 << time_shift) - 1)
@@ -76,7 +81,7 @@ pub fn History.after_write(self) -> History {
 pub fn History.after_sample(self, sample: Sample) -> History {
   claim result.last_node() == sample.node and result.was_remote() == sample.is_remote
   claim result.cooling_since() == @cooling_since()
-  claim result.reads() == if sample.is_write { 0 } else { min(@reads() + 1, 7) }
+  claim result.reads() == if sample.is_write { 0 } else { min(@reads() + 1, max_reads) }
   claim result.is_shared()
     == (not sample.is_write and @reads() > 0 and (@is_shared() or @last_node() != sample.node))
 

@@ -130,11 +130,18 @@ pub spec fn Memory.has_idle_replica(self, node: Int) -> Bool {
   any p in 0..@tables.page_count { @is_idle(node, p) }
 }
 
-// A replica's age is how often the scanner has reached it since its node last read it, up to 2. Any
-// other entry's is 0.
+// A replica is idle once it's this old.
+pub const idle_age = 2
+
+// A replica's age is how often the scanner has reached it since its node last read it, up to
+// idle_age. Any other entry's is 0.
 pub spec fn Memory.age(self, node: Int, page: Int) -> Int {
   entry = @tables.at(node, page)
-  if @is_idle(node, page) { 2 } else { Int(entry.kind() == :replica and not entry.is_visible()) }
+  if @is_idle(node, page) {
+    idle_age
+  } else {
+    Int(entry.kind() == :replica and not entry.is_visible())
+  }
 }
 
 pub spec fn Memory.keeps_ages_of(self, other: Memory) -> Bool {
@@ -290,7 +297,7 @@ pub fn Memory.age_replicas(edit self, page: Page) {
   claim every p in 0..@tables.page_count {
     every n in 0..@tables.node_count {
       is_reached = p == page and @tables.at(n, p).kind() == :replica
-      @age(n, p) == min((old self).age(n, p) + Int(is_reached), 2)
+      @age(n, p) == min((old self).age(n, p) + Int(is_reached), idle_age)
     }
   }
 

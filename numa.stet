@@ -11,8 +11,8 @@ part rules
 
 import random
 import ./frames { Frame }
-import ./history { History, Node, Rules, Sample, Time }
-import ./memory { Memory }
+import ./history { History, Node, Rules, Sample, Time, max_reads }
+import ./memory { Memory, idle_age }
 import ./page_table { Entry, Page }
 import ./report
 import ./waits { Wait }
@@ -181,7 +181,7 @@ pub type Machine {
 
   // Only an access can move a page or advance the scanner.
   claim every pub method except [read, write, replay] {
-    scanner_waits(old self, self)
+    scanner_stands_still(old self, self)
       and every p in 0..@page_count { stays(old self, self, p) or not @is_in_memory(p) }
   }
 

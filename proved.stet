@@ -1,7 +1,8 @@
 // The rules that span several calls. They're about the samples themselves, and not the bits that
 // record them.
 // This file is only here for its proofs, and the package's users can't import it.
-import ./history { Decision, History, Rules, Sample, Time }
+import ./history { Decision, History, Rules, Sample, Time, max_reads }
+import ./memory { idle_age }
 import ./numa { Access, Machine, Run, Step }
 import ./waits
 
@@ -184,7 +185,7 @@ pub proof fn counts_every_read_sample(run: Run, at: Int, node: Int, page: Int) {
 
   spec machine = run.steps[at].before
   spec readers = sampled_readers(run, at, page)
-  claim machine.reads_counted(page) == min(readers.size, 7)
+  claim machine.reads_counted(page) == min(readers.size, max_reads)
   claim machine.has_reader_besides(node, page) == any reader in readers { reader != node }
 
   if at > 0 {
@@ -199,7 +200,7 @@ pub proof fn counts_every_read_sample(run: Run, at: Int, node: Int, page: Int) {
 // times sooner can take it away.
 pub proof fn a_replica_in_use_stays(run: Run, read_at: Int, at: Int) {
   require run.keeps_the_rules(), 0 <= read_at < at < run.steps.size
-  require times_reached(run, read_at, at, run.steps[read_at].page) < 2
+  require times_reached(run, read_at, at, run.steps[read_at].page) < idle_age
 
   spec used = run.steps[read_at]
   spec step = run.steps[at]

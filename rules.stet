@@ -76,11 +76,11 @@ pub spec fn Machine.has_replica(self, node: Int, page: Int) -> Bool {
   @at(node, page).kind() == :replica
 }
 
-// How often the scanner has reached a replica's page since its node last read it, up to 2.
+// How often the scanner has reached a replica's page since its node last read it, up to idle_age.
 // Step.ages_replicas says that it's just that.
 pub spec fn Machine.age(self, node: Int, page: Int) -> Int { @memory.age(node, page) }
 
-pub spec fn Machine.is_idle(self, node: Int, page: Int) -> Bool { @age(node, page) == 2 }
+pub spec fn Machine.is_idle(self, node: Int, page: Int) -> Bool { @age(node, page) == idle_age }
 
 pub spec fn Machine.has_idle_replica(self, node: Int) -> Bool {
   any p in 0..@page_count { @is_idle(node, p) }
@@ -121,12 +121,12 @@ spec fn Machine.may_evict(self, node: Int, page: Int) -> Bool {
 pub spec fn Machine.measures_waits(self) -> Bool { @displace_ratio is not none }
 
 // Whether a busy replica may give way to a new one that has this wait.
-pub spec fn Machine.gives_way(self, node: Int, page: Int, newcomer: Int) -> Bool {
+pub spec fn Machine.gives_way(self, node: Int, page: Int, new_wait: Int) -> Bool {
   not @has_idle_replica(node)
     and (every p in 0..@page_count { @replica_wait(node, p) <= @replica_wait(node, page) })
-    and newcomer >= 1
+    and new_wait >= 1
     and @displace_ratio is some(ratio)
-    and @replica_wait(node, page) >= ratio * newcomer
+    and @replica_wait(node, page) >= ratio * new_wait
 }
 
 // Whether one of the node's replicas has a wait of at least displace_ratio times the next access's.
@@ -159,8 +159,8 @@ pub spec fn Machine.was_last_remote_sample(self, node: Int, page: Int) -> Bool {
   @past(page).was_remote() and @past(page).last_node() == node
 }
 
-// How many read samples the page has had since its last write, up to 7, and whether any of them
-// came from another node. proved.stet shows that they're just that.
+// How many read samples the page has had since its last write, up to max_reads, and whether any of
+// them came from another node. proved.stet shows that they're just that.
 pub spec fn Machine.reads_counted(self, page: Int) -> Int { @past(page).reads() }
 
 pub spec fn Machine.has_reader_besides(self, node: Int, page: Int) -> Bool {
@@ -355,7 +355,7 @@ spec fn Step.ages_replicas(self, scans: Bool) -> Bool {
     every n in 0..@before.node_count {
       age = if n == @node and p == @page { 0 } else { @before.age(n, p) }
       if @after.has_replica(n, p) {
-        @after.age(n, p) == min(age + Int(scans and p == @before.scan_page), 2)
+        @after.age(n, p) == min(age + Int(scans and p == @before.scan_page), idle_age)
       }
     }
   }
@@ -406,7 +406,7 @@ spec fn Step.counts_reads(self) -> Bool {
 
 spec fn Step.adds_a_read(self) -> Bool {
   now = @after.past(@page)
-  now.reads() == min(@before.reads_counted(@page) + 1, 7)
+  now.reads() == min(@before.reads_counted(@page) + 1, max_reads)
     and now.last_node() == @node
     and now.is_shared() == @before.has_reader_besides(@node, @page)
 }
@@ -468,11 +468,11 @@ spec fn scans_on_time(before: Machine, after: Machine) -> Bool {
   if after.report.accesses == before.next_scan {
     has_scanned(before, after)
   } else {
-    scanner_waits(before, after)
+    scanner_stands_still(before, after)
   }
 }
 
-spec fn scanner_waits(before: Machine, after: Machine) -> Bool {
+spec fn scanner_stands_still(before: Machine, after: Machine) -> Bool {
   after.next_scan == before.next_scan
     and after.scan_page == before.scan_page
     and after.last_sweep_end == before.last_sweep_end
@@ -617,7 +617,7 @@ spec fn has_only_recorded(before: Machine, after: Machine) -> Bool {
   after.has_setup_of(before)
     and has_same_mappings(before, after)
     and identical(after.memory.frames, before.memory.frames)
-    and scanner_waits(before, after)
+    and scanner_stands_still(before, after)
     and after.report.accesses == before.report.accesses
 }
 
@@ -678,12 +678,12 @@ pub proof fn dates_each_scan(step: Step, page: Int) {
 }
 
 // A busy replica that may be evicted is slow enough itself, if any on its node is.
-pub proof fn the_slowest_gives_way(machine: Machine, node: Int, page: Int, newcomer: Int) {
+pub proof fn the_slowest_gives_way(machine: Machine, node: Int, page: Int, new_page: Int) {
   require machine.has(node, page)
   claim if machine.may_evict(node, page)
       and not machine.is_idle(node, page)
-      and machine.has_slow_replica(node, newcomer) {
-    machine.gives_way(node, page, machine.next_wait(newcomer))
+      and machine.has_slow_replica(node, new_page) {
+    machine.gives_way(node, page, machine.next_wait(new_page))
   }
 }
 

@@ -35,7 +35,8 @@ inline fn Machine.access(edit self, node: Node, page: Page, is_write: Bool) -> F
     every n in 0..@node_count {
       if @has_replica(n, p) {
         faulted.after.has_replica(n, p)
-          and @age(n, p) == min(faulted.after.age(n, p) + Int(scans and p == old @scan_page), 2)
+          and @age(n, p)
+            == min(faulted.after.age(n, p) + Int(scans and p == old @scan_page), idle_age)
       }
     }
   }

@@ -8,7 +8,7 @@ fn Machine.scan(edit self) {
   claim every p in 0..@page_count {
     every n in 0..@node_count {
       if @has_replica(n, p) {
-        @age(n, p) == min((old self).age(n, p) + Int(p == old @scan_page), 2)
+        @age(n, p) == min((old self).age(n, p) + Int(p == old @scan_page), idle_age)
       }
     }
   }
