@@ -7,7 +7,9 @@ part machine/faults    // One access, and its faults.
 part machine/scanner   // Hiding pages, and measuring waits.
 part machine/sampling  // Moving and replicating pages.
 part machine/eviction  // Making room on a full node.
-part rules
+
+// What the claims say, and their lemmas. rules.stet has a map.
+part rules, rules/state, rules/changes, rules/loans, proofs/machine
 
 import random
 import ./frames { Frame }
