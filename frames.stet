@@ -35,12 +35,12 @@ pub type Frames {
   claim every pool in @pools { pool.first + pool.capacity <= @contents.size }
   claim @contents.size <= max_frames
 
-  // A node only queues its own frames.
+  // A node's replicas are in its own frames.
   claim @replicas.frame_count == @contents.size and @replicas.node_count == @pools.size
   claim @pages.size == @contents.size
   claim every n in 0..@pools.size {
     every f: Int {
-      if @is_queued(n, f) { @owns(n, f) }
+      if @holds_replica(n, f) { @owns(n, f) }
     }
   }
 
@@ -48,7 +48,7 @@ pub type Frames {
   claim @idle.frame_count == @contents.size and @idle.queue_count == @pools.size
   claim every n in 0..@pools.size {
     every f: Int {
-      if @is_idle(n, f) { @is_queued(n, f) }
+      if @is_idle(n, f) { @holds_replica(n, f) }
     }
   }
 
@@ -109,32 +109,33 @@ pub spec fn Frames.word(self, frame: Frame) -> u64 {
   if frame < @contents.size { @contents[frame] } else { 0 }
 }
 
-// Whether this is one of the node's frames, and is in one of its queues of replicas.
-pub spec fn Frames.is_queued(self, node: Int, frame: Int) -> Bool { @replicas.has(node, frame) }
+// Whether this is one of the node's frames, and holds a replica.
+pub spec fn Frames.holds_replica(self, node: Int, frame: Int) -> Bool { @replicas.has(node, frame) }
 
-// Whether this is one of the node's frames, and is in its queue of idle replicas.
+// Whether this is one of the node's frames, and holds an idle replica.
 pub spec fn Frames.is_idle(self, node: Int, frame: Int) -> Bool { @idle.has(node, frame) }
 
 pub spec fn Frames.is_slowest(self, node: Int, frame: Int) -> Bool {
   opaque
 
-  @is_queued(node, frame) and every f: Frame {
-    if @is_queued(node, f) { @wait_in(f) <= @wait_in(frame) }
+  @holds_replica(node, frame) and every f: Frame {
+    if @holds_replica(node, f) { @wait_in(f) <= @wait_in(frame) }
   }
 }
 
-pub spec fn Frames.holds_as_slow_as(self, node: Int, length: Int) -> Bool {
+// What has_wait_at_least has to answer. This looks at every frame, and that only at the slowest.
+pub spec fn Frames.has_wait_at_least_spec(self, node: Int, length: Int) -> Bool {
   opaque
 
-  any f: Frame { @is_queued(node, f) and @wait_in(f) >= length }
+  any f: Frame { @holds_replica(node, f) and @wait_in(f) >= length }
 }
 
-// The page that a queued frame holds.
+// The page whose replica the frame holds.
 pub spec fn Frames.page_in(self, frame: Int) -> u32 {
   if 0 <= frame < @pages.size { @pages[frame] } else { 0 }
 }
 
-// The length of a queued frame's wait.
+// The length of the wait of the frame's replica.
 pub spec fn Frames.wait_in(self, frame: Int) -> Int {
   opaque
 
@@ -148,7 +149,7 @@ pub fn Frames.new(capacities: [Size]) -> Frames {
   require capacities.sum() <= max_frames
   claim result.node_count() == capacities.size
   claim every n in 0..capacities.size {
-    every f: Frame { not result.is_queued(n, f) }
+    every f: Frame { not result.holds_replica(n, f) }
   }
 
   claim every n, capacity in capacities {
@@ -267,7 +268,7 @@ pub fn Frames.free(edit self, node: Size, frame: Frame) {
 
   claim every n in 0..@node_count() {
     every f: Frame {
-      @is_queued(n, f) == ((old self).is_queued(n, f) and f != frame)
+      @holds_replica(n, f) == ((old self).holds_replica(n, f) and f != frame)
     }
   }
 
@@ -286,10 +287,10 @@ pub fn Frames.free(edit self, node: Size, frame: Frame) {
 
 // Records that a frame holds its node's newest replica.
 pub fn Frames.mark_replica(edit self, node: Size, frame: Frame, page: u32, wait: Wait) {
-  proved require @owns(node, frame) and not @is_queued(node, frame)
+  proved require @owns(node, frame) and not @holds_replica(node, frame)
   claim every n in 0..@node_count() {
     every f: Frame {
-      @is_queued(n, f) == ((old self).is_queued(n, f) or (n == node and f == frame))
+      @holds_replica(n, f) == ((old self).holds_replica(n, f) or (n == node and f == frame))
     }
   }
 
@@ -307,9 +308,9 @@ pub fn Frames.mark_replica(edit self, node: Size, frame: Frame, page: u32, wait:
 
 // Gives a replica a new wait, and makes it the last to go of those that have that wait.
 pub fn Frames.set_wait(edit self, node: Size, frame: Frame, wait: Wait) {
-  proved require @is_queued(node, frame)
+  proved require @holds_replica(node, frame)
   claim every n in 0..@node_count() {
-    every f: Frame { @is_queued(n, f) == (old self).is_queued(n, f) }
+    every f: Frame { @holds_replica(n, f) == (old self).holds_replica(n, f) }
   }
 
   claim every f: Frame {
@@ -326,12 +327,12 @@ pub fn Frames.wait(self, frame: Frame) -> Wait {
   @replicas.wait(frame)
 }
 
-// Takes a frame out of its node's queues, if it's there.
+// Records that a frame no longer holds a replica, if it did.
 fn Frames.unmark_replica(edit self, node: Size, frame: Frame) {
   proved require @owns(node, frame)
   claim every n in 0..@node_count() {
     every f: Frame {
-      @is_queued(n, f) == ((old self).is_queued(n, f) and f != frame)
+      @holds_replica(n, f) == ((old self).holds_replica(n, f) and f != frame)
     }
   }
 
@@ -347,14 +348,14 @@ fn Frames.unmark_replica(edit self, node: Size, frame: Frame) {
 
 // Records that a frame's replica is idle. If it already was, it keeps its place in the queue.
 pub fn Frames.mark_idle(edit self, node: Size, frame: Frame) {
-  proved require @is_queued(node, frame)
+  proved require @holds_replica(node, frame)
   claim every n in 0..@node_count() {
     every f: Frame {
       @is_idle(n, f) == ((old self).is_idle(n, f) or (n == node and f == frame))
     }
   }
 
-  if not @idle.is_queued(frame) { @idle.push(node, frame) }
+  if not @idle.contains(frame) { @idle.push(node, frame) }
 }
 
 pub fn Frames.mark_busy(edit self, frame: Frame) {
@@ -380,9 +381,9 @@ pub fn Frames.has_idle(self, node: Size) -> Bool {
 }
 
 // Whether the node has a replica whose wait is at least this long.
-pub fn Frames.has_as_slow_as(self, node: Size, length: Int) -> Bool {
+pub fn Frames.has_wait_at_least(self, node: Size, length: Int) -> Bool {
   proved require node < @node_count()
-  claim result == @holds_as_slow_as(node, length)
+  claim result == @has_wait_at_least_spec(node, length)
 
   @replicas.slowest(node) is some(frame) and @replicas.wait(frame).length() >= length
 }
@@ -395,7 +396,7 @@ pub fn Frames.slowest_replica(self, node: Size) -> u32? {
   }
 
   claim if result is none {
-    every f: Frame { not @is_queued(node, f) }
+    every f: Frame { not @holds_replica(node, f) }
   }
 
   @pages[try @replicas.slowest(node)]

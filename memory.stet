@@ -67,18 +67,18 @@ pub type Memory {
     }
   }
 
-  // A node's queue has all of its replicas, and nothing else.
+  // The frames and the page tables agree on which frames hold replicas, and of which pages.
   claim every p in 0..@tables.page_count {
     every n in 0..@tables.node_count {
       entry = @tables.at(n, p)
       if entry.kind() == :replica {
-        @frames.is_queued(n, entry.frame()) and @frames.page_in(entry.frame()) == p
+        @frames.holds_replica(n, entry.frame()) and @frames.page_in(entry.frame()) == p
       }
     }
   }
   claim every n in 0..@tables.node_count {
     every f: Frame {
-      if @frames.is_queued(n, f) {
+      if @frames.holds_replica(n, f) {
         page = @frames.page_in(f)
         page < @tables.page_count
           and @tables.at(n, page).kind() == :replica
@@ -245,17 +245,17 @@ pub fn Memory.hide(edit self, page: Page, from_home: Bool) {
 }
 
 // Hides a page from each node that has no copy of it, and has a free frame, an idle replica or one
-// whose wait is at least too_slow.
-pub fn Memory.hide_where_it_fits(edit self, page: Page, too_slow: Int?) {
+// whose wait is at least min_displaced_wait.
+pub fn Memory.hide_where_there_is_room(edit self, page: Page, min_displaced_wait: Int?) {
   proved require page < @tables.page_count
   proved require every n in 0..@tables.node_count { not @tables.at(n, page).is_writable() }
   claim never panics
   claim @tables.differs_only_at(page, old @tables)
   claim every n in 0..@tables.node_count {
     was = (old @tables).at(n, page)
-    fits = @frames.free_count(n) > 0 or (old self).has_idle_replica(n)
-    displaces = too_slow is some(length) and @frames.holds_as_slow_as(n, length)
-    hides = was.kind() == :remote and (fits or displaces)
+    has_frame = @frames.free_count(n) > 0 or (old self).has_idle_replica(n)
+    displaces = min_displaced_wait is some(length) and @frames.has_wait_at_least_spec(n, length)
+    hides = was.kind() == :remote and (has_frame or displaces)
     @tables.at(n, page) == if hides { was.hidden() } else { was }
   }
 
@@ -267,7 +267,7 @@ pub fn Memory.hide_where_it_fits(edit self, page: Page, too_slow: Int?) {
     kind == :remote
       and (not @frames.is_full(node)
         or @frames.has_idle(node)
-        or (too_slow is some(length) and @frames.has_as_slow_as(node, length)))
+        or (min_displaced_wait is some(length) and @frames.has_wait_at_least(node, length)))
   })
 }
 
@@ -587,12 +587,12 @@ spec fn has_freed(
     is_freed = n < nodes_done and entry.is_local() and keeper != n
     after.free_count(n) == before.free_count(n) + Int(is_freed) and every f: Frame {
       if is_freed and f == entry.frame() {
-        not after.is_taken(n, f) and not after.is_queued(n, f)
+        not after.is_taken(n, f) and not after.holds_replica(n, f)
       } else {
         after.is_taken(n, f) == before.is_taken(n, f)
-          and after.is_queued(n, f) == before.is_queued(n, f)
+          and after.holds_replica(n, f) == before.holds_replica(n, f)
           and after.is_idle(n, f) == before.is_idle(n, f)
-          and (not after.is_queued(n, f) or after.page_in(f) == before.page_in(f))
+          and (not after.holds_replica(n, f) or after.page_in(f) == before.page_in(f))
       }
     }
   }
@@ -611,9 +611,12 @@ pub proof fn slow_frames_hold_slow_replicas(memory: Memory, node: Int, page: Int
     every p in 0..memory.tables.page_count { memory.wait(node, p) <= memory.wait(node, page) }
   }
 
-  claim if memory.has_longest_wait(node, page) and memory.frames.holds_as_slow_as(node, length) {
+  claim if memory.has_longest_wait(node, page)
+      and memory.frames.has_wait_at_least_spec(node, length) {
     memory.wait(node, page) >= length
   }
 
-  claim if memory.wait(node, page) >= length >= 1 { memory.frames.holds_as_slow_as(node, length) }
+  claim if memory.wait(node, page) >= length >= 1 {
+    memory.frames.has_wait_at_least_spec(node, length)
+  }
 }

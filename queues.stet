@@ -81,7 +81,7 @@ fn unlinked(at: u32) -> Link { Link { older: at, newer: at } }
 
 fn Queues.end(self, queue: Size) -> u32 { u32(@frame_count + queue) }
 
-pub fn Queues.is_queued(self, frame: u32) -> Bool {
+pub fn Queues.contains(self, frame: u32) -> Bool {
   proved require frame < @frame_count and @queue_count > 0
   claim never panics
   claim result == any q in 0..@queue_count { @has(q, frame) }

@@ -85,7 +85,7 @@ spec fn Step.copies_only_on_a_sample(self) -> Bool {
 // A second sample always gets a node a copy if the page has cooled and the node has a free frame or
 // an idle replica, unless it's an early read or a write that removes replicas.
 spec fn Step.copies_when_due(self) -> Bool {
-  has_room = @before.fits_a_replica(@node)
+  has_room = @before.has_free_or_idle_frame(@node)
   if @is_second_sample() and has_room and not @is_cooling() and not @invalidates() {
     @after.holds(@node, @page) or @is_an_early_read()
   }
@@ -135,7 +135,7 @@ spec fn Step.crowds_nobody_out(self) -> Bool {
   past = @after.past(@page)
   is_due = not @is_cooling() and (@is_second_sample() or (@is_sample() and past.is_shared()))
   if is_due and past.is_read_only(@before.rules) and not @after.holds(@node, @page) {
-    is_hidden_where_it_fits(@before, @after, @page)
+    is_hidden_where_there_is_room(@before, @after, @page)
   }
 }
 

@@ -37,7 +37,7 @@ fn Machine.make_room_for_replica(edit self, node: Node, page: Page) {
 
   claim @report.displacements
     == old @report.displacements
-      + Int(@has_free_frame(node) and not (old self).fits_a_replica(node))
+      + Int(@has_free_frame(node) and not (old self).has_free_or_idle_frame(node))
 
   proof memory.idle_frames_hold_idle_replicas(@memory, node)
   if @memory.frames.has_idle(node) {
@@ -52,16 +52,16 @@ fn Machine.can_displace(self, node: Node, page: Page) -> Bool {
   proved require node < @node_count
   claim result == @has_slow_replica(node, page)
 
-  length = @too_slow(page) else return false
-  @memory.frames.has_as_slow_as(node, length)
+  length = @min_displaced_wait(page) else return false
+  @memory.frames.has_wait_at_least(node, length)
 }
 
 // A replica whose wait is at least this long is slow enough to give way to the sample that's under
 // way. It's none if no wait is.
-fn Machine.too_slow(self, page: Page) -> Int? {
+fn Machine.min_displaced_wait(self, page: Page) -> Int? {
   claim every n in 0..@node_count {
     @has_slow_replica(n, page)
-      == (result is some(length) and @memory.frames.holds_as_slow_as(n, length))
+      == (result is some(length) and @memory.frames.has_wait_at_least_spec(n, length))
   }
 
   ratio = try @displace_ratio

@@ -45,13 +45,13 @@ fn Machine.move(edit self, node: Node, page: Page) {
   claim if @is_home(node, page) {
     @has_begun_cooling(page)
   } else {
-    stays(old self, self, page) and not (old self).fits_a_replica(node)
+    stays(old self, self, page) and not (old self).has_free_or_idle_frame(node)
   }
 
   claim @past(page).has_reads_of((old self).past(page))
   claim @report.moves == old @report.moves + Int(@is_home(node, page))
   claim if @past(page).is_read_only(@rules) and not @holds(node, page) {
-    is_hidden_where_it_fits(old self, self, page)
+    is_hidden_where_there_is_room(old self, self, page)
   }
 
   @make_room(node)
@@ -60,7 +60,7 @@ fn Machine.move(edit self, node: Node, page: Page) {
     @report.moves += 1
   } else {
     // The node has no replica at all, or one would have made room.
-    prove every f: Frame { not @memory.frames.is_queued(node, f) }
+    prove every f: Frame { not @memory.frames.holds_replica(node, f) }
     prove not @has_slow_replica(node, page)
     @note_no_room(page)
   }
@@ -79,13 +79,14 @@ fn Machine.replicate(edit self, node: Node, page: Page) {
 
   claim @report.replications == old @report.replications + Int(@holds(node, page))
   claim @report.displacements
-    == old @report.displacements + Int(@holds(node, page) and not (old self).fits_a_replica(node))
+    == old @report.displacements
+      + Int(@holds(node, page) and not (old self).has_free_or_idle_frame(node))
   claim if @displace_ratio is not none {
     @memory.has_set_wait(old @memory, node, page, (old self).next_wait(page))
   }
 
   claim if @past(page).is_read_only(@rules) and not @holds(node, page) {
-    is_hidden_where_it_fits(old self, self, page)
+    is_hidden_where_there_is_room(old self, self, page)
   }
 
   @make_room_for_replica(node, page)
@@ -103,9 +104,11 @@ fn Machine.note_no_room(edit self, page: Page) {
   proved require not @has_room_for(@past(page).last_node(), page)
   claim has_same_mappings(old self, self)
   claim if @is_in_memory(page) and @past(page).is_read_only(@rules) {
-    is_hidden_where_it_fits(old self, self, page)
+    is_hidden_where_there_is_room(old self, self, page)
   }
 
   @report.no_room += 1
-  if @histories[page].is_read_only(@rules) { @memory.hide_where_it_fits(page, @too_slow(page)) }
+  if @histories[page].is_read_only(@rules) {
+    @memory.hide_where_there_is_room(page, @min_displaced_wait(page))
+  }
 }

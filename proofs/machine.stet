@@ -38,7 +38,7 @@ spec fn Step.places_its_sampled_page(self) -> Bool {
   (is_due or not moves)
     and @moves_only_to_a_lone_reader()
     and @leaves_an_early_read_alone()
-    and (@after.holds(@node, @page) or not is_due or not @before.fits_a_replica(@node))
+    and (@after.holds(@node, @page) or not is_due or not @before.has_free_or_idle_frame(@node))
     and @after.cooling_since(@page) == (if moves { @time() } else { @before.cooling_since(@page) })
     and every n in 0..@before.node_count {
       (moves or @after.is_home(n, @page) == @before.is_home(n, @page))
@@ -88,7 +88,10 @@ proof fn recording_a_sample_changes_no_room(before: Machine, after: Machine, pag
   }
 
   claim every n in 0..after.node_count { after.has_idle_replica(n) == before.has_idle_replica(n) }
-  claim every n in 0..after.node_count { after.fits_a_replica(n) == before.fits_a_replica(n) }
+  claim every n in 0..after.node_count {
+    after.has_free_or_idle_frame(n) == before.has_free_or_idle_frame(n)
+  }
+
   claim every n in 0..after.node_count {
     after.has_slow_replica(n, page) == before.has_slow_replica(n, page)
   }

@@ -71,7 +71,7 @@ spec fn has_scanned(before: Machine, after: Machine) -> Bool {
 }
 
 // Whether the page is now hidden from each node that lacks it, and had room for it before.
-spec fn is_hidden_where_it_fits(before: Machine, after: Machine, page: Int) -> Bool {
+spec fn is_hidden_where_there_is_room(before: Machine, after: Machine, page: Int) -> Bool {
   every n in 0..before.node_count {
     if before.has_room_for(n, page) and not after.holds(n, page) { after.is_hidden(n, page) }
   }
@@ -118,7 +118,7 @@ pub spec fn Step.changes_home(self) -> Bool {
 
 // Whether the node gains a replica, though it had no free frame and no idle replica.
 spec fn Step.displaces(self) -> Bool {
-  @copies() and not @moves() and not @before.fits_a_replica(@node)
+  @copies() and not @moves() and not @before.has_free_or_idle_frame(@node)
 }
 
 spec fn Step.invalidates(self) -> Bool { @is_write and @before.is_replicated(@page) }

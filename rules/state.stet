@@ -157,14 +157,17 @@ pub spec fn Machine.replica_wait(self, node: Int, page: Int) -> Int { @memory.wa
 
 // --- Room on a node ---
 
-pub spec fn Machine.fits_a_replica(self, node: Int) -> Bool {
+pub spec fn Machine.has_free_or_idle_frame(self, node: Int) -> Bool {
   @has_free_frame(node) or @has_idle_replica(node)
 }
+
+// Its earlier name, which callers' claims may use.
+pub spec fn Machine.fits_a_replica(self, node: Int) -> Bool { @has_free_or_idle_frame(node) }
 
 // Whether one of the node's replicas has a wait of at least displace_ratio times the next access's.
 pub spec fn Machine.has_slow_replica(self, node: Int, page: Int) -> Bool {
   @displace_ratio is some(ratio)
-    and @memory.frames.holds_as_slow_as(node, times(ratio, @next_wait(page)))
+    and @memory.frames.has_wait_at_least_spec(node, times(ratio, @next_wait(page)))
 }
 
 // Most proofs only need to know that this product hasn't changed.
@@ -176,7 +179,7 @@ spec fn times(ratio: Int, wait: Int) -> Int {
 
 // Whether the next access could get the node a frame for a replica of this page.
 pub spec fn Machine.has_room_for(self, node: Int, page: Int) -> Bool {
-  @fits_a_replica(node) or @has_slow_replica(node, page)
+  @has_free_or_idle_frame(node) or @has_slow_replica(node, page)
 }
 
 // Whether this is an idle replica, or has the longest wait on a node where none is idle.

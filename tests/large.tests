@@ -1,4 +1,4 @@
-// Runs machines whose page and frame numbers don't fit in 16 bits, and whose nodes queue thousands
+// Runs machines whose page and frame numbers don't fit in 16 bits, and whose nodes hold thousands
 // of replicas. The other tests look at every page after every step, so theirs have to be small.
 import numa { FrameCountError, Machine, Policy, Report }
 import random

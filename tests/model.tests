@@ -87,7 +87,7 @@ fn Model.slowest(self, node: Int) -> Int? {
   @replicas.find(try own.min_by(replica => (-replica.wait, replica.wait_set_at)))
 }
 
-fn Model.fits_a_replica(self, node: Int) -> Bool {
+fn Model.has_free_or_idle_frame(self, node: Int) -> Bool {
   @has_free_frame(node) or @longest_idle(node) is not none
 }
 
@@ -140,8 +140,8 @@ fn Model.sample(edit self, node: Int, page: Int, is_write: Bool) {
   if is_local or @report.accesses + 1 <= @pages[page].cool_until { return }
 
   if @is_read_only(page) and Set.of(@pages[page].readers_since_write).size > 1 {
-    if @fits_a_replica(node) or @would_displace(node, page) {
-      if not @fits_a_replica(node) { @report.displacements += 1 }
+    if @has_free_or_idle_frame(node) or @would_displace(node, page) {
+      if not @has_free_or_idle_frame(node) { @report.displacements += 1 }
       expect @make_room(node)
       wait = @current_wait(page)
       @replicas.push(Replica { node, page, wait, wait_set_at: @report.accesses })
@@ -167,7 +167,7 @@ fn Model.find_no_room(edit self, page: Int) {
   @report.no_room += 1
   if @is_read_only(page) {
     @pages[page].hidden_from = @nodes().filter(node => {
-      not @holds(node, page) and (@fits_a_replica(node) or @would_displace(node, page))
+      not @holds(node, page) and (@has_free_or_idle_frame(node) or @would_displace(node, page))
     })
   }
 }
