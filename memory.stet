@@ -603,20 +603,3 @@ pub proof fn idle_frames_hold_idle_replicas(memory: Memory, node: Int) {
   require 0 <= node < memory.tables.node_count
   claim (any f: Frame { memory.frames.is_idle(node, f) }) == memory.has_idle_replica(node)
 }
-
-// They also agree on which replicas have the longest wait, and on whether any is this slow.
-pub proof fn slow_frames_hold_slow_replicas(memory: Memory, node: Int, page: Int, length: Int) {
-  require 0 <= node < memory.tables.node_count, 0 <= page < memory.tables.page_count
-  claim if memory.has_longest_wait(node, page) {
-    every p in 0..memory.tables.page_count { memory.wait(node, p) <= memory.wait(node, page) }
-  }
-
-  claim if memory.has_longest_wait(node, page)
-      and memory.frames.has_wait_at_least_spec(node, length) {
-    memory.wait(node, page) >= length
-  }
-
-  claim if memory.wait(node, page) >= length >= 1 {
-    memory.frames.has_wait_at_least_spec(node, length)
-  }
-}

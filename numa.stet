@@ -19,6 +19,10 @@ import ./page_table { Entry, Page }
 import ./report
 import ./waits { Wait }
 
+pub type PageCount = page_table.PageCount
+
+pub type NodeCount = page_table.NodeCount
+
 pub type Report = report.Report
 pub type Prices = report.Prices
 pub type Costs = report.Costs
@@ -105,9 +109,6 @@ pub data Access { node: u8, page: u32, is_write: Bool = false }
 
 // How many accesses ahead a replay asks the host's cache for an entry.
 const prefetch_distance = 32
-
-type NodeCount = Int where 1 <= it <= max_nodes
-type PageCount = Int where 1 <= it <= max_pages
 
 pub type Machine {
   pub readonly node_count: NodeCount,
