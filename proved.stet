@@ -1,10 +1,15 @@
-// The rules that span several calls. They're about the samples themselves, and not the bits that
-// record them.
-// This file is only here for its proofs, and the package's users can't import it.
+// The rules that a user relies on, where they span several calls. rules.stet has those for one
+// access. This file is only here for its proofs, and the package's users can't import it.
+
+part proofs/runs       // Their helper lemmas.
+part proofs/decisions  // Claims about a page's word of history by itself.
+
 import ./history { Decision, History, Rules, Sample, Time, max_reads }
 import ./memory { idle_age }
 import ./numa { Access, Machine, Run, Step }
 import ./waits
+
+// --- Words, homes and frames ---
 
 // Any node reads what was written, whatever the machine has done with the page in between.
 pub fn read_back(
@@ -23,6 +28,15 @@ pub fn read_back(
   machine.read(reader, page)
 }
 
+// A page that's in memory has exactly one original.
+pub proof fn has_one_home(machine: Machine, page: Int) {
+  require 0 <= page < machine.page_count, machine.is_in_memory(page)
+  claim any home in 0..machine.node_count {
+    machine.is_home(home, page)
+      and every n in 0..machine.node_count { n == home or not machine.is_home(n, page) }
+  }
+}
+
 // Whatever happens during a loan, the node can have its frames back, and every page keeps its word.
 pub fn lend_and_take_back(edit machine: Machine, node: Int, count: Int, trace: [Access])
     fails numa.AccessError | numa.FrameCountError {
@@ -36,17 +50,7 @@ pub fn lend_and_take_back(edit machine: Machine, node: Int, count: Int, trace: [
   machine.set_frames(node, had)
 }
 
-// In a run that begins before a page is touched, any access that changes that page's home is a
-// sample, and the page's sample before it came from the same remote node.
-pub proof fn a_move_takes_two_samples(run: Run, at: Int) {
-  require run.keeps_the_rules(), 0 <= at < run.steps.size
-  require run.steps[at].changes_home(), not run.steps[0].before.is_in_memory(run.steps[at].page)
-  claim run.steps[at].moves()
-  claim run.steps[at].is_sample()
-    and was_last_sampled_from(run, at, run.steps[at].node, run.steps[at].page)
-
-  remembers_the_last_sample(run, at, run.steps[at].node, run.steps[at].page)
-}
+// --- Moving ---
 
 // Whether the page's last sample before this step was a remote one from the node.
 spec fn was_last_sampled_from(run: Run, at: Int, node: Int, page: Int) -> Bool {
@@ -59,32 +63,16 @@ spec fn was_last_sampled_from(run: Run, at: Int, node: Int, page: Int) -> Bool {
   was_last_sampled_from(run, at - 1, node, page)
 }
 
-// A page that's in memory has exactly one original.
-pub proof fn has_one_home(machine: Machine, page: Int) {
-  require 0 <= page < machine.page_count, machine.is_in_memory(page)
-  claim any home in 0..machine.node_count {
-    machine.is_home(home, page)
-      and every n in 0..machine.node_count { n == home or not machine.is_home(n, page) }
-  }
-}
+// In a run that begins before a page is touched, any access that changes that page's home is a
+// sample, and the page's sample before it came from the same remote node.
+pub proof fn a_move_takes_two_samples(run: Run, at: Int) {
+  require run.keeps_the_rules(), 0 <= at < run.steps.size
+  require run.steps[at].changes_home(), not run.steps[0].before.is_in_memory(run.steps[at].page)
+  claim run.steps[at].moves()
+  claim run.steps[at].is_sample()
+    and was_last_sampled_from(run, at, run.steps[at].node, run.steps[at].page)
 
-proof fn remembers_the_last_sample(run: Run, at: Int, node: Int, page: Int) {
-  require run.keeps_the_rules(),
-    0 <= at < run.steps.size,
-    not run.steps[0].before.is_in_memory(page)
-  require run.steps[at].before.has(node, page),
-    run.steps[at].before.was_last_remote_sample(node, page)
-  decreases at
-  claim was_last_sampled_from(run, at, node, page)
-
-  if at > 0 {
-    step = run.steps[at - 1]
-    prove step.keeps_the_rules()
-    unfold step.keeps_the_rules()
-    if step.page != page or not step.is_sample() {
-      remembers_the_last_sample(run, at - 1, node, page)
-    }
-  }
+  remembers_the_last_sample(run, at, run.steps[at].node, run.steps[at].page)
 }
 
 // A page that has moved stays at its new home for the whole of the cooling-off period.
@@ -104,6 +92,36 @@ pub proof fn a_moved_page_stays(run: Run, moved_at: Int, at: Int) {
   prove run.steps[at].keeps_the_rules()
   unfold run.steps[at].keeps_the_rules()
   if at > moved_at { a_moved_page_stays(run, moved_at, at - 1) }
+}
+
+// --- Pages that are only read ---
+
+// The node of each of the page's read samples, from its last write up to this step.
+spec fn sampled_readers(run: Run, at: Int, page: Int) -> [Int] {
+  if not 0 < at <= run.steps.size { return [] }
+  step = run.steps[at - 1]
+  if step.page == page and step.is_write { return [] }
+  earlier = sampled_readers(run, at - 1, page)
+  if step.page == page and step.is_sample() { earlier + [step.node] } else { earlier }
+}
+
+// In a run that begins before a page is touched, every read sample since its last write counts, and
+// so does its node.
+pub proof fn counts_every_read_sample(run: Run, at: Int, node: Int, page: Int) {
+  require run.keeps_the_rules(), 0 <= at < run.steps.size
+  require not run.steps[0].before.is_in_memory(page), run.steps[at].before.has(node, page)
+  decreases at
+
+  spec machine = run.steps[at].before
+  spec readers = sampled_readers(run, at, page)
+  claim machine.reads_counted(page) == min(readers.size, max_reads)
+  claim machine.has_reader_besides(node, page) == any reader in readers { reader != node }
+
+  if at > 0 {
+    prove run.steps[at - 1].keeps_the_rules()
+    unfold run.steps[at - 1].keeps_the_rules()
+    counts_every_read_sample(run, at - 1, node, page)
+  }
 }
 
 // A page that several nodes only read gets replicated, wherever it has been. Once it has had enough
@@ -167,32 +185,14 @@ pub proof fn reads_move_a_page_at_most_once(run: Run, moved_at: Int, at: Int) {
   if at > moved_at { reads_move_a_page_at_most_once(run, moved_at, at - 1) }
 }
 
-// The node of each of the page's read samples, from its last write up to this step.
-spec fn sampled_readers(run: Run, at: Int, page: Int) -> [Int] {
-  if not 0 < at <= run.steps.size { return [] }
-  step = run.steps[at - 1]
-  if step.page == page and step.is_write { return [] }
-  earlier = sampled_readers(run, at - 1, page)
-  if step.page == page and step.is_sample() { earlier + [step.node] } else { earlier }
-}
+// --- Keeping and displacing replicas ---
 
-// In a run that begins before a page is touched, every read sample since its last write counts, and
-// so does its node.
-pub proof fn counts_every_read_sample(run: Run, at: Int, node: Int, page: Int) {
-  require run.keeps_the_rules(), 0 <= at < run.steps.size
-  require not run.steps[0].before.is_in_memory(page), run.steps[at].before.has(node, page)
-  decreases at
+// How often the scanner reached the page in the steps from start up to end.
+spec fn times_reached(run: Run, start: Int, end: Int, page: Int) -> Int {
+  claim result >= 0
 
-  spec machine = run.steps[at].before
-  spec readers = sampled_readers(run, at, page)
-  claim machine.reads_counted(page) == min(readers.size, max_reads)
-  claim machine.has_reader_besides(node, page) == any reader in readers { reader != node }
-
-  if at > 0 {
-    prove run.steps[at - 1].keeps_the_rules()
-    unfold run.steps[at - 1].keeps_the_rules()
-    counts_every_read_sample(run, at - 1, node, page)
-  }
+  if not 0 <= start < end <= run.steps.size { return 0 }
+  times_reached(run, start, end - 1, page) + Int(run.steps[end - 1].reaches(page))
 }
 
 // A replica that's in use isn't copied in and out. From its node's read until the scanner has
@@ -264,109 +264,4 @@ pub proof fn a_wait_counts_from_the_last_scan(run: Run, scan_at: Int, at: Int, p
 
   if at > scan_at { a_wait_counts_from_the_last_scan(run, scan_at, at - 1, page) }
   numa.dates_each_scan(run.steps[at], page)
-}
-
-// How often the scanner reached the page in the steps from start up to end.
-spec fn times_reached(run: Run, start: Int, end: Int, page: Int) -> Int {
-  claim result >= 0
-
-  if not 0 <= start < end <= run.steps.size { return 0 }
-  times_reached(run, start, end - 1, page) + Int(run.steps[end - 1].reaches(page))
-}
-
-proof fn is_no_older_than_its_last_read(run: Run, read_at: Int, at: Int) {
-  require run.keeps_the_rules(), 0 <= read_at <= at < run.steps.size
-  decreases at
-
-  spec used = run.steps[read_at]
-  claim run.steps[at].after.has(used.node, used.page)
-  claim run.steps[at].after.age(used.node, used.page)
-    <= times_reached(run, read_at, at + 1, used.page)
-
-  prove run.steps[at].keeps_the_rules()
-  unfold run.steps[at].keeps_the_rules()
-  if at > read_at { is_no_older_than_its_last_read(run, read_at, at - 1) }
-}
-
-// Whatever came before, a move takes two consecutive samples from the same remote node. Two such
-// samples always get that node a copy, once the page has cooled, unless they're reads and too few
-// to make it read-only.
-pub fn decide_second(earlier: History, first: Sample, second: Sample, rules: Rules) -> Decision {
-  spec is_pair = first.is_remote and second.is_remote and first.node == second.node
-  spec since = earlier.cooling_since()
-  spec are_early_reads = not first.is_write
-    and not second.is_write
-    and rules.reads_to_replicate is some(needed)
-    and earlier.reads() + 2 < needed
-
-  claim if result == :move { is_pair }
-  claim if is_pair and (since == 0 or second.time > since + rules.cooling_off) {
-    (result == :leave) == are_early_reads
-  }
-
-  earlier.after_sample(first).decide(second, rules)
-}
-
-// One sample can't move a page that's new, or whose cooling-off period has begun since its last
-// one.
-pub proof fn one_sample_is_too_few(earlier: History, start: Time, sample: Sample, rules: Rules) {
-  claim history.blank.decide(sample, rules) != :move
-  claim earlier.cooling_from(start).decide(sample, rules) != :move
-}
-
-pub type Event = sample(Sample) | write
-
-// No run of samples and writes cuts a cooling-off period short.
-pub fn decide_after(
-  earlier: History,
-  start: Time,
-  events: [Event],
-  last: Sample,
-  rules: Rules,
-) -> Decision {
-  claim if start >= 1 and last.time <= start + rules.cooling_off { result == :leave }
-
-  var word = earlier.cooling_from(start)
-  for event in events {
-    invariant word.cooling_since() == start
-
-    word = match event {
-      :sample(sample) => word.after_sample(sample)
-      :write => word.after_write()
-    }
-  }
-
-  word.decide(last, rules)
-}
-
-// After a write, a page is replicated only once there have been enough samples, all of them reads,
-// and from more than one node.
-pub fn decide_after_write(
-  earlier: History,
-  samples: [Sample],
-  last: Sample,
-  rules: Rules,
-) -> Decision {
-  claim if result == :replicate {
-    last.is_remote
-      and not last.is_write
-      and rules.reads_to_replicate is some(needed)
-      and samples.size + 1 >= needed
-      and (every sample in samples[samples.size + 1 - needed..] { not sample.is_write })
-      and samples.any(sample => sample.node != last.node)
-  }
-
-  var word = earlier.after_write()
-  for at, sample in samples {
-    invariant word.reads() <= at
-    invariant every i in at - word.reads()..at { not samples[i].is_write }
-    invariant if at > 0 { word.last_node() == samples[at - 1].node }
-    invariant if word.is_shared() {
-      any i in 1..at { samples[i].node != samples[i - 1].node }
-    }
-
-    word = word.after_sample(sample)
-  }
-
-  word.decide(last, rules)
 }
