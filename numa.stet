@@ -19,14 +19,13 @@ import ./page_table { Entry, Page }
 import ./report
 import ./waits { Wait }
 
-pub type PageCount = page_table.PageCount
-
-pub type NodeCount = page_table.NodeCount
-
+// Callers can't import the other modules, so each of their types that a caller meets has an alias.
 pub type Report = report.Report
 pub type Prices = report.Prices
 pub type Costs = report.Costs
 pub type ReadCount = history.ReadCount
+pub type NodeCount = page_table.NodeCount
+pub type PageCount = page_table.PageCount
 
 // A page's word of history has six bits for a node.
 pub const max_nodes = history.max_nodes
