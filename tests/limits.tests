@@ -1,5 +1,5 @@
-// Two of the limits that README.md gives under "Where placement falls short".
-import numa { Interval, Machine, Policy, Report }
+// Four of the ways in which placement falls short, which README.md gives under "Limits".
+import numa { FrameCountError, Interval, Machine, Policy, Report }
 import random
 import ./fares
 
@@ -39,4 +39,29 @@ test "unused page numbers stall placement, unless scan_interval is lowered to ma
   expect replicas_made(pages: 512, scan_interval: 200) == 3 * 512
   expect replicas_made(pages: 5120, scan_interval: 200) == 0
   expect replicas_made(pages: 5120, scan_interval: 20) == 3 * 512
+}
+
+// Each of two nodes first touches 64 pages, and from then on only writes the other's.
+fn after_trading_pages(frames: [Int]) -> Report {
+  var machine = Machine.new(frames, 128), rng = random.new(1)
+  fares.load(edit machine, 128, writers: 2)
+  for turn in 0..2_000_000 {
+    machine.write(turn % 2, 2 * rng.below(64) + 1 - turn % 2, 199)
+  }
+
+  machine.report
+}
+
+test "two full nodes never swap pages, though one spare frame lets them all move" {
+  full = after_trading_pages([64, 64])
+  expect full.moves == 0 and full.remote_accesses == 2_000_000
+  expect after_trading_pages([65, 64]).moves == 128
+}
+
+test "the node that loaded all the fares can lend few of its frames" {
+  var machine = Machine.new([512, 512, 512, 512], 512), rng = random.new(1)
+  fares.load(edit machine, 512)
+  for turn in 0..3_000_000 { _ = machine.read(turn % 4, rng.below(512)) }
+  for fare in 0..512 { expect machine.holders(fare) == [0, 1, 2, 3] }
+  expect machine.set_frames(0, 200) fails FrameCountError.too_many_originals(200, 493)
 }
