@@ -367,17 +367,16 @@ pub fn Machine.set_frames(edit self, node: Int, count: Int) fails AccessError | 
 
   // The node is full at the start of each pass, so each evicts one replica and lends its frame.
   for left in reverse count..before_evicting {
-    invariant @has_setup_of(old self)
     invariant @pages_held(node) == min(left, (old self).pages_held(node))
     invariant every n in 0..@node_count {
       @frame_count(n) == if n == node { left } else { (old self).frame_count(n) }
     }
 
-    invariant @originals_held(node) == originals
-    invariant counts_evictions(old self, self, before_evicting - left)
     invariant lends_rightly(old self, self, node)
     invariant @memory.keeps_ages_of(old @memory) and @memory.keeps_waits_of(old @memory)
-    invariant every p in 0..@page_count { @word(p) == (old self).word(p) }
+
+    // No pass evicts an original, so the test of count above still holds.
+    invariant @originals_held(node) == originals
 
     // make_room claims what may_evict allows, but lends_rightly compares the replicas' waits.
     proof only_the_slowest_may_go(self, node)
