@@ -188,7 +188,7 @@ frames (memory.stet) are proved not to panic, unless the host runs out of memory
 access or a loan, the arithmetic for the clock, the counters, the scanner and waits is checked at run
 time.
 
-A program that imports this package proves some of its claims again, which adds about a minute to
+A program that imports this package proves some of its claims again, which adds two or three minutes to
 its first `stet prove`.
 
 ## What's only tested
